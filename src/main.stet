@@ -1,0 +1,35 @@
+// The command: reads a scenario, and prints the answer. Only this module uses files and streams.
+import cli
+import io
+import system
+import ./scenario_file
+
+// Finds a fire line that crews could finish in time.
+data Options {
+  scenario: cli.FileOrDash,  // a JSON file, or - for standard input
+}
+
+Options is cli.Cli { scenario as "SCENARIO" }
+
+const exit_bad_input: u8 = 2
+const exit_output_lost: u8 = 3
+
+fn report_error(exit_code: u8, message: Str) -> u8 {
+  io.report(exit_code, "fireline: {system.unquoted_line(message)}")
+}
+
+fn main() -> u8 {
+  options = cli.read<Options>("fireline") catch e { return cli.report(e) }
+  source = io.reader_or_stdin(options.scenario.path()).read_all() catch e {
+    return report_error(exit_bad_input, "{e}")
+  }
+
+  scenario = scenario_file.parse(source) catch e { return report_error(exit_bad_input, e.message) }
+
+  output = "The map is {scenario.grid.width} by {scenario.grid.height}.\n"
+  io.with_stdout(add => add(output)) catch e {
+    return report_error(exit_output_lost, "the output is incomplete: {e}")
+  }
+
+  0
+}

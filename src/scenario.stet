@@ -1,0 +1,60 @@
+// The exercise that an instructor sets, once it has been read and checked.
+import json { Json }
+import ./grid { Cell, Direction, Grid }
+
+// These ranges are far wider than any real fire's, and keep the time for one cell within 32 bits.
+pub type CellMeters = Int where 1 <= it <= 1000
+pub type SpreadRate = F64 where 0.01 <= it <= 1000.0, "must be 0.01 to 1000"
+pub type WindSpeed = F64 where 0.0 <= it <= 300.0, "must be 0 to 300"
+pub type Bearing = F64 where 0.0 <= it <= 360.0, "must be 0 to 360"
+pub type Percent = Int where 0 <= it <= 1000
+pub type MetersPerHour = Int where 1 <= it <= 1_000_000
+pub type Minutes = Int where 0 <= it <= 1_000_000
+
+// Times count from the ignition.
+pub type Seconds = Int
+
+// A fuel holds its position in the scenario's list of fuels. The other kinds are barriers to fire.
+pub type Ground = fuel(Size) | road | rock | water
+
+pub data Slope { percent: Percent = 0, uphill: Direction = :north }
+pub data Wind is Json { km_per_hour: WindSpeed, from_degrees: Bearing }
+
+// The rate is the fuel's on flat ground with no wind.
+pub data Fuel { name: Text, symbol: u8, meters_per_minute: SpreadRate }
+
+pub data Place { name: Text, cells: List<Cell> }
+
+pub data Crew {
+  name: Text,
+  start: Cell,
+  ready: Seconds,
+  walk_rate: MetersPerHour,
+  road_rate: MetersPerHour,
+  dig_rates: List<MetersPerHour>,  // one for each fuel
+}
+
+pub data Scenario {
+  grid: Grid,
+  cell_meters: CellMeters,
+  fuels: List<Fuel>,
+  ground: List<Ground>,
+  slopes: List<Slope>,
+  wind: Wind,
+  ignition: Cell,
+  places: List<Place>,
+  crews: List<Crew>,
+  safety_margin: Seconds,
+}
+
+pub fn Scenario.can_burn(self, cell: Cell) -> Bool { @ground[cell] is :fuel(_) }
+
+// Returns a flag for each cell, which is set if the cell is part of a place.
+pub fn Scenario.protected_cells(self) -> List<Bool> {
+  var is_protected = List.filled(@grid.size(), false)
+  for place in @places {
+    for cell in place.cells { is_protected[cell] = true }
+  }
+
+  is_protected
+}

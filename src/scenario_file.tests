@@ -1,0 +1,78 @@
+const sample = `
+  {
+    "cell_meters": 30,
+    "fuels": [
+      {"name": "grass", "symbol": "g", "meters_per_minute": 2},
+      {"name": "timber", "symbol": "t", "meters_per_minute": 0.5}
+    ],
+    "map": ["gt=", "^~g", "ggg"],
+    "slopes": ["0 25NE 0", "0 0 0", "5S 0 0"],
+    "wind": {"km_per_hour": 10, "from_degrees": 270},
+    "ignition": {"x": 0, "y": 0},
+    "places": [{"name": "Farm", "at": {"x": 1, "y": 2}, "width": 2}],
+    "crews": [{"name": "Alpha", "at": {"x": 2, "y": 0}, "ready_minutes": 5,
+      "dig_meters_per_hour": {"timber": 60, "grass": 200}}],
+    "safety_margin_minutes": 10
+  }
+  `
+
+test "a scenario is read" {
+  found = parse(sample)
+  expect found.grid == Grid { width: 3, height: 3 }
+  expect found.ground[..5] == [:fuel(0), :fuel(1), :road, :rock, :water]
+  expect found.slopes[1] == Slope { percent: 25, uphill: :northeast }
+  expect found.slopes[6] == Slope { percent: 5, uphill: :south }
+  expect found.places == [Place { name: "Farm", cells: [7, 8] }]
+  expect found.safety_margin == 600
+  expect found.crews == [
+    Crew {
+      name: "Alpha",
+      start: 2,
+      ready: 300,
+      walk_rate: 3000,
+      road_rate: 5000,
+      dig_rates: [200, 60],
+    },
+  ]
+}
+
+test "the edge can be protected" {
+  found = parse(sample.replace(`"crews"`, `"protect_edge": true, "crews"`))
+  expect found.places[1].cells == [0, 1, 2, 3, 5, 6, 7, 8]
+}
+
+fn complaint(from: Str, to: Str) -> Text {
+  _ = parse(sample.replace(from, to)) catch e { return e.message }
+  "accepted"
+}
+
+test "each mistake is named" {
+  expect complaint(`"gt=", "^~g", "ggg"`, "") == "the map is empty"
+  expect complaint("^~g", "^~") == "map row 1 is 2 wide, but row 0 is 3 wide"
+  expect complaint("^~g", "^ég") == "the map has an unknown symbol 'é' at (1,1)"
+  expect complaint("5S 0 0", "5S 0") == "the slopes must be 3 by 3, like the map"
+  expect complaint("25NE", each("25", "NE", "-5N", "25X", "1001N", "2é"))
+    .starts_with("the slope at (1,0) must be")
+  expect complaint(`"t"`, `"g"`) == "two fuels have the symbol g"
+  expect complaint(`"t"`, `"="`) == "the symbol of timber must be one letter from a to z"
+  expect complaint(`"x": 0`, `"x": -1`) == "the ignition is off the map"
+  expect complaint(`"x": 0`, `"x": 2`) == "the ignition isn't on a fuel"
+  expect complaint(`"width": 2`, `"width": 9223372036854775807`) == "Farm runs off the map"
+  expect complaint(`"ggg"`, `"g=="`) == "Farm isn't on a fuel"
+  expect complaint("gt=", "gt~") == "Alpha starts in water"
+  expect complaint(`"timber": 60, `, "") == "Alpha has no digging rate for timber"
+  expect complaint(`"timber": 60`, `"tmber": 60`)
+    == "Alpha has a digging rate for tmber, which isn't a fuel"
+  expect complaint(`{"name": "Farm", "at": {"x": 1, "y": 2}, "width": 2}`, "")
+    == "there's no place to protect"
+  expect complaint("0.5", each("0", "1e9")).contains("meters_per_minute")
+  expect complaint("0.5", "NaN").starts_with("must be JSON, which doesn't allow NaN")
+  expect complaint("ready_minutes", "ready_minute").contains("ready_minute")
+}
+
+test "damaged input is read or refused, and never panics" (position: u16, new_byte: u8?) {
+  var input = copy sample.bytes
+  index = Int(position) % input.size
+  if new_byte is some(byte) { input[index] = byte } else { input.truncate(index) }
+  _ = parse(input) catch e { expect not e.message.is_empty() }
+}
