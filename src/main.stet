@@ -2,7 +2,10 @@
 import cli
 import io
 import system
+import ./fire
+import ./report
 import ./scenario_file
+import ./spread { Spread }
 
 // Finds a fire line that crews could finish in time.
 data Options {
@@ -26,7 +29,7 @@ fn main() -> u8 {
 
   scenario = scenario_file.parse(source) catch e { return report_error(exit_bad_input, e.message) }
 
-  output = "The map is {scenario.grid.width} by {scenario.grid.height}.\n"
+  output = report.arrival_table(scenario, fire.arrival_times(scenario, Spread(scenario)))
   io.with_stdout(add => add(output)) catch e {
     return report_error(exit_output_lost, "the output is incomplete: {e}")
   }
