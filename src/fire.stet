@@ -6,6 +6,23 @@ import ./spread { Spread }
 
 // Returns each cell's arrival time, which is none if the fire never gets there.
 pub fn arrival_times(scenario: Scenario, spread: Spread) -> List<Seconds?> {
+  // By no route does the fire get to a cell before its arrival time.
+  claim every route: [Hop] {
+    if is_route(scenario, route) { is_foreseen(scenario, spread, result, route) }
+  }
+
+  arrivals = search_arrivals(scenario, spread)
+  if not has_no_shortcut(scenario, spread, arrivals) { panic("the search finds earliest times") }
+  prove every route: [Hop] {
+    if is_route(scenario, route) { is_foreseen(scenario, spread, arrivals, route) }
+  } by {
+    no_route_is_faster(scenario, spread, arrivals, route)
+  }
+
+  arrivals
+}
+
+fn search_arrivals(scenario: Scenario, spread: Spread) -> List<Seconds?> {
   grid = scenario.grid
   var arrivals = List<Seconds?>.filled(grid.size(), none)
   var search = graph.Search.new(grid.size())
@@ -20,4 +37,85 @@ pub fn arrival_times(scenario: Scenario, spread: Spread) -> List<Seconds?> {
   }
 
   arrivals
+}
+
+// Whether the fire starts on time, and no single step would bring it anywhere sooner.
+fn has_no_shortcut(scenario: Scenario, spread: Spread, arrivals: [Seconds?]) -> Bool {
+  claim if result { is_settled(scenario, spread, arrivals) }
+
+  if arrivals[scenario.ignition] != 0 { return false }
+  for from, arrival in arrivals {
+    start = arrival else continue
+    for direction in Direction.all {
+      to = scenario.grid.neighbor(from, direction) else continue
+      if not scenario.can_burn(to) { continue }
+      time = arrivals[to] else return false
+      if time > start + spread.seconds(from, to, direction) { return false }
+    }
+  }
+
+  true
+}
+
+// ## Routes, for the proof
+// One step of the fire, from a cell to its neighbor.
+pub data Hop { from: Cell, direction: Direction, to: Cell }
+
+// A chain of hops from the ignition, through cells that can burn.
+pub spec fn is_route(scenario: Scenario, route: [Hop]) -> Bool {
+  hop = route.last() else return true
+  before = route[..route.size - 1]
+  is_route(scenario, before)
+    and hop.from == end_of(scenario, before)
+    and scenario.grid.neighbor(hop.from, hop.direction) == hop.to
+    and scenario.has_fuel_at(hop.to)
+}
+
+spec fn end_of(scenario: Scenario, route: [Hop]) -> Int {
+  if route.last() is some(hop) { hop.to } else { scenario.ignition }
+}
+
+spec fn duration_of(spread: Spread, route: [Hop]) -> Int {
+  hop = route.last() else return 0
+  duration_of(spread, route[..route.size - 1])
+    + spread.exact_seconds(hop.from, hop.to, hop.direction)
+}
+
+spec fn arrives_by(arrivals: [Seconds?], cell: Int, limit: Int) -> Bool {
+  0 <= cell < arrivals.size and arrivals[cell] is some(time) and time <= limit
+}
+
+pub spec fn is_foreseen(
+  scenario: Scenario,
+  spread: Spread,
+  arrivals: [Seconds?],
+  route: [Hop],
+) -> Bool {
+  arrives_by(arrivals, end_of(scenario, route), duration_of(spread, route))
+}
+
+spec fn is_settled(scenario: Scenario, spread: Spread, arrivals: [Seconds?]) -> Bool {
+  arrives_by(arrivals, scenario.ignition, 0) and every from, arrival in arrivals {
+    every direction: Direction {
+      if arrival is some(start)
+          and scenario.grid.neighbor(from, direction) is some(to)
+          and scenario.has_fuel_at(to) {
+        arrives_by(arrivals, to, start + spread.exact_seconds(from, to, direction))
+      }
+    }
+  }
+}
+
+proof fn no_route_is_faster(
+  scenario: Scenario,
+  spread: Spread,
+  arrivals: [Seconds?],
+  route: [Hop],
+) {
+  require is_settled(scenario, spread, arrivals), is_route(scenario, route)
+  claim is_foreseen(scenario, spread, arrivals, route)
+
+  if route.size > 0 {
+    no_route_is_faster(scenario, spread, arrivals, route[..route.size - 1])
+  }
 }

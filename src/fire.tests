@@ -50,3 +50,12 @@ test "the slowest fuel in the largest cells doesn't overflow" {
   scenario.fuels[0].meters_per_minute = 0.01
   expect arrival_times(scenario, Spread(scenario)) == [0, 6_000_000, 6_000_000, 8_485_280]
 }
+
+test "the check refuses a late or missing arrival" {
+  scenario = samples.drawn(["*.."])
+  spread = Spread(scenario)
+  expect has_no_shortcut(scenario, spread, [0, 600, 1200])
+  expect not has_no_shortcut(scenario, spread, [0, 600, 1201])
+  expect not has_no_shortcut(scenario, spread, [0, 600, none])
+  expect not has_no_shortcut(scenario, spread, [1, 600, 1200])
+}

@@ -58,3 +58,5 @@ pub fn Scenario.protected_cells(self) -> List<Bool> {
 
   is_protected
 }
+
+pub spec fn Scenario.has_fuel_at(self, cell: Int) -> Bool { @ground.get(cell) is some(:fuel(_)) }

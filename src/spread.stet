@@ -61,3 +61,12 @@ fn half_crossings(scenario: Scenario, cell: Cell) -> [u32; 8] {
 pub fn Spread.seconds(self, from: Cell, to: Cell, direction: Direction) -> Seconds {
   Int(@half_crossings[from][Int(direction)]) + @half_crossings[to][Int(direction)]
 }
+
+// The same for proofs, which need a value even for cells that are off the map.
+pub spec fn Spread.exact_seconds(self, from: Int, to: Int, direction: Direction) -> Int {
+  [from, to].sum(cell => if @half_crossings.get(cell) is some(times) {
+    Int(times[Int(direction)])
+  } else {
+    0
+  })
+}
