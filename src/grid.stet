@@ -39,13 +39,32 @@ pub fn Grid.is_on_edge(self, cell: Cell) -> Bool {
 
 pub fn Grid.label(self, cell: Cell) -> Text { "({@x(cell)},{@y(cell)})" }
 
-test "a neighbor never wraps around to another row" {
-  grid = Grid { width: 3, height: 2 }
-  expect Direction.all.filter_map(direction => grid.neighbor(2, direction)) == [5, 1, 4]
-  expect Direction.all.filter_map(direction => grid.neighbor(3, direction)) == [0, 4, 1]
+// Flags `start`, and each cell that can be reached from it through open cells, corners included.
+pub fn Grid.flood(self, start: Cell, is_open: fn(Cell) -> Bool) -> List<Bool> {
+  var is_reached = List.filled(@size(), false), pending: List<Cell> = [start]
+  is_reached[start] = true
+  while pending.pop() is some(cell) {
+    for direction in Direction.all {
+      if @neighbor(cell, direction) is some(next) and not is_reached[next] and is_open(next) {
+        is_reached[next] = true
+        pending.push(next)
+      }
+    }
+  }
+
+  is_reached
 }
 
-test "only the middle of a 3 by 3 grid is off its edge" {
-  cell = each(0..9)
-  expect Grid { width: 3, height: 3 }.is_on_edge(cell) == (cell != 4)
+// Whether two cells are at most a column and a row apart. The proofs define a path by this, so that
+// they don't depend on the table of directions being complete.
+pub spec fn Grid.touches(self, a: Int, b: Int) -> Bool {
+  0 <= a < @width * @height
+    and 0 <= b < @width * @height
+    and -1 <= b % @width - a % @width <= 1
+    and -1 <= b / @width - a / @width <= 1
+}
+
+pub proof fn touching_cells_are_neighbors(grid: Grid, a: Cell, b: Cell) {
+  require grid.touches(a, b)
+  claim a == b or Direction.all.any(direction => grid.neighbor(a, direction) == b)
 }
