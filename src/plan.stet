@@ -1,0 +1,131 @@
+// Decides whether a line is accepted. The search may propose anything, and only `accept` makes a
+// Plan. It shares none of the scheduler's arithmetic, so that a slip there can't pass here.
+import ./containment
+import ./grid { Cell, Direction, sides }
+import ./scenario { Crew, MetersPerHour, Scenario, Seconds }
+
+// A crew walks into the next cell, or digs the one that it's in.
+pub type Action = walk | dig
+
+// A step begins when the one before it ends, and the first when the crew is ready.
+pub data Step { action: Action, cell: Cell, ends: Seconds }
+
+pub type Shift = List<Step>
+
+// It has a shift for each of the scenario's crews, and a flag for each cell.
+pub type Plan { pub readonly shifts: List<Shift>, pub readonly is_burned: List<Bool> }
+
+pub fn Plan.burned_count(self) -> Int { @is_burned.count(burns => burns) }
+
+// The cells that are dug.
+pub fn line_of(shifts: [Shift]) -> List<Cell> {
+  claim every cell in result {
+    shifts.any(shift => shift.any(step => step.action == :dig and step.cell == cell))
+  }
+
+  var line = List<Cell>()
+  for shift in shifts {
+    for step in shift {
+      if step.action == :dig { line.push(step.cell) }
+    }
+  }
+
+  line
+}
+
+// Returns none unless the crews can work these shifts safely, and what they dig holds the fire.
+pub fn accept(scenario: Scenario, arrivals: [Seconds?], shifts: [Shift]) -> Plan? {
+  claim if result is some(plan) { plan.shifts == shifts }
+
+  // No path leads from the fire to a protected place.
+  claim if result is some(plan) {
+    every path: [Int] {
+      if containment.is_fire_path(scenario, line_of(shifts), path) {
+        containment.is_given_up(scenario, plan.is_burned, path[path.size - 1])
+      }
+    }
+  }
+
+  // No cell is dug, or walked into, later than the fire's arrival minus the safety margin.
+  claim if result is not none {
+    every shift in shifts {
+      every step in shift {
+        if arrivals.get(step.cell) is some(some(arrival)) {
+          step.ends <= arrival - scenario.safety_margin
+        }
+      }
+    }
+  }
+
+  // No crew starts early, or is in two places at once.
+  claim if result is not none {
+    shifts.size == scenario.crews.size and every number, shift in shifts {
+      every at, step in shift {
+        step.ends > if at == 0 { scenario.crews[number].ready } else { shift[at - 1].ends }
+      }
+    }
+  }
+
+  if shifts.size != scenario.crews.size { return none }
+  for number, shift in shifts {
+    if not can_work(scenario, arrivals, scenario.crews[number], shift) { return none }
+  }
+
+  line = line_of(shifts)
+  is_protected = scenario.protected_cells()
+  if Set.of(line).size != line.size or line.any(cell => is_protected[cell]) { return none }
+  Plan { shifts: copy shifts, is_burned: try containment.burned_behind(scenario, line) }
+}
+
+fn can_work(scenario: Scenario, arrivals: [Seconds?], crew: Crew, shift: [Step]) -> Bool {
+  claim if result {
+    every at, step in shift {
+      step.ends > if at == 0 { crew.ready } else { shift[at - 1].ends }
+        and if arrivals.get(step.cell) is some(some(arrival)) {
+          step.ends <= arrival - scenario.safety_margin
+        }
+    }
+  }
+
+  start = Step { action: :walk, cell: crew.start, ends: crew.ready }
+  if not shift.is_empty() and not is_clear(scenario, arrivals, start) { return false }
+  for at, step in shift {
+    previous = if at == 0 { start } else { shift[at - 1] }
+    rate = rate_of(scenario, crew, previous.cell, step) else return false
+    if (step.ends - previous.ends) * rate < scenario.cell_meters * 3600 { return false }
+    if not is_clear(scenario, arrivals, step) { return false }
+  }
+
+  true
+}
+
+// The crew's meters an hour for a step, or none if it can't take that step from where it is.
+fn rate_of(scenario: Scenario, crew: Crew, from: Cell, step: Step) -> MetersPerHour? {
+  match step.action {
+    :dig => {
+      :fuel(fuel) = scenario.ground[from] else return none
+      if step.cell == from { crew.dig_rates[fuel] } else { none }
+    }
+    :walk => {
+      if not sides.any(side => scenario.grid.neighbor(from, side) == step.cell) { return none }
+      match (scenario.ground[from], scenario.ground[step.cell]) {
+        (_, :water) => none
+        (:road, :road) => crew.road_rate
+        else => crew.walk_rate
+      }
+    }
+  }
+}
+
+// Whether the step ends at least the safety margin ahead of the fire. A road or a rock never burns,
+// but is no place to be once the fire is beside it.
+fn is_clear(scenario: Scenario, arrivals: [Seconds?], step: Step) -> Bool {
+  latest = step.ends + scenario.safety_margin
+  if comes_before(arrivals[step.cell], latest) { return false }
+  scenario.can_burn(step.cell) or Direction.all.all(direction => {
+    beside = scenario.grid.neighbor(step.cell, direction) else return true
+    not comes_before(arrivals[beside], latest)
+  })
+}
+
+fn comes_before(arrival: Seconds?, time: Seconds) -> Bool { arrival is some(at) and at < time }
