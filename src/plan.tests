@@ -1,12 +1,10 @@
-import ./fire
 import ./samples
-import ./spread { Spread }
 
 fn walk(cell: Cell, ends: Seconds) -> Step { Step { action: :walk, cell, ends } }
 fn dig(cell: Cell, ends: Seconds) -> Step { Step { action: :dig, cell, ends } }
 
 fn is_accepted(scenario: Scenario, shifts: [Shift]) -> Bool {
-  accept(scenario, fire.arrival_times(scenario, Spread(scenario)), shifts) is not none
+  accept(scenario, samples.arrivals(scenario), shifts) is not none
 }
 
 test "a cell may be finished exactly at the margin, and not a second later" {

@@ -1,7 +1,9 @@
 // Small scenarios for the other modules' tests.
 import random
+import ./fire
 import ./grid { Direction, Grid }
-import ./scenario { Crew, Fuel, Ground, Place, Scenario, Slope, Wind }
+import ./scenario { Crew, Fuel, Ground, Place, Scenario, Seconds, Slope, Wind }
+import ./spread { Spread }
 
 // Builds a flat, calm scenario with 60 m cells from a picture. Fire crosses a cell of grass (.) in
 // 10 minutes, and one of timber (t) in an hour. The ignition (*), the places (P) and the crews (C)
@@ -73,4 +75,8 @@ pub fn shuffled(seed: u64, longest_side: Int) -> Scenario {
   }
 
   scenario
+}
+
+pub fn arrivals(scenario: Scenario) -> List<Seconds?> {
+  fire.arrival_times(scenario, Spread(scenario))
 }

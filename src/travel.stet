@@ -1,0 +1,106 @@
+// How soon crews can get to a cell and dig it, while keeping the safety margin from the fire.
+import graph
+import ./grid { Cell, Direction, sides }
+import ./plan { Step }
+import ./scenario { Crew, MetersPerHour, Scenario, Seconds }
+
+// A scenario, with the last moment at which a crew may be in each cell. That's none where the fire
+// never comes.
+pub type Field { pub scenario: read Scenario, deadlines: List<Seconds?> }
+
+pub fn Field.new(scenario: Scenario, arrivals: [Seconds?]) -> Field {
+  deadlines = List.filled_by(arrivals.size, cell => {
+    threat_to(scenario, arrivals, cell).map(time => time - scenario.safety_margin)
+  })
+
+  Field { scenario, deadlines }
+}
+
+// When the fire gets to a cell, or beside it if it's a barrier.
+fn threat_to(scenario: Scenario, arrivals: [Seconds?], cell: Cell) -> Seconds? {
+  if scenario.can_burn(cell) { return arrivals[cell] }
+  Direction.all.filter_map(way => arrivals[try scenario.grid.neighbor(cell, way)]).min()
+}
+
+// The deadline of a cell that the fire reaches, as it does every cell of a line.
+pub fn Field.deadline(self, cell: Cell) -> Seconds {
+  @deadlines[cell] else panic("the fire reaches this cell")
+}
+
+fn Field.is_safe(self, cell: Cell, time: Seconds) -> Bool {
+  if @deadlines[cell] is some(deadline) { time <= deadline } else { true }
+}
+
+// Rounding up errs toward a slow crew, which is the safe side.
+fn Field.seconds_at(self, rate: MetersPerHour) -> Seconds {
+  (@scenario.cell_meters * 3600).ceil_div(rate)
+}
+
+pub fn Field.dig_seconds(self, crew: Crew, cell: Cell) -> Seconds {
+  :fuel(fuel) = @scenario.ground[cell] else panic("only fuel is dug")
+  @seconds_at(crew.dig_rates[fuel])
+}
+
+pub fn Field.walk_seconds(self, crew: Crew, from: Cell, to: Cell) -> Seconds {
+  is_on_road = @scenario.ground[from] is :road and @scenario.ground[to] is :road
+  @seconds_at(if is_on_road { crew.road_rate } else { crew.walk_rate })
+}
+
+// The quickest safe walks from where a crew stands. It only explores as far as it's asked about.
+pub type Routes { search: graph.Search, set_out: Seconds, is_settled: List<Bool> }
+
+pub fn Routes.new(field: Field, from: Cell, set_out: Seconds) -> Routes {
+  size = field.scenario.grid.size()
+  var search = graph.Search.new(size)
+  if field.is_safe(from, set_out) { search.start([graph.Step { to: from, cost: 0 }]) }
+  Routes { search, set_out, is_settled: List.filled(size, false) }
+}
+
+// The earliest that the crew can be in `goal`, or none if it can't get there safely. Cells only
+// ever become unsafe, so waiting never helps, and the quickest walk is also the safest.
+pub fn Routes.arrival(edit self, field: Field, crew: Crew, goal: Cell) -> Seconds? {
+  while not @is_settled[goal] {
+    (cell, elapsed) = try @search.next()
+    @is_settled[cell] = true
+    for side in sides {
+      to = field.scenario.grid.neighbor(cell, side) else continue
+      if @is_settled[to] or field.scenario.ground[to] is :water { continue }
+      cost = field.walk_seconds(crew, cell, to)
+      if field.is_safe(to, @set_out + elapsed + cost) {
+        _ = @search.relax(graph.Step { to, cost: u32(cost) })
+      }
+    }
+  }
+
+  @time_at(goal)
+}
+
+fn Routes.time_at(self, cell: Cell) -> Seconds {
+  @set_out + (@search.paths.cost(cell) else panic("the cell was reached"))
+}
+
+// The walk to a cell for which `arrival` has returned a time.
+pub fn Routes.steps_to(self, goal: Cell) -> List<Step> {
+  path = @search.paths.path(goal) else panic("the cell was reached")
+  path.nodes[1..].map(cell => Step { action: :walk, cell, ends: @time_at(cell) })
+}
+
+// For each cell, the most time that any crew would have to spare if it went straight there and dug
+// only that cell. It's none for a cell that can't be part of a line: nobody could dig it in time,
+// it's protected, or the fire never gets there.
+pub fn Field.best_spare_times(self) -> List<Seconds?> {
+  is_protected = @scenario.protected_cells()
+  var best = List<Seconds?>.filled(@deadlines.size, none)
+  for crew in @scenario.crews {
+    var routes = Routes(self, crew.start, crew.ready)
+    for cell, limit in @deadlines {
+      if is_protected[cell] or not @scenario.can_burn(cell) { continue }
+      deadline = limit else continue
+      arrival = routes.arrival(self, crew, cell) else continue
+      spare = deadline - arrival - @dig_seconds(crew, cell)
+      if spare >= 0 { best[cell] = max(best[cell] else spare, spare) }
+    }
+  }
+
+  best
+}

@@ -1,0 +1,31 @@
+import ./samples
+
+// The first crew's walk to a cell, as the cells that it enters and when.
+fn walk_to(rows: [Str], goal: Cell) -> List<(Cell, Seconds)>? {
+  scenario = samples.drawn(rows)
+  field = Field(scenario, samples.arrivals(scenario))
+  crew = scenario.crews[0]
+  var routes = Routes(field, crew.start, crew.ready)
+  _ = try routes.arrival(field, crew, goal)
+  routes.steps_to(goal).map(step => (step.cell, step.ends))
+}
+
+test "a crew takes the road when that's quicker" {
+  steps = walk_to(["C.......~*", "========~~"], 7) else panic("there's a way")
+  expect steps.last() == (7, 60 + 7 * 30 + 60)
+}
+
+test "a crew goes around water" {
+  expect walk_to(["C~.~*", "...~~"], 2) == [(5, 60), (6, 120), (7, 180), (2, 240)]
+}
+
+test "a crew doesn't go through the fire, or along a road beside it" {
+  expect walk_to(["Ct*t."], 4) is none
+  expect walk_to(["^t*t^", "C===."], 9) is none
+}
+
+test "a cell can be part of a line only if somebody could dig it in time" {
+  scenario = samples.drawn(["*...CP=."])
+  expect Field(scenario, samples.arrivals(scenario)).best_spare_times()
+    == [none, 0, 660, 1320, 1980, none, none, none]
+}
