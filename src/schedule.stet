@@ -1,0 +1,122 @@
+// Shares a line out among the crews. It takes the cell that the fire reaches first, gives it to the
+// crew that can dig the longest stretch through it in time, and repeats with what's left.
+import ./chains { Chain }
+import ./grid { Cell }
+import ./plan { Shift, Step }
+import ./scenario { Seconds }
+import ./travel { Field, Routes }
+
+pub data Policy {
+  spare: Seconds,        // how much more than the safety margin to leave at each cell
+  longest_stretch: Int,  // in cells. Short stretches free a crew for more urgent work.
+}
+
+// The shifts dig the whole line, apart from the late cells.
+pub data Schedule { shifts: List<Shift>, late: List<Cell> }
+
+// A way along a chain, through the urgent cell at `position`. `heading` is 1 or -1.
+data Course { chain: read Chain, position: Int, heading: Int }
+
+// The steps start with digging `first`, and leave out the walk there.
+data Offer { crew: Size, first: Cell, steps: List<Step>, cell_count: Int, ends: Seconds }
+
+type Scheduler {
+  field: read Field,
+  policy: Policy,
+  is_waiting: List<Bool>,  // for each cell, whether it still needs a crew
+  routes: List<Routes>,    // for each crew, from where its shift ends so far
+  shifts: List<Shift>,
+}
+
+pub fn assign(field: Field, line: [Cell], policy: Policy) -> Schedule {
+  scenario = field.scenario
+  var scheduler = Scheduler {
+    field,
+    policy,
+    is_waiting: List.filled(scenario.grid.size(), false),
+    routes: scenario.crews.map(crew => Routes(field, crew.start, crew.ready)),
+    shifts: List.filled(scenario.crews.size, Shift()),
+  }
+
+  all_chains = chains.split(scenario.grid, line)
+  var by_urgency = List<(Seconds, Size, Size)>()
+  for number, chain in all_chains {
+    for position, cell in chain.cells {
+      scheduler.is_waiting[cell] = true
+      by_urgency.push((field.deadline(cell), number, position))
+    }
+  }
+
+  by_urgency.sort()
+
+  var late = List<Cell>()
+  for (_, number, position) in by_urgency {
+    cell = all_chains[number].cells[position]
+    if not scheduler.is_waiting[cell] { continue }
+    if scheduler.best_offer(all_chains[number], position) is some(offer) {
+      scheduler.commit(offer)
+    } else {
+      scheduler.is_waiting[cell] = false
+      late.push(cell)
+    }
+  }
+
+  Schedule { shifts: take scheduler.shifts, late }
+}
+
+// The longest stretch through a cell that any crew can dig, and of those, the first to be done.
+fn Scheduler.best_offer(edit self, chain: Chain, position: Int) -> Offer? {
+  var best: Offer? = none
+  for crew in 0..@shifts.size {
+    for heading in [1, -1] {
+      for lead_in in 0..min(chain.cells.size, @policy.longest_stretch) {
+        // If this start is too far back to get to the cell in time, so is any before it.
+        offer = @offer(crew, Course { chain, position, heading }, lead_in) else break
+        if best is some(other) and not offer.beats(other) { continue }
+        best = offer
+      }
+    }
+  }
+
+  best
+}
+
+fn Offer.beats(self, other: Offer) -> Bool {
+  (-@cell_count, @ends) < (-other.cell_count, other.ends)
+}
+
+// What a crew can dig if it starts `lead_in` cells before the urgent one, and goes on for as long
+// as it's in time. It's none if that doesn't include the urgent cell.
+fn Scheduler.offer(edit self, number: Size, course: Course, lead_in: Int) -> Offer? {
+  crew = @field.scenario.crews[number]
+  first = try course.cell(-lead_in)
+  if not @is_waiting[first] { return none }
+
+  var time = try @routes[number].arrival(@field, crew, first)
+  var steps = List<Step>(), previous = first, cell_count = 0
+  while cell_count < min(course.chain.cells.size, @policy.longest_stretch) {
+    cell = course.cell(cell_count - lead_in) else break
+    arrives = if cell == first { time } else { time + @field.walk_seconds(crew, previous, cell) }
+    finishes = arrives + @field.dig_seconds(crew, cell)
+    if not @is_waiting[cell] or finishes + @policy.spare > @field.deadline(cell) { break }
+
+    if cell != first { steps.push(Step { action: :walk, cell, ends: arrives }) }
+    steps.push(Step { action: :dig, cell, ends: finishes })
+    time = finishes
+    previous = cell
+    cell_count += 1
+  }
+
+  if cell_count <= lead_in { return none }
+  Offer { crew: number, first, steps, cell_count, ends: time }
+}
+
+fn Course.cell(self, offset: Int) -> Cell? { @chain.at(@position + @heading * offset) }
+
+fn Scheduler.commit(edit self, offer: Offer) {
+  @shifts[offer.crew].append(@routes[offer.crew].steps_to(offer.first) + offer.steps)
+  for step in offer.steps { @is_waiting[step.cell] = false }
+
+  last = offer.steps.last() else panic("an offer digs at least one cell")
+  @routes[offer.crew] = Routes(@field, last.cell, last.ends)
+}

@@ -1,0 +1,48 @@
+import ./containment
+import ./cuts { Cutter }
+import ./samples
+import ./scenario { Scenario }
+
+const relaxed = Policy { spare: 0, longest_stretch: 99 }
+
+fn schedule_for(scenario: Scenario, line: [Cell], policy: Policy) -> Schedule {
+  assign(Field(scenario, samples.arrivals(scenario)), line, policy)
+}
+
+test "a crew walks to the line and digs along it" {
+  found = schedule_for(samples.drawn(["*..CP", "....."]), [2, 7], relaxed)
+  expect found.late == []
+  expect found.shifts[0].map(step => (step.action, step.cell, step.ends))
+    == [(:walk, 2, 60), (:dig, 2, 180), (:walk, 7, 240), (:dig, 7, 360)]
+}
+
+test "a cell that can't be dug with the time to spare is late" {
+  scenario = samples.drawn(["*..CP"])
+  expect schedule_for(scenario, [2], Policy { ..relaxed, spare: 720 }).late == []
+  expect schedule_for(scenario, [2], Policy { ..relaxed, spare: 721 }).late == [2]
+}
+
+test "two crews finish what one can't" {
+  expect schedule_for(samples.drawn(["*.CP", "^..^"]), [1, 5], relaxed).late == []
+  expect schedule_for(samples.drawn(["*.CP", "..t^"]), [1, 4, 5], relaxed).late != []
+  expect schedule_for(samples.drawn(["*.CP", "C.t^"]), [1, 4, 5], relaxed).late == []
+}
+
+test "every cell is dug or late, and the shifts are accepted if what they dig holds" (
+  seed: u64,
+  spare: u8,
+  longest: u8,
+) {
+  scenario = samples.shuffled(seed, 10)
+  arrivals = samples.arrivals(scenario)
+  field = Field(scenario, arrivals)
+  is_diggable = field.best_spare_times().map(time => time is not none)
+  proposal = Cutter(scenario).propose(is_diggable, 2) else return
+  found = assign(field, proposal.line, Policy { spare, longest_stretch: Int(longest) + 1 })
+  expect (plan.line_of(found.shifts) + found.late).sorted() == proposal.line.sorted()
+
+  // A late cell needn't open a way to a place, since a cut may also save other ground.
+  holds = containment.burned_behind(scenario, plan.line_of(found.shifts)) is not none
+  expect holds or not found.late.is_empty()
+  expect (plan.accept(scenario, arrivals, found.shifts) is not none) == holds
+}
