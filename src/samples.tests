@@ -57,9 +57,12 @@ pub fn shuffled(seed: u64, longest_side: Int) -> Scenario {
   palette = ["....t", "tttt.", "...tt=^~", "tt=^"][rng.below(4)]
   var symbols = List.filled_by(width * height, _ => palette[rng.below(palette.size)])
   symbols[0] = '*'
-  symbols[1] = 'P'
-  for at in 2..min(2 + rng.below(4), symbols.size) { symbols[at] = 'C' }
-  rng.shuffle(edit symbols)
+  last = symbols.size - 1
+  symbols[last] = 'P'
+  for at in 1..min(1 + rng.below(4), last) { symbols[at] = 'C' }
+
+  // The fire and the place often stay in opposite corners, or few scenarios would have a line.
+  if rng.below(2) == 0 { rng.shuffle(edit symbols) } else { rng.shuffle(edit symbols[1..last]) }
 
   rows = symbols.chunks(width).map(row => row.utf8_lossy())
   var scenario = drawn(rows.map(row => row[..]))

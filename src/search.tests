@@ -1,0 +1,152 @@
+import ./scenario { Crew }
+import ./samples
+
+fn answer_for(scenario: Scenario) -> Answer { solve(scenario, samples.arrivals(scenario)) }
+
+fn line_in(rows: [Str]) -> List<Cell> {
+  :found(found) = answer_for(samples.drawn(rows)) else panic("no line was found")
+  plan.line_of(found.shifts).sorted()
+}
+
+test "the line is as close to the fire as the crew can manage" {
+  expect line_in(["*..CP"]) == [1]
+  expect line_in(["*...CP"]) == [1]
+  expect line_in(["*....CP"]) == [2]
+}
+
+test "a fire in the open is ringed" {
+  expect line_in(["tttttP", "tttttt", "tt*ttC", "tttttt", "tttttC"]).size == 8
+}
+
+test "where barriers hold the fire already, a line is dug only if it saves ground" {
+  expect line_in(["*..~CP"]) == []
+  expect line_in(["*..=CP"]) == [1]
+}
+
+test "a line is impossible if nobody can get ahead of the fire" {
+  expect answer_for(samples.drawn(each(["P~*.P..C"], ["P~*.P"]))) is :impossible(1)
+}
+
+test "when each cell could be dug but not all of them, none is found" {
+  var scenario = samples.drawn(["..P", "*CP", "..P"])
+  scenario.safety_margin = 450
+  expect answer_for(scenario) is :not_found(Miss { late_count: 1, .. })
+}
+
+// ## An exhaustive model
+// It tries every order in which each crew could dig every set of cells. A set is a bit mask.
+fn are_touching(scenario: Scenario, a: Int, b: Int) -> Bool {
+  width = scenario.grid.width
+  (a % width - b % width).abs() <= 1 and (a / width - b / width).abs() <= 1
+}
+
+fn is_safe(scenario: Scenario, arrivals: [Seconds?], cell: Int, time: Int) -> Bool {
+  for other, arrival in arrivals {
+    is_threat = other == cell
+      or (scenario.ground[cell] is not :fuel(_) and are_touching(scenario, cell, other))
+    if is_threat and arrival is some(at) and time > at - scenario.safety_margin { return false }
+  }
+
+  true
+}
+
+fn diggable_sets(scenario: Scenario, arrivals: [Seconds?], crew: Crew) -> Set<Int> {
+  var earliest = Map<(Int, Int), Int>(), pending = Deque<(Int, Int, Int)>()
+  var sets = Set<Int>()
+  sets.add(0)
+  pending.push_back((0, crew.start, crew.ready))
+  while pending.pop_front() is some((dug, cell, time)) {
+    if earliest.get((dug, cell)) is some(known) and known <= time { continue }
+    if not is_safe(scenario, arrivals, cell, time) { continue }
+    earliest[(dug, cell)] = time
+    sets.add(dug)
+
+    ground = scenario.ground[cell]
+    if ground is :fuel(fuel) and not scenario.places[0].cells.has(cell) {
+      pending.push_back(
+        (dug | (1 << cell), cell, time + (60 * 3600).ceil_div(crew.dig_rates[fuel]))
+      )
+    }
+
+    for next, kind in scenario.ground {
+      is_beside = are_touching(scenario, cell, next)
+        and ((next - cell).abs() == 1 or (next - cell).abs() == scenario.grid.width)
+      if is_beside and kind is not :water {
+        pending.push_back(
+          (dug, next, time + if ground is :road and kind is :road { 30 } else { 60 })
+        )
+      }
+    }
+  }
+
+  sets
+}
+
+// How many cells burn. It's none if the place does, or if a dug cell shields no fuel and so isn't
+// part of any line.
+fn burned_with(scenario: Scenario, dug: Int) -> Int? {
+  var burned: List<Int> = [scenario.ignition], at = 0
+  while at < burned.size {
+    for cell, ground in scenario.ground {
+      if ground is :fuel(_)
+          and (dug & (1 << cell)) == 0
+          and are_touching(scenario, burned[at], cell) {
+        burned.push_unique(cell)
+      }
+    }
+
+    at += 1
+  }
+
+  var dug_cells = List<Int>(), kept = List<Int>()
+  for cell, ground in scenario.ground {
+    if (dug & (1 << cell)) != 0 {
+      dug_cells.push(cell)
+    } else if ground is :fuel(_) and not burned.has(cell) {
+      kept.push(cell)
+    }
+  }
+
+  if not dug_cells.all(cell => kept.any(other => are_touching(scenario, cell, other))) {
+    return none
+  }
+
+  if burned.has(scenario.places[0].cells[0]) { none } else { burned.size }
+}
+
+fn least_burned(scenario: Scenario) -> Int? {
+  arrivals = samples.arrivals(scenario)
+  var lines: List<Int> = [0]
+  for crew in scenario.crews {
+    sets = diggable_sets(scenario, arrivals, crew).keys()
+    lines = Set.of(lines.flat_map(line => sets.map(set => line | set))).keys()
+  }
+
+  lines.filter_map(line => burned_with(scenario, line)).min()
+}
+
+// The search needn't find the best line, so this also notices if it gets worse at that.
+test "on small maps, answers are sound and mostly as good as the model's" {
+  set_time_limit(120s)
+  var solvable = 0, solved = 0, matched = 0
+  for seed in 0..600 {
+    scenario = samples.shuffled(u64(seed), 4)
+    if scenario.grid.size() > 12 { continue }  // The model's time doubles with each cell.
+    answer = answer_for(scenario)
+    least = least_burned(scenario) else {
+      expect answer is not :found(_)
+      continue
+    }
+
+    solvable += 1
+    expect answer is not :impossible(_)
+    :found(found) = answer else continue
+    expect found.burned_count() >= least
+    solved += 1
+    if found.burned_count() == least { matched += 1 }
+  }
+
+  expect solvable > 100
+  expect solved == solvable
+  expect matched * 100 >= solvable * 95
+}
