@@ -5,15 +5,18 @@ import system
 import ./fire
 import ./report
 import ./scenario_file
+import ./search
 import ./spread { Spread }
 
 // Finds a fire line that crews could finish in time.
 data Options {
   scenario: cli.FileOrDash,  // a JSON file, or - for standard input
+  arrivals: Bool,            // also print the fire's arrival time at each cell
 }
 
 Options is cli.Cli { scenario as "SCENARIO" }
 
+const exit_no_line: u8 = 1
 const exit_bad_input: u8 = 2
 const exit_output_lost: u8 = 3
 
@@ -29,10 +32,13 @@ fn main() -> u8 {
 
   scenario = scenario_file.parse(source) catch e { return report_error(exit_bad_input, e.message) }
 
-  output = report.arrival_table(scenario, fire.arrival_times(scenario, Spread(scenario)))
+  arrivals = fire.arrival_times(scenario, Spread(scenario))
+  answer = search.solve(scenario, arrivals)
+  var output = report.describe(scenario, arrivals, answer)
+  if options.arrivals { output.add("\n{report.arrival_table(scenario, arrivals)}") }
   io.with_stdout(add => add(output)) catch e {
     return report_error(exit_output_lost, "the output is incomplete: {e}")
   }
 
-  0
+  if answer is :found(_) { 0 } else { exit_no_line }
 }

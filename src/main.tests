@@ -20,7 +20,59 @@ fn with_tool(scene: fn()) {
   scenarios.run(main, autostart: false, files: [("valley", valley)], scene)
 }
 
-test "arrival times are printed" with scenarios {
+// The fire would reach column 1 before a crew could dig it. In column 2, the crew arrives after 3
+// minutes and digs until minute 9, then walks on and digs until minute 16.
+const valley_answer = """
+  Best line found: 120 m (2 cells), finished 0:16:00 after ignition.
+  Least margin: 0:08:08, where 0:05:00 is required.
+  Area given up: 1.44 ha (4 cells).
+  Warning: the fire reaches the map's edge, and nothing beyond it is counted.
+
+    0         5
+  0 * : A . . @ #
+  1 : : A . . . .
+  2 ^ ^ ^ ^ ^ ^ ^
+
+  * ignition   : given up   A-Z line   # protected   @ crew's start
+  . fuel kept   = road   ^ rock   ~ water
+
+     Crew   From   To     Length    Start   Finish  Tightest   Dug by  Fire at   Margin
+  A  Alpha  (2,0)  (2,1)   120 m  0:03:00  0:16:00     (2,1)  0:16:00  0:24:08  0:08:08
+
+  """
+
+test "the line, the area and each stretch's margin are printed" with scenarios {
+  with_tool(() => {
+    expect run_command("valley") == CommandResult { stdout: valley_answer }
+  })
+}
+
+test "when no line qualifies the answer says so, and exits with 1" with scenarios {
+  with_tool(() => {
+    expect run_command("-", input: valley.replace(`minutes": 5`, `minutes": 60`)) == CommandResult {
+      exit_code: 1,
+      stdout: "No line qualifies, and none is possible.\n"
+        + "The fire has a path to Farm on which no crew could dig a single cell in time.\n",
+    }
+
+    expect run_command("-", input: valley.replace(`minutes": 5`, `minutes": 43`)) == CommandResult {
+      exit_code: 1,
+      stdout: "No line qualifies among those tried, though one that wasn't tried might.\n"
+        + "The closest left 1 of its 2 cells too late to dig.\n",
+    }
+  })
+}
+
+test "the answer says when the barriers are enough" with scenarios {
+  with_tool(() => {
+    expect run_command("-", input: valley.replace("ggggggg", "g=ggggg")).stdout
+      .starts_with("No digging is needed")
+    expect run_command("-", input: valley.replace("ggggggg", "gggg=gg")).stdout
+      .contains("so the line only saves ground")
+  })
+}
+
+test "arrival times are printed on request" with scenarios {
   expected = """
     Minutes until the fire arrives, if nobody digs (- is never):
     y\\x   0   1   2   3   4   5   6
@@ -30,7 +82,8 @@ test "arrival times are printed" with scenarios {
 
     """
   with_tool(() => {
-    expect run_command("valley") == CommandResult { stdout: expected }
+    expect run_command("valley --arrivals")
+      == CommandResult { stdout: "{valley_answer}\n{expected}" }
   })
 }
 

@@ -1,6 +1,114 @@
 // Puts answers into words, tables and maps.
-import unicode
+import unicode { Align }
+import ./drawing
+import ./plan { Plan }
 import ./scenario { Scenario, Seconds }
+import ./search { Answer }
+import ./stretches { Stretch }
+
+type Hectares = Decimal(4)  // The last place is a square meter.
+
+pub fn describe(scenario: Scenario, arrivals: [Seconds?], answer: Answer) -> Text {
+  match answer {
+    :found(plan) => describe_plan(scenario, arrivals, plan)
+    :impossible(place) => """
+      No line qualifies, and none is possible.
+      The fire has a path to {scenario.places[place].name} on which no crew could dig a single cell in time.
+
+      """
+    :not_found(miss) => """
+      No line qualifies among those tried, though one that wasn't tried might.
+      The closest left {miss.late_count} of its {miss.cell_count.with_noun("cell", "cells")} too late to dig.
+
+      """
+  }
+}
+
+fn describe_plan(scenario: Scenario, arrivals: [Seconds?], plan: Plan) -> Text {
+  line = stretches.of(scenario, arrivals, plan)
+  var text = summary(scenario, line)
+  text.add("Area given up: {area(scenario, plan.burned_count())}.\n")
+  if not line.is_empty()
+      and scenario.places.all(place => place.cells.all(cell => arrivals[cell] is none)) {
+    text.add(
+      "The barriers already keep the fire from every place, so the line only saves ground.\n"
+    )
+  }
+
+  if reaches_edge(scenario, plan) {
+    text.add("Warning: the fire reaches the map's edge, and nothing beyond it is counted.\n")
+  }
+
+  text.add("\n{drawing.draw(scenario, plan, line)}\n{drawing.legend}\n")
+  if not line.is_empty() { text.add("\n{stretch_table(scenario, line)}") }
+  text
+}
+
+fn summary(scenario: Scenario, line: [Stretch]) -> Text {
+  digs = line.flat_map(stretch => copy stretch.digs)
+  (some(finished), some(margin)) = (
+    digs.map(dig => dig.finished).max(),
+    digs.map(dig => dig.margin()).min(),
+  ) else return "No digging is needed: the barriers already keep the fire from every place.\n"
+
+  """
+    Best line found: {length(scenario, digs.size)} ({digs.size.with_noun("cell", "cells")}), finished {clock(finished)} after ignition.
+    Least margin: {clock(margin)}, where {clock(scenario.safety_margin)} is required.
+
+    """
+}
+
+fn reaches_edge(scenario: Scenario, plan: Plan) -> Bool {
+  for cell, burns in plan.is_burned {
+    if burns and scenario.grid.is_on_edge(cell) { return true }
+  }
+
+  false
+}
+
+fn stretch_table(scenario: Scenario, line: [Stretch]) -> Text {
+  grid = scenario.grid
+  var rows: List<List<Text>> = [
+    [
+      "", "Crew", "From", "To", "Length", "Start", "Finish", "Tightest", "Dug by", "Fire at",
+      "Margin",
+    ],
+  ]
+  for number, stretch in line {
+    tightest = stretch.tightest()
+    rows.push([
+      "{drawing.letter_of(number)}",
+      scenario.crews[stretch.crew].name,
+      grid.label(stretch.digs[0].cell),
+      grid.label(stretch.last().cell),
+      length(scenario, stretch.digs.size),
+      clock(stretch.started),
+      clock(stretch.last().finished),
+      grid.label(tightest.cell),
+      clock(tightest.finished),
+      clock(tightest.fire_arrives),
+      clock(tightest.margin()),
+    ])
+  }
+
+  unicode.format_table(rows, List.filled(4, Align.left) + List.filled(7, Align.right))
+}
+
+fn length(scenario: Scenario, cell_count: Int) -> Text {
+  "{(cell_count * scenario.cell_meters).with_commas()} m"
+}
+
+fn area(scenario: Scenario, cell_count: Int) -> Text {
+  hectares = Hectares.units(cell_count * scenario.cell_meters * scenario.cell_meters)
+  "{hectares.text().with_commas().without_trailing_zeros()} ha ({cell_count.with_noun("cell", "cells")})"
+}
+
+fn clock(time: Seconds) -> Text {
+  "{time / 3600}:{(time / 60 % 60).zero_pad(2)}:{(time % 60).zero_pad(2)}"
+}
+
+expect clock(0) == "0:00:00"
+expect clock(100 * 3600 + 61) == "100:01:01"
 
 // A table of each cell's arrival time in whole minutes, rounded down.
 pub fn arrival_table(scenario: Scenario, arrivals: [Seconds?]) -> Text {
@@ -16,5 +124,5 @@ pub fn arrival_table(scenario: Scenario, arrivals: [Seconds?]) -> Text {
   }
 
   "Minutes until the fire arrives, if nobody digs (- is never):\n"
-    + unicode.format_table(rows, List.filled(grid.width + 1, unicode.Align.right))
+    + unicode.format_table(rows, List.filled(grid.width + 1, Align.right))
 }

@@ -6,8 +6,13 @@ import ./scenario { Scenario, Slope, SpreadRate, Wind }
 
 pub data Invalid { message: Text }
 
-type Name = Text where not it.is_blank(), "can't be blank"
+type Name = Text where is_printable(it), "can't be blank, or have control characters"
 type Extent = Int where it >= 1
+
+fn is_printable(name: Str) -> Bool {
+  not name.is_blank()
+    and not name.char_list().any(letter => letter.is_unsafe_to_print() or letter < ' ')
+}
 
 data Point is Json { x: Int, y: Int }
 data FuelEntry is Json { name: Name, symbol: Text, meters_per_minute: SpreadRate }

@@ -67,6 +67,7 @@ test "each mistake is named" {
     == "there's no place to protect"
   expect complaint("0.5", each("0", "1e9")).contains("meters_per_minute")
   expect complaint("0.5", "NaN").starts_with("must be JSON, which doesn't allow NaN")
+  expect complaint("Farm", each(" ", `a\nb`, `\u001b[2J`)).contains("can't be blank")
   expect complaint("ready_minutes", "ready_minute").contains("ready_minute")
 }
 
