@@ -7,11 +7,12 @@ import ./scenario { Seconds }
 import ./travel { Field, Routes }
 
 pub data Policy {
-  spare: Seconds,        // how much more than the safety margin to leave at each cell
-  longest_stretch: Int,  // in cells. Short stretches free a crew for more urgent work.
+  spare: Seconds,                 // how much more than the safety margin to leave at each cell
+  longest_stretch: Int,           // in cells. Short stretches free a crew for more urgent work.
+  stops_when_late: Bool = false,  // saves time if it doesn't matter which cells are late
 }
 
-// The shifts dig the whole line, apart from the late cells.
+// The shifts dig the whole line, apart from the late cells, unless they stopped at the first.
 pub data Schedule { shifts: List<Shift>, late: List<Cell> }
 
 // A way along a chain, through the urgent cell at `position`. `heading` is 1 or -1.
@@ -58,6 +59,7 @@ pub fn assign(field: Field, line: [Cell], policy: Policy) -> Schedule {
     } else {
       scheduler.is_waiting[cell] = false
       late.push(cell)
+      if policy.stops_when_late { break }
     }
   }
 
@@ -92,7 +94,11 @@ fn Scheduler.offer(edit self, number: Size, course: Course, lead_in: Int) -> Off
   first = try course.cell(-lead_in)
   if not @is_waiting[first] { return none }
 
-  var time = try @routes[number].arrival(@field, crew, first)
+  // There's no use in finding a route that leaves too little time to dig as far as the urgent cell.
+  var latest = @field.deadline(try course.cell(0)) - @policy.spare
+  for offset in -lead_in..=0 { latest -= @field.dig_seconds(crew, try course.cell(offset)) }
+
+  var time = try @routes[number].arrival(@field, crew, first, latest)
   var steps = List<Step>(), previous = first, cell_count = 0
   while cell_count < min(course.chain.cells.size, @policy.longest_stretch) {
     cell = course.cell(cell_count - lead_in) else break

@@ -13,8 +13,9 @@ import ./travel { Field }
 // How often a line is pushed back from its late cells, before starting again further out.
 const rounds_per_head_start = 24
 
-// Long stretches are tried first, since they make the simpler plan.
-const stretch_limits: [Int; 3] = [Int.max_value(), 4, 1]
+// If long stretches fail, they're limited to a sixth of the line, and then to a twelfth. Shorter
+// ones can save a little more ground, but make a plan that nobody could brief.
+const stretch_divisors: [Int; 2] = [6, 12]
 
 pub type Answer =
   | found(Plan)
@@ -105,14 +106,15 @@ fn best_with_leeway(field: Field, spare_times: [Seconds?], leeway: Int) -> Outco
   best else panic("with no head start there's a cut, unless a place is lost")
 }
 
-// The first schedule that has no late cell, or else the one with the fewest.
+// Returns a schedule with no late cell if it finds one, and otherwise the one with long stretches.
 fn schedule_with_spare(field: Field, line: [Cell], spare: Seconds) -> schedule.Schedule {
-  var attempts = List<schedule.Schedule>()
-  for longest_stretch in stretch_limits {
-    attempt = schedule.assign(field, line, Policy { spare, longest_stretch })
-    if attempt.late.is_empty() { return attempt }
-    attempts.push(attempt)
+  simple = schedule.assign(field, line, Policy { spare, longest_stretch: line.size })
+  if simple.late.is_empty() { return simple }
+  for divisor in stretch_divisors {
+    policy = Policy { spare, longest_stretch: line.size.ceil_div(divisor), stops_when_late: true }
+    split_up = schedule.assign(field, line, policy)
+    if split_up.late.is_empty() { return split_up }
   }
 
-  attempts.min_by(attempt => attempt.late.size) else panic("there's a stretch limit")
+  simple
 }

@@ -47,23 +47,36 @@ pub fn Field.walk_seconds(self, crew: Crew, from: Cell, to: Cell) -> Seconds {
 }
 
 // The quickest safe walks from where a crew stands. It only explores as far as it's asked about.
-pub type Routes { search: graph.Search, set_out: Seconds, is_settled: List<Bool> }
+pub type Routes { search: graph.Search, from: Cell, set_out: Seconds, is_settled: List<Bool> }
 
 pub fn Routes.new(field: Field, from: Cell, set_out: Seconds) -> Routes {
   size = field.scenario.grid.size()
   var search = graph.Search.new(size)
   if field.is_safe(from, set_out) { search.start([graph.Step { to: from, cost: 0 }]) }
-  Routes { search, set_out, is_settled: List.filled(size, false) }
+  Routes { search, from, set_out, is_settled: List.filled(size, false) }
 }
 
-// The earliest that the crew can be in `goal`, or none if it can't get there safely. Cells only
-// ever become unsafe, so waiting never helps, and the quickest walk is also the safest.
-pub fn Routes.arrival(edit self, field: Field, crew: Crew, goal: Cell) -> Seconds? {
+// The earliest that the crew can be in `goal`, or none if it can't get there safely by `latest`.
+// Cells only ever become unsafe, so waiting never helps, and the quickest walk is also the safest.
+pub fn Routes.arrival(
+  edit self,
+  field: Field,
+  crew: Crew,
+  goal: Cell,
+  latest: Seconds,
+) -> Seconds? {
+  grid = field.scenario.grid
+  fewest_steps = (grid.x(goal) - grid.x(@from)).abs() + (grid.y(goal) - grid.y(@from)).abs()
+  if @set_out + fewest_steps * field.seconds_at(max(crew.walk_rate, crew.road_rate)) > latest {
+    return none
+  }
+
   while not @is_settled[goal] {
+    if @set_out + @search.lower_bound > latest { return none }
     (cell, elapsed) = try @search.next()
     @is_settled[cell] = true
     for side in sides {
-      to = field.scenario.grid.neighbor(cell, side) else continue
+      to = grid.neighbor(cell, side) else continue
       if @is_settled[to] or field.scenario.ground[to] is :water { continue }
       cost = field.walk_seconds(crew, cell, to)
       if field.is_safe(to, @set_out + elapsed + cost) {
@@ -72,7 +85,8 @@ pub fn Routes.arrival(edit self, field: Field, crew: Crew, goal: Cell) -> Second
     }
   }
 
-  @time_at(goal)
+  time = @time_at(goal)
+  if time <= latest { time } else { none }
 }
 
 fn Routes.time_at(self, cell: Cell) -> Seconds {
@@ -96,9 +110,9 @@ pub fn Field.best_spare_times(self) -> List<Seconds?> {
     for cell, limit in @deadlines {
       if is_protected[cell] or not @scenario.can_burn(cell) { continue }
       deadline = limit else continue
-      arrival = routes.arrival(self, crew, cell) else continue
-      spare = deadline - arrival - @dig_seconds(crew, cell)
-      if spare >= 0 { best[cell] = max(best[cell] else spare, spare) }
+      latest = deadline - @dig_seconds(crew, cell)
+      spare = latest - (routes.arrival(self, crew, cell, latest) else continue)
+      best[cell] = max(best[cell] else spare, spare)
     }
   }
 

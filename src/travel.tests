@@ -6,7 +6,7 @@ fn walk_to(rows: [Str], goal: Cell) -> List<(Cell, Seconds)>? {
   field = Field(scenario, samples.arrivals(scenario))
   crew = scenario.crews[0]
   var routes = Routes(field, crew.start, crew.ready)
-  _ = try routes.arrival(field, crew, goal)
+  _ = try routes.arrival(field, crew, goal, 3600)
   routes.steps_to(goal).map(step => (step.cell, step.ends))
 }
 
