@@ -124,3 +124,8 @@ fn Band.new(scenario: Scenario, lost: [Cell], leeway: Int) -> Band {
 
   Band { cells, zones }
 }
+
+// The fuel that's from 1 to `steps` steps away from the given cells.
+pub fn fuel_near(scenario: Scenario, cells: [Cell], steps: Int) -> List<Cell> {
+  Band(scenario, cells, steps).cells
+}

@@ -1,40 +1,20 @@
-// Looks for the accepted line that gives up the least ground.
-//
-// A cut knows nothing of how many cells a crew has to dig before it gets to the next. So each
-// proposal is scheduled, the cells that turn out late are banned, and the cut is made again.
+// Looks for the accepted line that gives up the least ground. It makes attempts at every distance
+// from the fire, and then tightens the best line that they found.
 import parallel
-import ./cuts { Cutter }
-import ./grid { Cell }
-import ./plan { Plan, Shift }
+import ./attempt { Ban, Miss, Outcome, Tactic, Workable }
+import ./containment
+import ./cuts
+import ./plan { Plan }
 import ./scenario { Scenario, Seconds }
-import ./schedule { Policy }
 import ./travel { Field }
 
-// How often a line is pushed back from its late cells, before starting again further out.
-const rounds_per_head_start = 24
-
-// If long stretches fail, they're limited to a sixth of the line, and then to a twelfth. Shorter
-// ones can save a little more ground, but make a plan that nobody could brief.
-const stretch_divisors: [Int; 2] = [6, 12]
+// Distances in cells, for cuts that stay near the fire and for taking ground back.
+const short_distances: [Int; 4] = [1, 2, 4, 8]
 
 pub type Answer =
   | found(Plan)
   | impossible(place: Size)  // the fire can get there through cells that nobody can dig in time
-  | not_found(Miss)
-
-// The proposal that came closest.
-pub data Miss { late_count: Int, cell_count: Int }
-
-type Outcome = workable(Workable) | missed(Miss)
-data Workable { burned_count: Int, line: List<Cell>, shifts: List<Shift> }
-
-// The less, the better.
-fn Outcome.rank(self) -> (Int, Int, Int) {
-  match self {
-    :workable(workable) => (0, workable.burned_count, workable.line.size)
-    :missed(miss) => (1, miss.late_count, miss.cell_count)
-  }
-}
+  | not_found(closest: Miss)
 
 pub fn solve(scenario: Scenario, arrivals: [Seconds?]) -> Answer {
   field = Field(scenario, arrivals)
@@ -44,24 +24,41 @@ pub fn solve(scenario: Scenario, arrivals: [Seconds?]) -> Answer {
     return :impossible(place)
   }
 
-  outcomes = parallel.map(leeways(scenario), leeway => best_with_leeway(field, spare_times, leeway))
-  match outcomes.min_by(outcome => outcome.rank()) else panic("there's always a leeway of 1") {
+  // Wide cuts are slow, so they go second, when a line may be known that rules most of them out.
+  var best = Outcome.no_cut
+  for leeways in [copy short_distances[..], wide_leeways(scenario)] {
+    best =
+      best_of(parallel.map(tactics(leeways), tactic => sweep(field, spare_times, tactic, best)))
+  }
+
+  match best {
+    :no_cut => panic("there's a cut unless a place is lost")
     :missed(miss) => :not_found(miss)
-    :workable(workable) => :found(
-      plan.accept(scenario, arrivals, workable.shifts) else panic("a workable line is accepted")
-    )
+    :workable(first) => {
+      shifts = tighten(field, spare_times, first).shifts
+      :found(plan.accept(scenario, arrivals, shifts) else panic("a workable line is accepted"))
+    }
   }
 }
 
-// From 1, which hugs the fire, to the whole map, which finds the shortest line wherever it lies.
-fn leeways(scenario: Scenario) -> List<Int> {
-  var all = List<Int>(), leeway = 1
+// Ties go to the first, so the answer is the same on any number of cores.
+fn best_of(outcomes: [Outcome]) -> Outcome {
+  outcomes.min_by(outcome => outcome.rank()) else panic("something was tried")
+}
+
+fn tactics(leeways: [Int]) -> List<Tactic> {
+  leeways.flat_map(leeway => Ban.all.map(ban => Tactic { leeway, ban }))
+}
+
+// The last is the whole map, which finds the easiest line wherever it lies.
+fn wide_leeways(scenario: Scenario) -> List<Int> {
+  var leeways = List<Int>(), leeway = 16
   while leeway < max(scenario.grid.width, scenario.grid.height) / 2 {
-    all.push(leeway)
-    leeway *= 2
+    leeways.push(leeway)
+    leeway *= 3
   }
 
-  all + [scenario.grid.size()]
+  leeways + [scenario.grid.size()]
 }
 
 // A head start is the time to spare that a cell needs, if dug first, to be considered at all. The
@@ -77,44 +74,46 @@ fn head_starts(spare_times: [Seconds?]) -> List<Seconds> {
   all
 }
 
-fn best_with_leeway(field: Field, spare_times: [Seconds?], leeway: Int) -> Outcome {
-  cutter = Cutter(field.scenario)
-  var best: Outcome? = none
+// Makes an attempt with each head start, until that alone loses more ground than the best line.
+fn sweep(field: Field, spare_times: [Seconds?], tactic: Tactic, take best: Outcome) -> Outcome {
+  var previous = List<Bool>()
   for head_start in head_starts(spare_times) {
-    var is_diggable = spare_times.map(spare => spare is some(time) and time >= head_start)
-    for _ in 0..rounds_per_head_start {
-      proposal = cutter.propose(is_diggable, leeway) else break
-      if best is some(:workable(other)) and proposal.burned_count > other.burned_count { break }
+    is_diggable = spare_times.map(spare => spare is some(time) and time >= head_start)
+    if is_diggable == previous { continue }
+    lost_count = cuts.lost_ground(field.scenario, is_diggable).count(is_lost => is_lost)
+    if best.burns_less_than(lost_count) { break }
 
-      tried = schedule_with_spare(field, proposal.line, 0)
-      outcome: Outcome = if tried.late.is_empty() {
-        :workable(Workable {
-          burned_count: proposal.burned_count,
-          line: proposal.line,
-          shifts: tried.shifts,
-        })
-      } else {
-        :missed(Miss { late_count: tried.late.size, cell_count: proposal.line.size })
-      }
-
-      if best.map(other => outcome.rank() < other.rank()) else true { best = outcome }
-      if tried.late.is_empty() { break }
-      for cell in tried.late { is_diggable[cell] = false }
-    }
+    attempt.improve(edit best, field, is_diggable, tactic)
+    previous = is_diggable
   }
 
-  best else panic("with no head start there's a cut, unless a place is lost")
+  best
 }
 
-// Returns a schedule with no late cell if it finds one, and otherwise the one with long stretches.
-fn schedule_with_spare(field: Field, line: [Cell], spare: Seconds) -> schedule.Schedule {
-  simple = schedule.assign(field, line, Policy { spare, longest_stretch: line.size })
-  if simple.late.is_empty() { return simple }
-  for divisor in stretch_divisors {
-    policy = Policy { spare, longest_stretch: line.size.ceil_div(divisor), stops_when_late: true }
-    split_up = schedule.assign(field, line, policy)
-    if split_up.late.is_empty() { return split_up }
-  }
+// Takes ground back from behind a line and tries again, for as long as that finds a better one.
+fn tighten(field: Field, spare_times: [Seconds?], take best: Workable) -> Workable {
+  loop {
+    starts = short_distances.map(depth => diggable_within(field.scenario, spare_times, best, depth))
+    outcomes = parallel.map(tactics(short_distances), tactic => {
+      var outcome = Outcome.workable(best)
+      for is_diggable in starts { attempt.improve(edit outcome, field, is_diggable, tactic) }
+      outcome
+    })
 
-  simple
+    :workable(next) = best_of(outcomes) else panic("an outcome is only replaced by a better one")
+    if next == best { return best }
+    best = next
+  }
+}
+
+// Flags the diggable cells that the line keeps, or that are up to `depth` steps behind it.
+fn diggable_within(
+  scenario: Scenario,
+  spare_times: [Seconds?],
+  workable: Workable,
+  depth: Int,
+) -> List<Bool> {
+  var is_lost = containment.burned_behind(scenario, workable.line) else panic("a cut holds")
+  for cell in cuts.fuel_near(scenario, workable.line, depth) { is_lost[cell] = false }
+  List.filled_by(is_lost.size, cell => spare_times[cell] is not none and not is_lost[cell])
 }

@@ -1,3 +1,4 @@
+import ./grid { Cell }
 import ./scenario { Crew }
 import ./samples
 
@@ -31,6 +32,13 @@ test "when each cell could be dug but not all of them, none is found" {
   var scenario = samples.drawn(["..P", "*CP", "..P"])
   scenario.safety_margin = 450
   expect answer_for(scenario) is :not_found(Miss { late_count: 1, .. })
+}
+
+test "tightening pulls a loose line in, over several passes" {
+  scenario = samples.drawn(["*ttttttttttttttttttCP"])
+  field = Field(scenario, samples.arrivals(scenario))
+  loose = Workable { burned_count: 19, line: [19], shifts: [] }
+  expect tighten(field, field.best_spare_times(), loose).line == [1]
 }
 
 // ## An exhaustive model
