@@ -66,6 +66,31 @@ pub fn assign(field: Field, line: [Cell], policy: Policy) -> Schedule {
   Schedule { shifts: take scheduler.shifts, late }
 }
 
+// Shares out again what these shifts dig, so that the tightest cell has more time to spare. This
+// brings in crews that were idle. It returns the same shifts if it can't do better.
+pub fn with_most_spare(field: Field, take shifts: List<Shift>) -> List<Shift> {
+  line = plan.line_of(shifts)
+  var reached = least_spare(field, shifts) else return shifts
+  var too_much = line.map(cell => field.deadline(cell)).min() else panic("a cell is dug")
+  while too_much - reached > 1 {
+    spare = (reached + too_much) / 2
+    tried = assign(field, line, Policy { spare, longest_stretch: line.size, stops_when_late: true })
+    if tried.late.is_empty() {
+      reached = spare
+      shifts = tried.shifts
+    } else {
+      too_much = spare
+    }
+  }
+
+  shifts
+}
+
+fn least_spare(field: Field, shifts: [Shift]) -> Seconds? {
+  digs = shifts.flat_map(shift => shift.filter(step => step.action == :dig))
+  digs.map(step => field.deadline(step.cell) - step.ends).min()
+}
+
 // The longest stretch through a cell that any crew can dig, and of those, the first to be done.
 fn Scheduler.best_offer(edit self, chain: Chain, position: Int) -> Offer? {
   var best: Offer? = none

@@ -28,6 +28,19 @@ test "two crews finish what one can't" {
   expect schedule_for(samples.drawn(["*.CP", "C.t^"]), [1, 4, 5], relaxed).late == []
 }
 
+test "an idle crew is brought in to widen the margin" {
+  var scenario = samples.drawn(["*t.CP", "tt.C^"])
+  for edit crew in scenario.crews { crew.dig_rates[0] = 180 }  // 20 minutes a cell
+  field = Field(scenario, samples.arrivals(scenario))
+  first = assign(field, [2, 7], relaxed).shifts
+  expect first.count(shift => shift.is_empty()) == 1
+
+  wider = with_most_spare(field, first)
+  expect plan.line_of(wider) == [2, 7]
+  expect wider.all(shift => not shift.is_empty())
+  expect least_spare(field, wider) == 4200 - 300 - 60 - 1200
+}
+
 test "every cell is dug or late, and the shifts are accepted if what they dig holds" (
   seed: u64,
   spare: u8,

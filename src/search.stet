@@ -6,6 +6,7 @@ import ./containment
 import ./cuts
 import ./plan { Plan }
 import ./scenario { Scenario, Seconds }
+import ./schedule
 import ./travel { Field }
 
 // Distances in cells, for cuts that stay near the fire and for taking ground back.
@@ -35,7 +36,7 @@ pub fn solve(scenario: Scenario, arrivals: [Seconds?]) -> Answer {
     :no_cut => panic("there's a cut unless a place is lost")
     :missed(miss) => :not_found(miss)
     :workable(first) => {
-      shifts = tighten(field, spare_times, first).shifts
+      shifts = schedule.with_most_spare(field, tighten(field, spare_times, first).shifts)
       :found(plan.accept(scenario, arrivals, shifts) else panic("a workable line is accepted"))
     }
   }
