@@ -11,6 +11,7 @@ import ./spread { Spread }
 // Finds a fire line that crews could finish in time.
 data Options {
   scenario: cli.FileOrDash,  // a JSON file, or - for standard input
+  steps: Bool,               // also print every step that each crew takes
   arrivals: Bool,            // also print the fire's arrival time at each cell
 }
 
@@ -35,6 +36,10 @@ fn main() -> u8 {
   arrivals = fire.arrival_times(scenario, Spread(scenario))
   answer = search.solve(scenario, arrivals)
   var output = report.describe(scenario, arrivals, answer)
+  if options.steps and answer is :found(plan) {
+    output.add("\n{report.step_table(scenario, arrivals, plan)}")
+  }
+
   if options.arrivals { output.add("\n{report.arrival_table(scenario, arrivals)}") }
   io.with_stdout(add => add(output)) catch e {
     return report_error(exit_output_lost, "the output is incomplete: {e}")

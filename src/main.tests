@@ -95,3 +95,19 @@ test "input that can't be used exits with 2" with scenarios {
       == CommandResult { exit_code: 2, stderr: "fireline: \"cell_meters\": is needed\n" }
   })
 }
+
+test "each step is printed on request" with scenarios {
+  expected = """
+    Crew   Step  Cell   Done by  Fire at   Margin
+    Alpha  walk  (4,0)  0:01:00  0:40:00  0:39:00
+    Alpha  walk  (3,0)  0:02:00  0:30:00  0:28:00
+    Alpha  walk  (2,0)  0:03:00  0:20:00  0:17:00
+    Alpha  dig   (2,0)  0:09:00  0:20:00  0:11:00
+    Alpha  walk  (2,1)  0:10:00  0:24:08  0:14:08
+    Alpha  dig   (2,1)  0:16:00  0:24:08  0:08:08
+
+    """
+  with_tool(() => {
+    expect run_command("valley --steps") == CommandResult { stdout: "{valley_answer}\n{expected}" }
+  })
+}

@@ -110,6 +110,25 @@ fn clock(time: Seconds) -> Text {
 expect clock(0) == "0:00:00"
 expect clock(100 * 3600 + 61) == "100:01:01"
 
+// A table of every step that each crew takes, so that a reader can check the plan by hand.
+pub fn step_table(scenario: Scenario, arrivals: [Seconds?], plan: Plan) -> Text {
+  var rows: List<List<Text>> = [["Crew", "Step", "Cell", "Done by", "Fire at", "Margin"]]
+  for crew, shift in plan.shifts {
+    for step in shift {
+      var row: List<Text> = [
+        scenario.crews[crew].name,
+        step.action.name,
+        scenario.grid.label(step.cell),
+        clock(step.ends),
+      ]
+      if arrivals[step.cell] is some(time) { row += [clock(time), clock(time - step.ends)] }
+      rows.push(row)
+    }
+  }
+
+  unicode.format_table(rows, List.filled(3, Align.left) + List.filled(3, Align.right))
+}
+
 // A table of each cell's arrival time in whole minutes, rounded down.
 pub fn arrival_table(scenario: Scenario, arrivals: [Seconds?]) -> Text {
   grid = scenario.grid
