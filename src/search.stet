@@ -77,15 +77,16 @@ fn head_starts(spare_times: [Seconds?]) -> List<Seconds> {
 
 // Makes an attempt with each head start, until that alone loses more ground than the best line.
 fn sweep(field: Field, spare_times: [Seconds?], tactic: Tactic, take best: Outcome) -> Outcome {
-  var previous = List<Bool>()
+  var previous_lost = 0
   for head_start in head_starts(spare_times) {
     is_diggable = spare_times.map(spare => spare is some(time) and time >= head_start)
-    if is_diggable == previous { continue }
     lost_count = cuts.lost_ground(field.scenario, is_diggable).count(is_lost => is_lost)
     if best.burns_less_than(lost_count) { break }
 
+    // An attempt that starts from nearly the same ground would repeat the last one.
+    if lost_count <= previous_lost + previous_lost / 8 { continue }
+    previous_lost = lost_count
     attempt.improve(edit best, field, is_diggable, tactic)
-    previous = is_diggable
   }
 
   best
