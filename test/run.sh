@@ -18,6 +18,16 @@ expect_text() {
   grep -qF -- "$2" "$1" || { echo "expected '$2' in $1, but got: $(cat "$1")"; exit 1; }
 }
 
+example="$(dirname "$0")/../examples/pine-ranch.json"
+expect_exit 0 "$PROGRAM" "$example"
+expect_text out 'Best line found'
+
+# With one crew half a day away and the other hours late, the same fire can't be stopped.
+sed 's/"ready_minutes": 20/"ready_minutes": 720/; s/"ready_minutes": 45/"ready_minutes": 400/' \
+  "$example" > late.json
+expect_exit 1 "$PROGRAM" late.json
+expect_text out 'No line qualifies'
+
 expect_exit 2 "$PROGRAM" missing
 expect_text err 'no such file or folder'
 
