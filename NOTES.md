@@ -20,3 +20,22 @@
 5. The fire never gets anywhere sooner than its arrival time says.
 6. The area given up is all that the fire can still reach, and nothing else.
 7. When no line qualifies I'm told so, and I'm only told that it's impossible when it is.
+
+## Other rules that a user would notice
+- The area given up counts burned cells, and not dug ones.
+- If the barriers already protect every place, a line is still dug where it saves ground, and the
+  answer says so.
+- Once the line is chosen, it's shared out again to widen its least margin.
+- A protected cell is never dug, though crews may walk through it.
+- A road or a rock is unsafe for a crew from when the fire reaches any cell beside it.
+- A crew does nothing if its starting cell is within the safety margin by the time that it's ready.
+- The road pace applies from one road cell to the next. Slope doesn't slow a crew, crews don't tire,
+  and their way out after the last cell isn't planned.
+- The fire's time over half a cell is rounded down to a second, and a crew's time for a step up.
+- A scenario is refused if it has an unknown field, nothing to protect, an ignition or a whole place
+  that isn't on fuel, a crew in water, or two crews or fuels with one name.
+- Numbers have to be in range: cells 1 to 1,000 m, spread 0.01 to 1,000 m a minute, wind up to
+  300 km/h, slopes up to 1,000%, crews' rates 1 to 1,000,000 m an hour, and times up to 1,000,000
+  minutes. Only spread and wind may have fractions. The map's size has no limit of its own.
+- After Z, the stretches' letters start again at A.
+- The same scenario always gets the same answer.
