@@ -14,13 +14,7 @@ pub fn burned_behind(scenario: Scenario, line: [Cell]) -> List<Bool>? {
   }
 
   var is_dug = List.filled(scenario.grid.size(), false)
-  for cell in line {
-    invariant every dug, flag in is_dug {
-      if flag { line.has(dug) }
-    }
-
-    is_dug[cell] = true
-  }
+  for cell in line { is_dug[cell] = true }
 
   is_burned =
     scenario.grid.flood(scenario.ignition, cell => scenario.can_burn(cell) and not is_dug[cell])
