@@ -5,7 +5,7 @@
   alone, so by default the fire may reach the map's edge, and the answer warns when it does.
   `"protect_edge": true` asks for a closed line.
 - **What makes a line the best?** Taken to be the least area given up, and then the fewest cells
-  to dig.
+  to dig, among lines in which every dug cell shields some fuel.
 - **Does "no line qualifies" mean that none exists?** The search doesn't try every line. The answer
   says whether a line is impossible, or whether none was found.
 - **Is a cell "scheduled" when digging starts or when it ends?** When it ends, which is the safer
@@ -23,8 +23,8 @@
 
 ## Other rules that a user would notice
 - The area given up counts burned cells, and not dug ones.
-- If the barriers already protect every place, a line is still dug where it saves ground, and the
-  answer says so.
+- If the barriers already protect every place, a line is still dug where it shields other fuel, and
+  the answer says so.
 - Once the line is chosen, it's shared out again to widen its least margin.
 - A protected cell is never dug, though crews may walk through it.
 - A road or a rock is unsafe for a crew from when the fire reaches any cell beside it.

@@ -71,6 +71,11 @@ times assume that nobody digs, since a line can only delay the fire.
 **Crews** walk north, south, east or west, over anything but water, and dig the cell that they're in.
 The safety margin applies to every cell that they walk into, as well as those they dig.
 
+**A line** only has cells that shield some fuel: each touches a cell of fuel that's neither burned nor
+dug. Of such lines, the best gives up the least area, and then has the fewest cells. So a crew with
+time to spare doesn't dig a cell just to keep that cell from burning. On the map `gg`, `gg`, `g^`, with
+the fire at (0,0) and a place at (0,2), the line is the middle row, and (1,0) is given up.
+
 ## What's proved, checked and tested
 Every line goes through one check before it's printed, and the program stops if it fails. It's proved
 that a line which passes that check has these properties:

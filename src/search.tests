@@ -24,6 +24,32 @@ test "where barriers hold the fire already, a line is dug only if it saves groun
   expect line_in(["*..=CP"]) == [1]
 }
 
+test "a cell that would shield no fuel isn't dug, even with time to spare" {
+  scenario = samples.drawn(["*t", "Ct", "P^"])
+  :found(found) = answer_for(scenario) else panic("no line was found")
+  expect plan.line_of(found.shifts).sorted() == [2, 3]
+  expect found.burned_count() == 2
+
+  last = found.shifts[0].last() else panic("the crew digs")
+  longer = found.shifts[0] + [
+    plan.Step { action: :walk, cell: 1, ends: last.ends + 60 },
+    plan.Step { action: :dig, cell: 1, ends: last.ends + 420 },
+  ]
+  expect plan.accept(scenario, samples.arrivals(scenario), [longer])?.burned_count() == 1
+}
+
+test "every dug cell shields some fuel" (seed: u64) {
+  scenario = samples.shuffled(seed, 10)
+  :found(found) = answer_for(scenario) else return
+  line = plan.line_of(found.shifts)
+  var kept = List<Cell>()
+  for cell, ground in scenario.ground {
+    if ground is :fuel(_) and not found.is_burned[cell] and not line.has(cell) { kept.push(cell) }
+  }
+
+  expect line.all(cell => kept.any(other => are_touching(scenario, cell, other)))
+}
+
 test "a line is impossible if nobody can get ahead of the fire" {
   expect answer_for(samples.drawn(each(["P~*.P..C"], ["P~*.P"]))) is :impossible(1)
 }
