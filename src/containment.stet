@@ -36,14 +36,19 @@ fn has_no_leak(scenario: Scenario, is_dug: [Bool], is_burned: [Bool]) -> Bool {
 
   if not is_burned[scenario.ignition] { return false }
   for cell, burns in is_burned {
-    if not burns { continue }
-    for direction in Direction.all {
-      next = scenario.grid.neighbor(cell, direction) else continue
-      if scenario.can_burn(next) and not is_dug[next] and not is_burned[next] { return false }
-    }
+    if burns and leaks_from(scenario, is_dug, is_burned, cell) { return false }
   }
 
   true
+}
+
+fn leaks_from(scenario: Scenario, is_dug: [Bool], is_burned: [Bool], cell: Cell) -> Bool {
+  claim result or is_sealed_at(scenario, is_dug, is_burned, cell)
+
+  Direction.all.any(direction => {
+    next = scenario.grid.neighbor(cell, direction) else return false
+    scenario.can_burn(next) and not is_dug[next] and not is_burned[next]
+  })
 }
 
 // ## Paths, for the proof
@@ -64,12 +69,14 @@ pub spec fn is_given_up(scenario: Scenario, is_burned: [Bool], cell: Int) -> Boo
 
 spec fn is_sealed(scenario: Scenario, is_dug: [Bool], is_burned: [Bool]) -> Bool {
   is_burned.get(scenario.ignition) == true and every cell, burns in is_burned {
-    every direction: Direction {
-      if burns
-          and scenario.grid.neighbor(cell, direction) is some(next)
-          and scenario.has_fuel_at(next) {
-        is_dug.get(next) == true or is_burned.get(next) == true
-      }
+    if burns { is_sealed_at(scenario, is_dug, is_burned, cell) }
+  }
+}
+
+spec fn is_sealed_at(scenario: Scenario, is_dug: [Bool], is_burned: [Bool], cell: Int) -> Bool {
+  every direction: Direction, next: Cell {
+    if scenario.grid.leads(cell, direction, next) and scenario.has_fuel_at(next) {
+      is_dug.get(next) == true or is_burned.get(next) == true
     }
   }
 }
@@ -92,6 +99,5 @@ proof fn stays_inside(
 
   if at > 0 {
     stays_inside(scenario, line, is_dug, is_burned, path, at - 1)
-    grid.touching_cells_are_neighbors(scenario.grid, path[at - 1], path[at])
   }
 }

@@ -67,7 +67,7 @@ pub spec fn is_route(scenario: Scenario, route: [Hop]) -> Bool {
   before = route[..route.size - 1]
   is_route(scenario, before)
     and hop.from == end_of(scenario, before)
-    and scenario.grid.neighbor(hop.from, hop.direction) == hop.to
+    and scenario.grid.leads(hop.from, hop.direction, hop.to)
     and scenario.has_fuel_at(hop.to)
 }
 
@@ -96,9 +96,9 @@ pub spec fn is_foreseen(
 
 spec fn is_settled(scenario: Scenario, spread: Spread, arrivals: [Seconds?]) -> Bool {
   arrives_by(arrivals, scenario.ignition, 0) and every from, arrival in arrivals {
-    every direction: Direction {
+    every direction: Direction, to: Cell {
       if arrival is some(start)
-          and scenario.grid.neighbor(from, direction) is some(to)
+          and scenario.grid.leads(from, direction, to)
           and scenario.has_fuel_at(to) {
         arrives_by(arrivals, to, start + spread.exact_seconds(from, to, direction))
       }

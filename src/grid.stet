@@ -30,6 +30,11 @@ pub fn Grid.cell_at(self, x: Int, y: Int) -> Cell? {
 }
 
 pub fn Grid.neighbor(self, cell: Cell, direction: Direction) -> Cell? {
+  claim if result is some(next) and @has(cell) { @leads(cell, direction, next) }
+  claim every next: Cell {
+    if @leads(cell, direction, next) { result == next }
+  }
+
   @cell_at(@x(cell) + direction.dx, @y(cell) + direction.dy)
 }
 
@@ -55,16 +60,38 @@ pub fn Grid.flood(self, start: Cell, is_open: fn(Cell) -> Bool) -> List<Bool> {
   is_reached
 }
 
+// ## Geometry, for the proofs
+pub spec fn Grid.has(self, cell: Int) -> Bool { 0 <= cell < @width * @height }
+
+// Whether `to` is the next cell from `from` in that direction.
+pub spec fn Grid.leads(self, from: Int, direction: Direction, to: Int) -> Bool {
+  opaque
+
+  claim if result { @has(from) and @has(to) }
+
+  @has(from)
+    and @has(to)
+    and to % @width - from % @width == direction.dx
+    and to / @width - from / @width == direction.dy
+}
+
 // Whether two cells are at most a column and a row apart. The proofs define a path by this, so that
 // they don't depend on the table of directions being complete.
 pub spec fn Grid.touches(self, a: Int, b: Int) -> Bool {
-  0 <= a < @width * @height
-    and 0 <= b < @width * @height
-    and -1 <= b % @width - a % @width <= 1
-    and -1 <= b / @width - a / @width <= 1
+  opaque
+
+  claim if result { @has(a) and @has(b) }
+  claim result == (a == b and @has(a) or Direction.all.any(direction => @leads(a, direction, b)))
+
+  @has(a) and @has(b) and -1 <= b % @width - a % @width <= 1 and -1 <= b / @width - a / @width <= 1
 }
 
-pub proof fn touching_cells_are_neighbors(grid: Grid, a: Cell, b: Cell) {
-  require grid.touches(a, b)
-  claim a == b or Direction.all.any(direction => grid.neighbor(a, direction) == b)
+// Whether two cells are one column or one row apart, and not both.
+pub spec fn Grid.shares_side(self, a: Int, b: Int) -> Bool {
+  opaque
+
+  claim if result { @has(a) and @has(b) }
+  claim result == sides.any(side => @leads(a, side, b))
+
+  @has(a) and @has(b) and (b % @width - a % @width).abs() + (b / @width - a / @width).abs() == 1
 }
