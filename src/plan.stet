@@ -1,6 +1,7 @@
 // Decides whether a line is accepted. The search may propose anything, and only `accept` makes a
 // Plan. It shares none of the scheduler's arithmetic, so that a slip there can't pass here.
 import ./containment
+import ./crew_rules
 import ./grid { Cell, Direction, sides }
 import ./scenario { Crew, MetersPerHour, Scenario, Seconds }
 
@@ -66,6 +67,10 @@ pub fn accept(scenario: Scenario, arrivals: [Seconds?], shifts: [Shift]) -> Plan
     }
   }
 
+  // Crews keep to their rates, step from side to side, stay out of water, and keep off any road or
+  // rock that the fire is about to be beside.
+  claim if result is not none { crew_rules.are_workable(scenario, arrivals, shifts) }
+
   if shifts.size != scenario.crews.size { return none }
   for number, shift in shifts {
     if not can_work(scenario, arrivals, scenario.crews[number], shift) { return none }
@@ -78,6 +83,7 @@ pub fn accept(scenario: Scenario, arrivals: [Seconds?], shifts: [Shift]) -> Plan
 }
 
 fn can_work(scenario: Scenario, arrivals: [Seconds?], crew: Crew, shift: [Step]) -> Bool {
+  claim result == crew_rules.is_workable(scenario, arrivals, crew, shift)
   claim if result {
     every at, step in shift {
       step.ends > if at == 0 { crew.ready } else { shift[at - 1].ends }
@@ -91,12 +97,19 @@ fn can_work(scenario: Scenario, arrivals: [Seconds?], crew: Crew, shift: [Step])
   if not shift.is_empty() and not is_clear(scenario, arrivals, start) { return false }
   for at, step in shift {
     previous = if at == 0 { start } else { shift[at - 1] }
-    rate = rate_of(scenario, crew, previous.cell, step) else return false
-    if (step.ends - previous.ends) * rate < scenario.cell_meters * 3600 { return false }
+    if not can_take(scenario, crew, previous, step) { return false }
     if not is_clear(scenario, arrivals, step) { return false }
   }
 
   true
+}
+
+fn can_take(scenario: Scenario, crew: Crew, previous: Step, step: Step) -> Bool {
+  require previous.cell < scenario.grid.size()
+  claim result == crew_rules.can_follow(scenario, crew, previous, step)
+
+  rate = rate_of(scenario, crew, previous.cell, step) else return false
+  (step.ends - previous.ends) * rate >= scenario.cell_meters * 3600
 }
 
 // The crew's meters an hour for a step, or none if it can't take that step from where it is.
@@ -120,6 +133,9 @@ fn rate_of(scenario: Scenario, crew: Crew, from: Cell, step: Step) -> MetersPerH
 // Whether the step ends at least the safety margin ahead of the fire. A road or a rock never burns,
 // but is no place to be once the fire is beside it.
 fn is_clear(scenario: Scenario, arrivals: [Seconds?], step: Step) -> Bool {
+  require step.cell < scenario.grid.size()
+  claim result == crew_rules.is_safe(scenario, arrivals, step.cell, step.ends)
+
   latest = step.ends + scenario.safety_margin
   if comes_before(arrivals[step.cell], latest) { return false }
   scenario.can_burn(step.cell) or Direction.all.all(direction => {

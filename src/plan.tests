@@ -45,6 +45,13 @@ test "a crew can't use a road that the fire is beside" {
   expect is_accepted(scenario, [[walk(10, 60), walk(6, 120), walk(2, 180), dig(2, 300)]])
 }
 
+test "a road or a rock is safe until the margin before the fire touches its corner" {
+  scenario = samples.drawn(["*.^^", each("^^=C", "^^^C"), "^^^P"])
+  arrivals = samples.arrivals(scenario)
+  expect is_clear(scenario, arrivals, walk(6, 300))
+  expect not is_clear(scenario, arrivals, walk(6, 301))
+}
+
 test "a crew that the fire has caught up with can't start" {
   var scenario = samples.drawn(["*CtP"])
   scenario.crews[0].ready = 300

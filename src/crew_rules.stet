@@ -1,0 +1,73 @@
+// What a crew can safely do, as NOTES.md's rules 2 to 4 give it. These definitions are for claims,
+// and share nothing with the code that checks a shift or with the code that plans one.
+import ./grid { Cell }
+import ./plan { Shift, Step }
+import ./scenario { Crew, Scenario, Seconds }
+
+// There's a shift for each crew, which that crew can work safely.
+pub spec fn are_workable(scenario: Scenario, arrivals: [Seconds?], shifts: [Shift]) -> Bool {
+  shifts.size == scenario.crews.size and every number, shift in shifts {
+    is_workable(scenario, arrivals, scenario.crews[number], shift)
+  }
+}
+
+pub spec fn is_workable(
+  scenario: Scenario,
+  arrivals: [Seconds?],
+  crew: Crew,
+  shift: [Step],
+) -> Bool {
+  (shift.size == 0 or is_safe(scenario, arrivals, crew.start, crew.ready))
+    and every at, step in shift {
+      can_follow(scenario, crew, step_before(crew, shift, at), step)
+        and is_safe(scenario, arrivals, step.cell, step.ends)
+    }
+}
+
+// Before its first step, a crew is at its start from when it's ready.
+pub spec fn step_before(crew: Crew, shift: [Step], at: Int) -> Step {
+  shift.get(at - 1) else Step { action: :walk, cell: crew.start, ends: crew.ready }
+}
+
+// A crew digs the fuel that it's in, or walks to a cell that shares a side with that one and isn't
+// water. It does neither faster than its rate.
+pub spec fn can_follow(scenario: Scenario, crew: Crew, previous: Step, step: Step) -> Bool {
+  seconds = step.ends - previous.ends
+  match step.action {
+    :dig => {
+      step.cell == previous.cell
+        and scenario.ground.get(step.cell) is some(:fuel(fuel))
+        and crew.dig_rates.get(fuel) is some(rate)
+        and covers_a_cell(scenario, rate, seconds)
+    }
+    :walk => {
+      is_on_road = scenario.ground.get(previous.cell) is some(:road)
+        and scenario.ground.get(step.cell) is some(:road)
+      scenario.grid.shares_side(previous.cell, step.cell)
+        and scenario.ground.get(step.cell) is some(:fuel(_) | :road | :rock)
+        and covers_a_cell(
+          scenario,
+          if is_on_road { crew.road_rate } else { crew.walk_rate },
+          seconds,
+        )
+    }
+  }
+}
+
+pub spec fn covers_a_cell(scenario: Scenario, meters_per_hour: Int, seconds: Int) -> Bool {
+  seconds * meters_per_hour >= scenario.cell_meters * 3600
+}
+
+// At that time, the fire is at least the safety margin from everywhere that threatens the cell.
+pub spec fn is_safe(scenario: Scenario, arrivals: [Seconds?], cell: Int, time: Int) -> Bool {
+  every burning: Cell {
+    if threatens(scenario, burning, cell) and arrivals.get(burning) is some(some(arrival)) {
+      time <= arrival - scenario.safety_margin
+    }
+  }
+}
+
+// Fire threatens the cell that it's in, and any road or rock that it touches.
+pub spec fn threatens(scenario: Scenario, burning: Int, cell: Int) -> Bool {
+  burning == cell or (not scenario.has_fuel_at(cell) and scenario.grid.touches(cell, burning))
+}
