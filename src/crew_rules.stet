@@ -71,3 +71,11 @@ pub spec fn is_safe(scenario: Scenario, arrivals: [Seconds?], cell: Int, time: I
 pub spec fn threatens(scenario: Scenario, burning: Int, cell: Int) -> Bool {
   burning == cell or (not scenario.has_fuel_at(cell) and scenario.grid.touches(cell, burning))
 }
+
+pub spec fn digs(shifts: [Shift], cell: Int) -> Bool {
+  shifts.any(shift => shift.any(step => step.action == :dig and step.cell == cell))
+}
+
+pub spec fn digs_a_place(scenario: Scenario, shifts: [Shift]) -> Bool {
+  shifts.any(shift => shift.any(step => step.action == :dig and scenario.protects(step.cell)))
+}

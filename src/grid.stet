@@ -46,11 +46,30 @@ pub fn Grid.label(self, cell: Cell) -> Text { "({@x(cell)},{@y(cell)})" }
 
 // Flags `start`, and each cell that can be reached from it through open cells, corners included.
 pub fn Grid.flood(self, start: Cell, is_open: fn(Cell) -> Bool) -> List<Bool> {
+  claim result.size == @width * @height
+  claim @reaches_all(start, is_open, result)
+
   var is_reached = List.filled(@size(), false), pending: List<Cell> = [start]
   is_reached[start] = true
+  prove @is_open_path(start, is_open, Path { cells: [start] })
   while pending.pop() is some(cell) {
+    invariant @reaches_all(start, is_open, is_reached)
+    invariant every waiting in pending { is_reached.get(waiting) == true }
+
     for direction in Direction.all {
+      invariant @reaches_all(start, is_open, is_reached)
+      invariant every waiting in pending { is_reached.get(waiting) == true }
+      invariant is_reached.get(cell) == true
+
       if @neighbor(cell, direction) is some(next) and not is_reached[next] and is_open(next) {
+        prove every path: Path {
+          if @is_open_path(start, is_open, path) and path.end() == cell {
+            @reaches(start, is_open, next)
+          }
+        } by {
+          prove @is_open_path(start, is_open, Path { cells: path.cells + [next] })
+        }
+
         is_reached[next] = true
         pending.push(next)
       }
@@ -94,4 +113,26 @@ pub spec fn Grid.shares_side(self, a: Int, b: Int) -> Bool {
   claim result == sides.any(side => @leads(a, side, b))
 
   @has(a) and @has(b) and (b % @width - a % @width).abs() + (b / @width - a / @width).abs() == 1
+}
+
+// A chain of cells, of any length.
+pub spec data Path { cells: List<Int> }
+
+pub spec fn Path.end(self) -> Int { @cells.last() else -1 }
+
+// Each cell after `start` is open, and touches the one before it.
+pub spec fn Grid.is_open_path(self, start: Int, is_open: fn(Cell) -> Bool, path: Path) -> Bool {
+  path.cells.size > 0 and path.cells[0] == start and every i in 1..path.cells.size {
+    @touches(path.cells[i - 1], path.cells[i]) and is_open(path.cells[i])
+  }
+}
+
+pub spec fn Grid.reaches(self, start: Int, is_open: fn(Cell) -> Bool, cell: Int) -> Bool {
+  any path: Path { @is_open_path(start, is_open, path) and path.end() == cell }
+}
+
+pub spec fn Grid.reaches_all(self, start: Int, is_open: fn(Cell) -> Bool, flags: [Bool]) -> Bool {
+  every cell, flag in flags {
+    if flag { @reaches(start, is_open, cell) }
+  }
 }

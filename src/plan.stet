@@ -20,8 +20,11 @@ pub fn Plan.burned_count(self) -> Int { @is_burned.count(burns => burns) }
 
 // The cells that are dug.
 pub fn line_of(shifts: [Shift]) -> List<Cell> {
-  claim every cell in result {
-    shifts.any(shift => shift.any(step => step.action == :dig and step.cell == cell))
+  claim every cell in result { crew_rules.digs(shifts, cell) }
+  claim every shift in shifts {
+    every step in shift {
+      if step.action == :dig { result.has(step.cell) }
+    }
   }
 
   var line = List<Cell>()
@@ -38,13 +41,14 @@ pub fn line_of(shifts: [Shift]) -> List<Cell> {
 pub fn accept(scenario: Scenario, arrivals: [Seconds?], shifts: [Shift]) -> Plan? {
   claim if result is some(plan) { plan.shifts == shifts }
 
-  // No path leads from the fire to a protected place.
+  // No path leads from the fire to a protected place, and no such place is dug.
+  claim if result is not none {
+    containment.holds(scenario, line_of(shifts)) and not crew_rules.digs_a_place(scenario, shifts)
+  }
+
+  // The area given up is all that the fire can still reach, and nothing else.
   claim if result is some(plan) {
-    every path: [Int] {
-      if containment.is_fire_path(scenario, line_of(shifts), path) {
-        containment.is_given_up(scenario, plan.is_burned, path[path.size - 1])
-      }
-    }
+    containment.is_burned_area(scenario, line_of(shifts), plan.is_burned)
   }
 
   // No cell is dug, or walked into, later than the fire's arrival minus the safety margin.

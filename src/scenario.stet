@@ -45,12 +45,15 @@ pub data Scenario {
   places: List<Place>,
   crews: List<Crew>,
   safety_margin: Seconds,
-}
+} where ground.size == grid.width * grid.height
 
 pub fn Scenario.can_burn(self, cell: Cell) -> Bool { @ground[cell] is :fuel(_) }
 
 // Returns a flag for each cell, which is set if the cell is part of a place.
 pub fn Scenario.protected_cells(self) -> List<Bool> {
+  claim result.size == @grid.width * @grid.height
+  claim every cell, flag in result { flag == @protects(cell) }
+
   var is_protected = List.filled(@grid.size(), false)
   for place in @places {
     for cell in place.cells { is_protected[cell] = true }
@@ -60,3 +63,7 @@ pub fn Scenario.protected_cells(self) -> List<Bool> {
 }
 
 pub spec fn Scenario.has_fuel_at(self, cell: Int) -> Bool { @ground.get(cell) is some(:fuel(_)) }
+
+pub spec fn Scenario.protects(self, cell: Int) -> Bool {
+  @places.any(place => place.cells.any(protected => protected == cell))
+}
