@@ -59,3 +59,21 @@ test "the check refuses a late or missing arrival" {
   expect not has_no_shortcut(scenario, spread, [0, 600, none])
   expect not has_no_shortcut(scenario, spread, [1, 600, 1200])
 }
+
+test "the check refuses an arrival that the fire can't make" {
+  scenario = samples.drawn(["*..=."])
+  spread = Spread(scenario)
+  expect can_make_each(scenario, spread, [0, 600, 1200, none, none])
+  expect not can_make_each(scenario, spread, [0, 600, 1199, none, none])
+  expect not can_make_each(scenario, spread, [0, 600, 1200, 1500, none])
+  expect not can_make_each(scenario, spread, [0, 600, 1200, none, 1800])
+}
+
+test "where hops take no time, cells that the fire can't reach don't vouch for each other" {
+  var scenario = samples.drawn(["*.=.."])
+  scenario.cell_meters = 1
+  scenario.fuels[0].meters_per_minute = 1000.0
+  spread = Spread(scenario)
+  expect arrival_times(scenario, spread) == [0, 0, none, none, none]
+  expect not can_make_each(scenario, spread, [0, 0, none, 0, 0])
+}
