@@ -109,23 +109,47 @@ fn can_work(scenario: Scenario, arrivals: [Seconds?], crew: Crew, shift: [Step])
 }
 
 fn can_take(scenario: Scenario, crew: Crew, previous: Step, step: Step) -> Bool {
-  require previous.cell < scenario.grid.size()
   claim result == crew_rules.can_follow(scenario, crew, previous, step)
 
-  rate = rate_of(scenario, crew, previous.cell, step) else return false
-  (step.ends - previous.ends) * rate >= scenario.cell_meters * 3600
+  seconds = least_seconds(scenario, crew, previous.cell, step.action, step.cell) else return false
+  step.ends - previous.ends >= seconds
+}
+
+// The time that a step takes at the crew's full rate, or none if it can't take that step.
+pub fn least_seconds(
+  scenario: Scenario,
+  crew: Crew,
+  from: Cell,
+  action: Action,
+  cell: Cell,
+) -> Seconds? {
+  require from < scenario.ground.size
+  claim every previous: Step, step: Step {
+    if previous.cell == from and step.action == action and step.cell == cell {
+      crew_rules.can_follow(scenario, crew, previous, step)
+        == (result is some(seconds) and step.ends - previous.ends >= seconds)
+    }
+  }
+
+  (scenario.cell_meters * 3600).ceil_div(try rate_of(scenario, crew, from, action, cell))
 }
 
 // The crew's meters an hour for a step, or none if it can't take that step from where it is.
-fn rate_of(scenario: Scenario, crew: Crew, from: Cell, step: Step) -> MetersPerHour? {
-  match step.action {
+fn rate_of(
+  scenario: Scenario,
+  crew: Crew,
+  from: Cell,
+  action: Action,
+  cell: Cell,
+) -> MetersPerHour? {
+  match action {
     :dig => {
       :fuel(fuel) = scenario.ground[from] else return none
-      if step.cell == from { crew.dig_rates[fuel] } else { none }
+      if cell == from { crew.dig_rates[fuel] } else { none }
     }
     :walk => {
-      if not sides.any(side => scenario.grid.neighbor(from, side) == step.cell) { return none }
-      match (scenario.ground[from], scenario.ground[step.cell]) {
+      if not sides.any(side => scenario.grid.neighbor(from, side) == cell) { return none }
+      match (scenario.ground[from], scenario.ground[cell]) {
         (_, :water) => none
         (:road, :road) => crew.road_rate
         else => crew.walk_rate
@@ -136,7 +160,7 @@ fn rate_of(scenario: Scenario, crew: Crew, from: Cell, step: Step) -> MetersPerH
 
 // Whether the step ends at least the safety margin ahead of the fire. A road or a rock never burns,
 // but is no place to be once the fire is beside it.
-fn is_clear(scenario: Scenario, arrivals: [Seconds?], step: Step) -> Bool {
+pub fn is_clear(scenario: Scenario, arrivals: [Seconds?], step: Step) -> Bool {
   require step.cell < scenario.grid.size()
   claim result == crew_rules.is_safe(scenario, arrivals, step.cell, step.ends)
 

@@ -4,6 +4,7 @@ import parallel
 import ./attempt { Ban, Miss, Outcome, Tactic, Workable }
 import ./containment
 import ./cuts
+import ./impossibility
 import ./plan { Plan }
 import ./scenario { Scenario, Seconds }
 import ./schedule
@@ -18,10 +19,27 @@ pub type Answer =
   | not_found(closest: Miss)
 
 pub fn solve(scenario: Scenario, arrivals: [Seconds?]) -> Answer {
+  claim if result is :impossible(number) {
+    scenario.places.get(number) is some(place)
+      and impossibility.is_beyond_saving(scenario, arrivals, place)
+  }
+
   field = Field(scenario, arrivals)
   spare_times = field.best_spare_times()
-  is_lost = cuts.lost_ground(scenario, spare_times.map(spare => spare is not none))
+  is_diggable = spare_times.map(spare => spare is not none)
+  is_lost = cuts.lost_ground(scenario, is_diggable)
   if scenario.places.find_where(place => place.cells.any(cell => is_lost[cell])) is some(place) {
+    earliest = scenario.crews.map(crew => field.earliest_times(crew))
+    if not impossibility.confirms(
+      scenario,
+      arrivals,
+      earliest,
+      is_diggable,
+      scenario.places[place],
+    ) {
+      panic("a lost place can't be saved")
+    }
+
     return :impossible(place)
   }
 

@@ -54,6 +54,10 @@ test "a line is impossible if nobody can get ahead of the fire" {
   expect answer_for(samples.drawn(each(["P~*.P..C"], ["P~*.P"]))) is :impossible(1)
 }
 
+test "a line is impossible if the crews can only dig where the fire never comes" {
+  expect answer_for(samples.drawn(["P*~.C"])) is :impossible(0)
+}
+
 test "when each cell could be dug but not all of them, none is found" {
   var scenario = samples.drawn(["..P", "*CP", "..P"])
   scenario.safety_margin = 450

@@ -99,6 +99,12 @@ pub fn Routes.steps_to(self, goal: Cell) -> List<Step> {
   path.nodes[1..].map(cell => Step { action: :walk, cell, ends: @time_at(cell) })
 }
 
+// For each cell, the earliest that the crew can be there, or none if it can't get there safely.
+pub fn Field.earliest_times(self, crew: Crew) -> List<Seconds?> {
+  var routes = Routes(self, crew.start, crew.ready)
+  List.filled_by(@deadlines.size, cell => routes.arrival(self, crew, cell, Int.max_value()))
+}
+
 // For each cell, the most time that any crew would have to spare if it went straight there and dug
 // only that cell. It's none for a cell that can't be part of a line: nobody could dig it in time,
 // it's protected, or the fire never gets there.
