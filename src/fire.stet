@@ -112,11 +112,11 @@ pub spec fn is_route(scenario: Scenario, route: [Hop]) -> Bool {
     and scenario.has_fuel_at(hop.to)
 }
 
-spec fn end_of(scenario: Scenario, route: [Hop]) -> Int {
+pub spec fn end_of(scenario: Scenario, route: [Hop]) -> Int {
   if route.last() is some(hop) { hop.to } else { scenario.ignition }
 }
 
-spec fn duration_of(spread: Spread, route: [Hop]) -> Int {
+pub spec fn duration_of(spread: Spread, route: [Hop]) -> Int {
   hop = route.last() else return 0
   duration_of(spread, route[..route.size - 1])
     + spread.exact_seconds(hop.from, hop.to, hop.direction)

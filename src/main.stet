@@ -2,11 +2,10 @@
 import cli
 import io
 import system
-import ./fire
 import ./report
+import ./scenario { Scenario }
 import ./scenario_file
-import ./search
-import ./spread { Spread }
+import ./solution { Solution }
 
 // Finds a fire line that crews could finish in time.
 data Options {
@@ -21,11 +20,18 @@ const exit_no_line: u8 = 1
 const exit_bad_input: u8 = 2
 const exit_output_lost: u8 = 3
 
+// Apart from the help, nothing else is printed.
+claim never uses Stdout except [print_answer, cli.read, cli.report]
+
 fn report_error(exit_code: u8, message: Str) -> u8 {
   io.report(exit_code, "fireline: {system.unquoted_line(message)}")
 }
 
 fn main() -> u8 {
+  claim before print_answer(answered, _) {
+    any scenario_file.parse(_) returned parsed { identical(parsed, answered) }
+  }
+
   options = cli.read<Options>("fireline") catch e { return cli.report(e) }
   source = io.reader_or_stdin(options.scenario.path()).read_all() catch e {
     return report_error(exit_bad_input, "{e}")
@@ -33,17 +39,23 @@ fn main() -> u8 {
 
   scenario = scenario_file.parse(source) catch e { return report_error(exit_bad_input, e.message) }
 
-  arrivals = fire.arrival_times(scenario, Spread(scenario))
-  answer = search.solve(scenario, arrivals)
-  var output = report.describe(scenario, arrivals, answer)
-  if options.steps and answer is :found(plan) {
-    output.add("\n{report.step_table(scenario, arrivals, plan)}")
+  print_answer(scenario, options)
+}
+
+fn print_answer(scenario: Scenario, options: Options) -> u8 {
+  // Unless output is lost, it prints the report on this scenario's solution and nothing else, and
+  // the exit code says whether a line qualifies.
+  claim result == exit_output_lost or any report.write(solution, _, _) returned text {
+    identical(solution.scenario, scenario)
+      and io.printed() == text.bytes
+      and result == if solution.answer is :found(_) { 0 } else { exit_no_line }
   }
 
-  if options.arrivals { output.add("\n{report.arrival_table(scenario, arrivals)}") }
+  solution = Solution(scenario)
+  output = report.write(solution, options.steps, options.arrivals)
   io.with_stdout(add => add(output)) catch e {
     return report_error(exit_output_lost, "the output is incomplete: {e}")
   }
 
-  if answer is :found(_) { 0 } else { exit_no_line }
+  if solution.answer is :found(_) { 0 } else { exit_no_line }
 }

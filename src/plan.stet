@@ -14,7 +14,18 @@ pub data Step { action: Action, cell: Cell, ends: Seconds }
 pub type Shift = List<Step>
 
 // It has a shift for each of the scenario's crews, and a flag for each cell.
-pub type Plan { pub readonly shifts: List<Shift>, pub readonly is_burned: List<Bool> }
+pub type Plan {
+  pub readonly shifts: List<Shift>,
+  pub readonly line: List<Cell>,
+  pub readonly is_burned: List<Bool>,
+}
+  // The line is just what the shifts dig.
+  claim every cell in @line { crew_rules.digs(@shifts, cell) }
+  claim every shift in @shifts {
+    every step in shift {
+      if step.action == :dig { @line.has(step.cell) }
+    }
+  }
 
 pub fn Plan.burned_count(self) -> Int { @is_burned.count(burns => burns) }
 
@@ -39,17 +50,7 @@ pub fn line_of(shifts: [Shift]) -> List<Cell> {
 
 // Returns none unless the crews can work these shifts safely, and what they dig holds the fire.
 pub fn accept(scenario: Scenario, arrivals: [Seconds?], shifts: [Shift]) -> Plan? {
-  claim if result is some(plan) { plan.shifts == shifts }
-
-  // No path leads from the fire to a protected place, and no such place is dug.
-  claim if result is not none {
-    containment.holds(scenario, line_of(shifts)) and not crew_rules.digs_a_place(scenario, shifts)
-  }
-
-  // The area given up is all that the fire can still reach, and nothing else.
-  claim if result is some(plan) {
-    containment.is_burned_area(scenario, line_of(shifts), plan.is_burned)
-  }
+  claim if result is some(plan) { plan.shifts == shifts and is_sound(scenario, arrivals, plan) }
 
   // No cell is dug, or walked into, later than the fire's arrival minus the safety margin.
   claim if result is not none {
@@ -71,10 +72,6 @@ pub fn accept(scenario: Scenario, arrivals: [Seconds?], shifts: [Shift]) -> Plan
     }
   }
 
-  // Crews keep to their rates, step from side to side, stay out of water, and keep off any road or
-  // rock that the fire is about to be beside.
-  claim if result is not none { crew_rules.are_workable(scenario, arrivals, shifts) }
-
   if shifts.size != scenario.crews.size { return none }
   for number, shift in shifts {
     if not can_work(scenario, arrivals, scenario.crews[number], shift) { return none }
@@ -83,7 +80,17 @@ pub fn accept(scenario: Scenario, arrivals: [Seconds?], shifts: [Shift]) -> Plan
   line = line_of(shifts)
   is_protected = scenario.protected_cells()
   if Set.of(line).size != line.size or line.any(cell => is_protected[cell]) { return none }
-  Plan { shifts: copy shifts, is_burned: try containment.burned_behind(scenario, line) }
+  is_burned = try containment.burned_behind(scenario, line)
+  Plan { shifts: copy shifts, line, is_burned }
+}
+
+// The crews can safely dig the line, which leaves the places alone and keeps the fire from them.
+// The area given up is all that the fire can still reach, and nothing else.
+pub spec fn is_sound(scenario: Scenario, arrivals: [Seconds?], plan: Plan) -> Bool {
+  crew_rules.are_workable(scenario, arrivals, plan.shifts)
+    and not crew_rules.digs_a_place(scenario, plan.shifts)
+    and containment.holds(scenario, plan.line)
+    and containment.is_burned_area(scenario, plan.line, plan.is_burned)
 }
 
 fn can_work(scenario: Scenario, arrivals: [Seconds?], crew: Crew, shift: [Step]) -> Bool {

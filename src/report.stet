@@ -4,11 +4,25 @@ import ./drawing
 import ./plan { Plan }
 import ./scenario { Scenario, Seconds }
 import ./search { Answer }
+import ./solution { Solution }
 import ./stretches { Stretch }
 
 type Hectares = Decimal(4)  // The last place is a square meter.
 
-pub fn describe(scenario: Scenario, arrivals: [Seconds?], answer: Answer) -> Text {
+// The whole of what's printed.
+pub fn write(solution: Solution, with_steps: Bool, with_arrivals: Bool) -> Text {
+  scenario = solution.scenario
+  arrivals = solution.arrivals
+  var text = describe(scenario, arrivals, solution.answer)
+  if with_steps and solution.answer is :found(plan) {
+    text.add("\n{step_table(scenario, arrivals, plan)}")
+  }
+
+  if with_arrivals { text.add("\n{arrival_table(scenario, arrivals)}") }
+  text
+}
+
+fn describe(scenario: Scenario, arrivals: [Seconds?], answer: Answer) -> Text {
   match answer {
     :found(plan) => describe_plan(scenario, arrivals, plan)
     :impossible(place) => """
@@ -111,7 +125,7 @@ expect clock(0) == "0:00:00"
 expect clock(100 * 3600 + 61) == "100:01:01"
 
 // A table of every step that each crew takes, so that a reader can check the plan by hand.
-pub fn step_table(scenario: Scenario, arrivals: [Seconds?], plan: Plan) -> Text {
+fn step_table(scenario: Scenario, arrivals: [Seconds?], plan: Plan) -> Text {
   var rows: List<List<Text>> = [["Crew", "Step", "Cell", "Done by", "Fire at", "Margin"]]
   for crew, shift in plan.shifts {
     for step in shift {
@@ -130,7 +144,7 @@ pub fn step_table(scenario: Scenario, arrivals: [Seconds?], plan: Plan) -> Text 
 }
 
 // A table of each cell's arrival time in whole minutes, rounded down.
-pub fn arrival_table(scenario: Scenario, arrivals: [Seconds?]) -> Text {
+fn arrival_table(scenario: Scenario, arrivals: [Seconds?]) -> Text {
   grid = scenario.grid
   var rows: List<List<Text>> = [["y\\x"] + List.filled_by(grid.width, x => "{x}")]
   for y in 0..grid.height {

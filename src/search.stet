@@ -19,6 +19,7 @@ pub type Answer =
   | not_found(closest: Miss)
 
 pub fn solve(scenario: Scenario, arrivals: [Seconds?]) -> Answer {
+  claim if result is :found(found) { plan.is_sound(scenario, arrivals, found) }
   claim if result is :impossible(number) {
     scenario.places.get(number) is some(place)
       and impossibility.is_beyond_saving(scenario, arrivals, place)

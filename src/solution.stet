@@ -1,0 +1,96 @@
+// A scenario with its answer. The report takes nothing else, and only `Solution.new` makes one, so
+// the claims here hold for every answer that's printed. They join those of the other modules.
+import ./containment
+import ./crew_rules
+import ./fire { Hop, Route }
+import ./grid { Cell, Path }
+import ./impossibility
+import ./plan { Shift }
+import ./scenario { Scenario, Seconds }
+import ./search { Answer }
+import ./spread { Spread }
+
+pub type Solution {
+  pub readonly scenario: read Scenario,
+  pub readonly spread: Spread,
+  pub readonly arrivals: List<Seconds?>,
+  pub readonly answer: Answer,
+}
+  claim fire.are_exact(@scenario, @spread, @arrivals)
+  claim if @answer is :found(found) { plan.is_sound(@scenario, @arrivals, found) }
+  claim if @answer is :impossible(number) {
+    @scenario.places.get(number) is some(place)
+      and impossibility.is_beyond_saving(@scenario, @arrivals, place)
+  }
+
+pub fn Solution.new(scenario: Scenario) -> Solution {
+  claim identical(result.scenario, scenario), result.spread == Spread(scenario)
+
+  spread = Spread(scenario)
+  arrivals = fire.arrival_times(scenario, spread)
+  Solution { scenario, answer: search.solve(scenario, arrivals), spread, arrivals }
+}
+
+// ## The harm that never happens
+// These are about every way that the fire could run, and don't mention the table of arrival times.
+
+// However the fire runs, a crew has been done with a cell for the safety margin before the fire
+// gets there, or beside it if it's a road or a rock. That includes the cell where the crew starts.
+pub proof fn no_crew_is_caught(solution: Solution, route: Route) {
+  require fire.is_route(solution.scenario, route.hops)
+  claim if solution.answer is :found(found) {
+    every number, shift in found.shifts {
+      crew = solution.scenario.crews[number]
+      (shift.size == 0 or is_ahead_of(solution, route.hops, crew.start, crew.ready))
+        and every step in shift { is_ahead_of(solution, route.hops, step.cell, step.ends) }
+    }
+  }
+}
+
+spec fn is_ahead_of(solution: Solution, route: [Hop], cell: Int, time: Int) -> Bool {
+  if crew_rules.threatens(solution.scenario, fire.end_of(solution.scenario, route), cell) {
+    time + solution.scenario.safety_margin <= fire.duration_of(solution.spread, route)
+  }
+}
+
+// However the fire runs toward a place, it meets a cell that was finished the safety margin before.
+pub proof fn no_place_burns(solution: Solution, route: Route) {
+  require fire.is_route(solution.scenario, route.hops)
+  require solution.scenario.protects(fire.end_of(solution.scenario, route.hops))
+  claim if solution.answer is :found(found) { is_stopped(solution, found.shifts, route.hops) }
+
+  if solution.answer is :found(found) { passes_if_not_stopped(solution, found, route.hops) }
+}
+
+spec fn is_stopped(solution: Solution, shifts: [Shift], route: [Hop]) -> Bool {
+  hop = route.last() else return false
+  in_time = fire.duration_of(solution.spread, route) - solution.scenario.safety_margin
+  is_stopped(solution, shifts, route[..route.size - 1]) or shifts.any(shift => {
+    shift.any(step => step.action == :dig and step.cell == hop.to and step.ends <= in_time)
+  })
+}
+
+proof fn passes_if_not_stopped(solution: Solution, found: plan.Plan, route: [Hop]) {
+  require solution.answer is :found(chosen) and identical(chosen, found)
+  require fire.is_route(solution.scenario, route)
+  claim is_stopped(solution, found.shifts, route)
+    or containment.can_reach(solution.scenario, found.line, fire.end_of(solution.scenario, route))
+
+  scenario = solution.scenario
+  if route.last() is some(hop) {
+    passes_if_not_stopped(solution, found, route[..route.size - 1])
+    no_crew_is_caught(solution, Route { hops: route })
+    if not is_stopped(solution, found.shifts, route) {
+      prove not crew_rules.digs(found.shifts, hop.to)
+      prove every path: Path {
+        if containment.is_fire_path(scenario, found.line, path) and path.end() == hop.from {
+          containment.can_reach(scenario, found.line, hop.to)
+        }
+      } by {
+        prove containment.is_fire_path(scenario, found.line, Path { cells: path.cells + [hop.to] })
+      }
+    }
+  } else {
+    prove containment.is_fire_path(scenario, found.line, Path { cells: [scenario.ignition] })
+  }
+}
