@@ -3,7 +3,6 @@ import unicode { Align }
 import ./drawing
 import ./plan { Plan }
 import ./scenario { Scenario, Seconds }
-import ./search { Answer }
 import ./solution { Solution }
 import ./stretches { Stretch }
 
@@ -13,7 +12,7 @@ type Hectares = Decimal(4)  // The last place is a square meter.
 pub fn write(solution: Solution, with_steps: Bool, with_arrivals: Bool) -> Text {
   scenario = solution.scenario
   arrivals = solution.arrivals
-  var text = describe(scenario, arrivals, solution.answer)
+  var text = describe(solution)
   if with_steps and solution.answer is :found(plan) {
     text.add("\n{step_table(scenario, arrivals, plan)}")
   }
@@ -22,12 +21,12 @@ pub fn write(solution: Solution, with_steps: Bool, with_arrivals: Bool) -> Text 
   text
 }
 
-fn describe(scenario: Scenario, arrivals: [Seconds?], answer: Answer) -> Text {
-  match answer {
-    :found(plan) => describe_plan(scenario, arrivals, plan)
+fn describe(solution: Solution) -> Text {
+  match solution.answer {
+    :found(plan) => describe_plan(solution, plan)
     :impossible(place) => """
       No line qualifies, and none is possible.
-      The fire has a path to {scenario.places[place].name} on which no crew could dig a single cell in time.
+      The fire has a path to {solution.scenario.places[place].name} on which no crew could dig a single cell in time.
 
       """
     :not_found(miss) => """
@@ -38,12 +37,13 @@ fn describe(scenario: Scenario, arrivals: [Seconds?], answer: Answer) -> Text {
   }
 }
 
-fn describe_plan(scenario: Scenario, arrivals: [Seconds?], plan: Plan) -> Text {
-  line = stretches.of(scenario, arrivals, plan)
+fn describe_plan(solution: Solution, plan: Plan) -> Text {
+  scenario = solution.scenario
+  line = solution.stretches()
   var text = summary(scenario, line)
   text.add("Area given up: {area(scenario, plan.burned_count())}.\n")
   if not line.is_empty()
-      and scenario.places.all(place => place.cells.all(cell => arrivals[cell] is none)) {
+      and scenario.places.all(place => place.cells.all(cell => solution.arrivals[cell] is none)) {
     text.add(
       "The barriers already keep the fire from every place, so the line only saves ground.\n"
     )

@@ -9,6 +9,7 @@ import ./plan { Shift }
 import ./scenario { Scenario, Seconds }
 import ./search { Answer }
 import ./spread { Spread }
+import ./stretches { Dig, Stretch }
 
 pub type Solution {
   pub readonly scenario: read Scenario,
@@ -29,6 +30,37 @@ pub fn Solution.new(scenario: Scenario) -> Solution {
   spread = Spread(scenario)
   arrivals = fire.arrival_times(scenario, spread)
   Solution { scenario, answer: search.solve(scenario, arrivals), spread, arrivals }
+}
+
+// The stretches of the line that was found, if any.
+pub fn Solution.stretches(self) -> List<Stretch> {
+  claim every stretch in result {
+    every dig in stretch.digs { has_true_margin(self, dig) }
+  }
+
+  claim if @answer is :found(found) {
+    every crew, shift in found.shifts {
+      every step in shift {
+        if step.action == :dig { stretches.lists(result, crew, step) }
+      }
+    }
+  }
+
+  :found(found) = @answer else return []
+  stretches.of(@scenario, @arrivals, found)
+}
+
+// The fire can get to the cell at just the time given, and by no route any sooner. That's at least
+// the safety margin after it's dug.
+spec fn has_true_margin(solution: Solution, dig: Dig) -> Bool {
+  scenario = solution.scenario
+  dig.finished + scenario.safety_margin <= dig.fire_arrives
+    and fire.can_make(scenario, solution.spread, dig.cell, dig.fire_arrives)
+    and every route: Route {
+      if fire.is_route(scenario, route.hops) and fire.end_of(scenario, route.hops) == dig.cell {
+        fire.duration_of(solution.spread, route.hops) >= dig.fire_arrives
+      }
+    }
 }
 
 // ## The harm that never happens
