@@ -30,7 +30,7 @@ test "the check refuses an area that the fire can leave" {
 }
 
 test "the burned area matches a slow model" (seed: u64, picks: List<u8>) {
-  scenario = samples.shuffled(seed, 6)
+  scenario = samples.either_kind(seed, 6)
   width = scenario.grid.width
   line = picks.map(pick => Cell(pick % scenario.ground.size))
   var burned: List<Int> = [scenario.ignition]
@@ -44,7 +44,7 @@ test "the burned area matches a slow model" (seed: u64, picks: List<u8>) {
     }
   }
 
-  if burned.has(scenario.places[0].cells[0]) {
+  if scenario.places.any(place => place.cells.any(cell => burned.has(cell))) {
     expect burned_behind(scenario, line) is none
   } else {
     expect burned_behind(scenario, line)

@@ -35,7 +35,7 @@ test "a line avoids what can't be dug" {
 test "no line is needed behind a barrier" { expect line_in(["*..=CP"], 9, []) == [] }
 
 test "every proposal holds, and has its area right" (seed: u64, banned: List<u8>, leeway: u8) {
-  scenario = samples.shuffled(seed, 9)
+  scenario = samples.either_kind(seed, 9)
   is_diggable = diggable_except(scenario, banned.map(cell => Int(cell)))
   proposal = Cutter(scenario).propose(is_diggable, Int(leeway) + 1) else return
   is_burned = containment.burned_behind(scenario, proposal.line) else panic("the line leaks")

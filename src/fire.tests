@@ -40,7 +40,7 @@ fn slow_arrivals(scenario: Scenario) -> List<Seconds?> {
 }
 
 test "arrival times match a slow model" (seed: u64) {
-  scenario = samples.shuffled(seed, 7)
+  scenario = samples.either_kind(seed, 7)
   expect arrival_times(scenario, Spread(scenario)) == slow_arrivals(scenario)
 }
 

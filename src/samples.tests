@@ -80,6 +80,73 @@ pub fn shuffled(seed: u64, longest_side: Int) -> Scenario {
   scenario
 }
 
+pub const edge_name = "the map's edge"
+
+// Like `shuffled`, but with up to three places of any shape, or a protected edge too. Its crews
+// start on any dry ground, and each has its own paces, so a road may even be the slower way.
+pub fn varied(seed: u64, longest_side: Int) -> Scenario {
+  var rng = random.new(seed)
+  var scenario = shuffled(u64(rng.below(1 << 40)), longest_side)
+  grid = scenario.grid
+  scenario.cell_meters = [1, 25, 60, 1000][rng.below(4)]
+  scenario.places = List.filled_by(1 + rng.below(3), _ => any_place(edit rng, scenario))
+
+  var edge = List<Size>(), inside = List<Size>()
+  for cell in 0..grid.size() {
+    if grid.is_on_edge(cell) { edge.push(cell) } else { inside.push(cell) }
+  }
+
+  // Only a fire in the middle leaves room for a line between it and the edge.
+  if not inside.is_empty() and rng.below(2) == 0 {
+    scenario.places[0] = Place { name: edge_name, cells: edge }
+    scenario.ignition = grid.height / 2 * grid.width + grid.width / 2
+    scenario.ground[scenario.ignition] = :fuel(1)
+  }
+
+  scenario.safety_margin = scenario.safety_margin * scenario.cell_meters / 60
+  scenario.crews = List.filled_by(1 + rng.below(3), _ => any_crew(edit rng, scenario))
+  scenario
+}
+
+fn any_place(edit rng: random.Rng, scenario: Scenario) -> Place {
+  grid = scenario.grid
+  corner =
+    any_cell(edit rng, scenario, cell => scenario.can_burn(cell) and cell != scenario.ignition)
+  (width, height) = (1 + rng.below(3), 1 + rng.below(2))
+  var cells = List<Size>()
+  for y in 0..height {
+    for x in 0..width {
+      if grid.cell_at(grid.x(corner) + x, grid.y(corner) + y) is some(cell) { cells.push(cell) }
+    }
+  }
+
+  Place { name: "Place at {corner}", cells }
+}
+
+fn any_crew(edit rng: random.Rng, scenario: Scenario) -> Crew {
+  start = any_cell(edit rng, scenario, cell => scenario.ground[cell] is not :water)
+  Crew {
+    name: "Crew at {start}",
+    start,
+    ready: scenario.cell_meters * rng.below(10),
+    walk_rate: 300 + rng.below(6000),
+    road_rate: 300 + rng.below(12_000),
+    dig_rates: [300 + rng.below(4000), 100 + rng.below(2000)],
+  }
+}
+
+fn any_cell(edit rng: random.Rng, scenario: Scenario, is_fit: fn(Size) -> Bool) -> Size {
+  loop {
+    cell = rng.below(scenario.ground.size)
+    if is_fit(cell) { return cell }
+  }
+}
+
+// Runs the test that calls it once with each kind of scenario.
+pub fn either_kind(seed: u64, longest_side: Int) -> Scenario {
+  if each(false, true) { varied(seed, longest_side) } else { shuffled(seed, longest_side) }
+}
+
 pub fn arrivals(scenario: Scenario) -> List<Seconds?> {
   fire.arrival_times(scenario, Spread(scenario))
 }

@@ -46,7 +46,7 @@ test "every cell is dug or late, and the shifts are accepted if what they dig ho
   spare: u8,
   longest: u8,
 ) {
-  scenario = samples.shuffled(seed, 10)
+  scenario = samples.either_kind(seed, 10)
   arrivals = samples.arrivals(scenario)
   field = Field(scenario, arrivals)
   is_diggable = field.best_spare_times().map(time => time is not none)

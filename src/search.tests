@@ -39,7 +39,7 @@ test "a cell that would shield no fuel isn't dug, even with time to spare" {
 }
 
 test "every dug cell shields some fuel" (seed: u64) {
-  scenario = samples.shuffled(seed, 10)
+  scenario = samples.either_kind(seed, 10)
   :found(found) = answer_for(scenario) else return
   line = plan.line_of(found.shifts)
   var kept = List<Cell>()
@@ -56,6 +56,11 @@ test "a line is impossible if nobody can get ahead of the fire" {
 
 test "a line is impossible if the crews can only dig where the fire never comes" {
   expect answer_for(samples.drawn(["P*~.C"])) is :impossible(0)
+}
+
+test "the place that's named is one that's lost" {
+  expect answer_for(samples.drawn(["P.C.t*P"])) is :impossible(1)
+  expect answer_for(samples.drawn(["P*t.C.P"])) is :impossible(0)
 }
 
 test "when each cell could be dug but not all of them, none is found" {
@@ -88,6 +93,14 @@ fn is_safe(scenario: Scenario, arrivals: [Seconds?], cell: Int, time: Int) -> Bo
   true
 }
 
+fn is_protected(scenario: Scenario, cell: Int) -> Bool {
+  scenario.places.any(place => place.cells.has(cell))
+}
+
+fn seconds_at(scenario: Scenario, meters_per_hour: Int) -> Int {
+  (scenario.cell_meters * 3600).ceil_div(meters_per_hour)
+}
+
 fn diggable_sets(scenario: Scenario, arrivals: [Seconds?], crew: Crew) -> Set<Int> {
   var earliest = Map<(Int, Int), Int>(), pending = Deque<(Int, Int, Int)>()
   var sets = Set<Int>()
@@ -100,9 +113,9 @@ fn diggable_sets(scenario: Scenario, arrivals: [Seconds?], crew: Crew) -> Set<In
     sets.add(dug)
 
     ground = scenario.ground[cell]
-    if ground is :fuel(fuel) and not scenario.places[0].cells.has(cell) {
+    if ground is :fuel(fuel) and not is_protected(scenario, cell) {
       pending.push_back(
-        (dug | (1 << cell), cell, time + (60 * 3600).ceil_div(crew.dig_rates[fuel]))
+        (dug | (1 << cell), cell, time + seconds_at(scenario, crew.dig_rates[fuel]))
       )
     }
 
@@ -110,9 +123,8 @@ fn diggable_sets(scenario: Scenario, arrivals: [Seconds?], crew: Crew) -> Set<In
       is_beside = are_touching(scenario, cell, next)
         and ((next - cell).abs() == 1 or (next - cell).abs() == scenario.grid.width)
       if is_beside and kind is not :water {
-        pending.push_back(
-          (dug, next, time + if ground is :road and kind is :road { 30 } else { 60 })
-        )
+        rate = if ground is :road and kind is :road { crew.road_rate } else { crew.walk_rate }
+        pending.push_back((dug, next, time + seconds_at(scenario, rate)))
       }
     }
   }
@@ -120,7 +132,7 @@ fn diggable_sets(scenario: Scenario, arrivals: [Seconds?], crew: Crew) -> Set<In
   sets
 }
 
-// How many cells burn. It's none if the place does, or if a dug cell shields no fuel and so isn't
+// How many cells burn. It's none if a place does, or if a dug cell shields no fuel and so isn't
 // part of any line.
 fn burned_with(scenario: Scenario, dug: Int) -> Int? {
   var burned: List<Int> = [scenario.ignition], at = 0
@@ -149,7 +161,7 @@ fn burned_with(scenario: Scenario, dug: Int) -> Int? {
     return none
   }
 
-  if burned.has(scenario.places[0].cells[0]) { none } else { burned.size }
+  if burned.any(cell => is_protected(scenario, cell)) { none } else { burned.size }
 }
 
 fn least_burned(scenario: Scenario) -> Int? {
@@ -163,28 +175,69 @@ fn least_burned(scenario: Scenario) -> Int? {
   lines.filter_map(line => burned_with(scenario, line)).min()
 }
 
+data Tally { impossible: Int = 0, solvable: Int = 0, solved: Int = 0, matched: Int = 0 }
+
+fn Tally.compare_with_model(edit self, scenario: Scenario) {
+  answer = answer_for(scenario)
+  least = least_burned(scenario) else {
+    expect answer is not :found(_)
+    if answer is :impossible(_) { @impossible += 1 }
+    return
+  }
+
+  @solvable += 1
+  expect answer is not :impossible(_)
+  :found(found) = answer else return
+  expect found.burned_count() >= least
+  @solved += 1
+  if found.burned_count() == least { @matched += 1 }
+}
+
 // The search needn't find the best line, so this also notices if it gets worse at that.
 test "on small maps, answers are sound and mostly as good as the model's" {
   set_time_limit(120s)
-  var solvable = 0, solved = 0, matched = 0
+  var tally = Tally {}
   for seed in 0..600 {
     scenario = samples.shuffled(u64(seed), 4)
     if scenario.grid.size() > 12 { continue }  // The model's time doubles with each cell.
-    answer = answer_for(scenario)
-    least = least_burned(scenario) else {
-      expect answer is not :found(_)
-      continue
-    }
-
-    solvable += 1
-    expect answer is not :impossible(_)
-    :found(found) = answer else continue
-    expect found.burned_count() >= least
-    solved += 1
-    if found.burned_count() == least { matched += 1 }
+    tally.compare_with_model(scenario)
   }
 
-  expect solvable > 100
-  expect solved == solvable
-  expect matched * 100 >= solvable * 95
+  expect tally.solvable > 100
+  expect tally.solved == tally.solvable
+  expect tally.matched * 100 >= tally.solvable * 95
+}
+
+fn unprotected_fuel_count(scenario: Scenario) -> Int {
+  var count = 0
+  for cell, ground in scenario.ground {
+    if ground is :fuel(_) and not is_protected(scenario, cell) { count += 1 }
+  }
+
+  count
+}
+
+// Here the search misses about one line in a hundred, since it gives each crew the most urgent cell
+// first and bans what's then late. It has to say that it found none, and never that there is none.
+test "answers are sound with several places, wide ones or a protected edge, at any pace" {
+  set_time_limit(120s)
+  var edge = Tally {}, several = Tally {}, wide = Tally {}, single = Tally {}
+  for seed in 0..5000 {
+    scenario = samples.varied(u64(seed), 7)
+    if unprotected_fuel_count(scenario) > 10 { continue }
+    if scenario.places[0].name == samples.edge_name {
+      edge.compare_with_model(scenario)
+    } else if scenario.places.size > 1 {
+      several.compare_with_model(scenario)
+    } else if scenario.places[0].cells.size > 1 {
+      wide.compare_with_model(scenario)
+    } else {
+      single.compare_with_model(scenario)
+    }
+  }
+
+  for tally in [edge, several, wide, single] {
+    expect tally.impossible > 50 and tally.solvable > 50
+    expect tally.matched * 100 >= tally.solvable * 95
+  }
 }
