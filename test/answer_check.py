@@ -1,0 +1,228 @@
+"""Runs the built program on a scenario, and checks all that it prints against README.md's rules.
+
+It works from the scenario's JSON, so it also covers reading the file, the spread formula and the
+report, which the proofs leave out.
+"""
+import heapq
+import json
+import math
+import os
+import re
+import subprocess
+from decimal import Decimal
+
+AROUND = [(dx, dy) for dx in (-1, 0, 1) for dy in (-1, 0, 1) if dx or dy]
+COMPASS = ["N", "NE", "E", "SE", "S", "SW", "W", "NW"]
+
+
+def point(entry):
+    return entry["x"], entry["y"]
+
+
+def label(cell):
+    return f"({cell[0]},{cell[1]})"
+
+
+def seconds(clock):
+    hours, minutes, rest = map(int, clock.split(":"))
+    return hours * 3600 + minutes * 60 + rest
+
+
+def clock(time):
+    return f"{time // 3600}:{time // 60 % 60:02}:{time % 60:02}"
+
+
+def cells(count):
+    return f"{count:,} cell" + ("" if count == 1 else "s")
+
+
+class Landscape:
+    def __init__(self, scenario):
+        self.scenario = scenario
+        self.meters = scenario["cell_meters"]
+        self.margin = scenario["safety_margin_minutes"] * 60
+        self.ignition = point(scenario["ignition"])
+        self.width, self.height = len(scenario["map"][0]), len(scenario["map"])
+        self.ground = {(x, y): s for y, row in enumerate(scenario["map"]) for x, s in enumerate(row)}
+        fuels = {fuel["symbol"]: fuel for fuel in scenario["fuels"]}
+        self.fuel = {cell: fuels[s] for cell, s in self.ground.items() if s in fuels}
+        self.slopes = {
+            (x, y): word
+            for y, row in enumerate(scenario.get("slopes", []))
+            for x, word in enumerate(row.split())
+        }
+        self.edge = {
+            (x, y) for x, y in self.ground if x in (0, self.width - 1) or y in (0, self.height - 1)
+        }
+        self.places = {place["name"]: self.cells_of(place) for place in scenario["places"]}
+        if scenario.get("protect_edge"):
+            self.places["the map's edge"] = self.edge
+        self.protected = set().union(*self.places.values())
+        self.arrivals = self.burn(set())
+
+    @staticmethod
+    def cells_of(place):
+        left, top = point(place["at"])
+        width, height = place.get("width", 1), place.get("height", 1)
+        return {(left + x, top + y) for x in range(width) for y in range(height)}
+
+    def half_crossing(self, cell, dx, dy):
+        wind = self.scenario["wind"]
+        pushes = [(wind["km_per_hour"], wind["from_degrees"] + 180)]
+        if slope := re.fullmatch(r"(\d+)([NESW]+)", self.slopes.get(cell, "0")):
+            pushes.append((int(slope[1]) / 4, 45 * COMPASS.index(slope[2])))
+        east = sum(speed * math.sin(math.radians(toward)) for speed, toward in pushes)
+        north = sum(speed * math.cos(math.radians(toward)) for speed, toward in pushes)
+        speedup = (1 + math.hypot(east, north) / 10) ** 2
+        cosine = math.cos(math.atan2(-dy, dx) - math.atan2(north, east))
+        share = (1 + cosine) / 2 / speedup + (1 - cosine) / 2
+        minutes = self.meters * math.hypot(dx, dy) / 2 / self.fuel[cell]["meters_per_minute"]
+        return int(minutes * 60 * share + 1e-6)
+
+    def burn(self, line):
+        times, pending = {}, [(0, self.ignition)]
+        while pending:
+            time, cell = heapq.heappop(pending)
+            if cell in times:
+                continue
+            times[cell] = time
+            for dx, dy in AROUND:
+                to = (cell[0] + dx, cell[1] + dy)
+                if to in self.fuel and to not in line:
+                    crossing = self.half_crossing(cell, dx, dy) + self.half_crossing(to, dx, dy)
+                    heapq.heappush(pending, (time + crossing, to))
+        return times
+
+    def is_safe(self, cell, time):
+        threats = [cell] if cell in self.fuel else around(cell)
+        return all(time + self.margin <= self.arrivals.get(other, math.inf) for other in threats)
+
+
+def around(cell):
+    return [(cell[0] + dx, cell[1] + dy) for dx, dy in AROUND]
+
+
+def check_arrivals(land, table):
+    expected = [
+        [str(y)] + [
+            str(land.arrivals[x, y] // 60) if (x, y) in land.arrivals else "-"
+            for x in range(land.width)
+        ]
+        for y in range(land.height)
+    ]
+    assert [row.split() for row in table.splitlines()[2:]] == expected, "the arrival times"
+
+
+def follow_steps(land, table):
+    """Checks each step, and returns the stretches as (crew, start, {cell: when it's dug})."""
+    crews = {crew["name"]: crew for crew in land.scenario["crews"]}
+    now = {name: (point(c["at"]), c.get("ready_minutes", 0) * 60) for name, c in crews.items()}
+    walked = dict.fromkeys(crews, math.inf)
+    stretches = []
+    for row in table.splitlines()[1:]:
+        name, action, where, done, *fire = row.split()
+        cell, time = tuple(map(int, re.findall(r"\d+", where))), seconds(done)
+        crew, (before, began) = crews[name], now[name]
+        assert math.dist(before, cell) == {"dig": 0, "walk": 1}[action], row
+        assert land.ground[cell] != "~", row
+        if action == "dig":
+            rate = crew["dig_meters_per_hour"][land.fuel[cell]["name"]]
+            if walked[name] > 1:
+                stretches.append((name, began, {}))
+            stretches[-1][2][cell] = time
+        elif land.ground[before] == land.ground[cell] == "=":
+            rate = crew.get("road_meters_per_hour", 5000)
+        else:
+            rate = crew.get("walk_meters_per_hour", 3000)
+        assert (time - began) * rate >= land.meters * 3600, row
+        assert land.is_safe(before, began) and land.is_safe(cell, time), row
+        arrival = land.arrivals.get(cell)
+        assert fire == ([] if arrival is None else [clock(arrival), clock(arrival - time)]), row
+        now[name] = (cell, time)
+        walked[name] = 0 if action == "dig" else walked[name] + 1
+    return stretches
+
+
+def expected_summary(land, dug_at, burned):
+    lines = ["No digging is needed: the barriers already keep the fire from every place."]
+    if dug_at:
+        least = min(land.arrivals[cell] - time for cell, time in dug_at.items())
+        lines = [
+            f"Best line found: {len(dug_at) * land.meters:,} m ({cells(len(dug_at))}), "
+            f"finished {clock(max(dug_at.values()))} after ignition.",
+            f"Least margin: {clock(least)}, where {clock(land.margin)} is required.",
+        ]
+    hectares = Decimal(len(burned) * land.meters**2) / 10_000
+    lines.append(f"Area given up: {hectares:,f} ha ({cells(len(burned))}).")
+    if dug_at and land.protected.isdisjoint(land.arrivals):
+        lines.append(
+            "The barriers already keep the fire from every place, so the line only saves ground."
+        )
+    if burned & land.edge:
+        lines.append("Warning: the fire reaches the map's edge, and nothing beyond it is counted.")
+    return lines
+
+
+def letter(number):
+    return chr(ord("A") + number % 26)
+
+
+def expected_picture(land, stretches, burned):
+    symbols = land.ground | {cell: ":" if cell in burned else "." for cell in land.fuel}
+    symbols |= {point(crew["at"]): "@" for crew in land.scenario["crews"]}
+    symbols |= {cell: "#" for cell in land.protected if cell in land.fuel}
+    symbols |= {cell: letter(n) for n, (_, _, digs) in enumerate(stretches) for cell in digs}
+    symbols[land.ignition] = "*"
+    return [[str(y)] + [symbols[x, y] for x in range(land.width)] for y in range(land.height)]
+
+
+def expected_row(land, number, name, start, digs):
+    first, last = list(digs)[0], list(digs)[-1]
+    tightest = min(digs, key=lambda cell: land.arrivals[cell] - digs[cell])
+    dug, fire = digs[tightest], land.arrivals[tightest]
+    return [
+        letter(number), name, label(first), label(last), f"{len(digs) * land.meters:,}", "m",
+        clock(start), clock(digs[last]), label(tightest), clock(dug), clock(fire), clock(fire - dug),
+    ]
+
+
+def check_plan(land, summary, picture, _legend, *tables):
+    stretches = follow_steps(land, tables[-1])
+    dug_at = {cell: time for _, _, digs in stretches for cell, time in digs.items()}
+    burned = set(land.burn(dug_at))
+    assert len(dug_at) == tables[-1].split().count("dig"), "a cell is dug twice"
+    assert not land.protected & (burned | dug_at.keys()), "a place is burned or dug"
+    kept = land.fuel.keys() - burned - dug_at.keys()
+    assert all(kept.intersection(around(cell)) for cell in dug_at), "a cell shields no fuel"
+
+    assert summary.splitlines() == expected_summary(land, dug_at, burned), summary
+    drawn = [row.split() for row in picture.splitlines()[1:]]
+    assert drawn == expected_picture(land, stretches, burned), picture
+    rows = [row.split() for table in tables[:-1] for row in table.splitlines()[1:]]
+    assert rows == [expected_row(land, n, *stretch) for n, stretch in enumerate(stretches)], rows
+    return "line" if dug_at else "no digging"
+
+
+def check_refusal(land, text):
+    assert not land.protected.isdisjoint(land.arrivals), "the barriers are enough"
+    if text.startswith("No line qualifies among those tried"):
+        return "not found"
+    name = re.match(r"No line qualifies, and none is possible.\nThe fire has a path to (.+) on", text)
+    assert not land.places[name[1]].isdisjoint(land.arrivals), text
+    return "impossible"
+
+
+def run(scenario, **options):
+    return subprocess.run(
+        [os.environ["PROGRAM"], "-", "--steps", "--arrivals"],
+        input=json.dumps(scenario), stdout=subprocess.PIPE, text=True, **options,
+    )
+
+
+def check(scenario, finished):
+    """Checks a finished run, and returns the kind of answer that it gave."""
+    assert finished.returncode in (0, 1), f"exit code {finished.returncode}"
+    land = Landscape(scenario)
+    *parts, arrival_table = finished.stdout.split("\n\n")
+    check_arrivals(land, arrival_table)
+    return check_refusal(land, *parts) if finished.returncode else check_plan(land, *parts)
