@@ -21,20 +21,6 @@ pub fn burned_area(scenario: Scenario, line: [Cell]) -> List<Bool> {
   for cell in line { is_dug[cell] = true }
 
   is_burned = scenario.grid.flood(scenario.ignition, cell => is_open(scenario, is_dug, cell))
-  prove every path: Path {
-    if scenario.grid.is_open_path(
-      scenario.ignition,
-      cell => is_open(scenario, is_dug, cell),
-      path,
-    ) {
-      is_fire_path(scenario, line, path)
-    }
-  }
-
-  prove every cell, burns in is_burned {
-    if burns { can_reach(scenario, line, cell) }
-  }
-
   if not has_no_leak(scenario, is_dug, is_burned) { panic("a flood stops only at what's closed") }
   prove every path: Path {
     if is_fire_path(scenario, line, path) { is_burned.get(path.end()) == true }

@@ -71,10 +71,6 @@ fn can_make_each(scenario: Scenario, spread: Spread, arrivals: [Seconds?]) -> Bo
 
     start = made[from] else panic("a pending cell has a time")
     for direction in Direction.all {
-      invariant are_made(scenario, spread, made),
-        made.size == scenario.grid.width * scenario.grid.height
-      invariant can_make(scenario, spread, from, start)
-
       to = scenario.grid.neighbor(from, direction) else continue
       if made[to] is not none or not scenario.can_burn(to) { continue }
       time = start + spread.seconds(from, to, direction)

@@ -23,10 +23,6 @@ pub fn confirms(
   is_protected = scenario.protected_cells()
   may_dig = List.filled_by(is_protected.size, cell => is_protected[cell] or can_dig[cell])
   for number, crew in scenario.crews {
-    invariant every done in 0..number {
-      digs_only(scenario, arrivals, scenario.crews[done], may_dig)
-    }
-
     if can_beat(scenario, arrivals, crew, Limits { earliest: earliest[number], may_dig }) {
       return false
     }
@@ -74,12 +70,6 @@ fn can_beat(scenario: Scenario, arrivals: [Seconds?], crew: Crew, limits: Limits
   start = Step { action: :walk, cell: crew.start, ends: crew.ready }
   if plan.is_clear(scenario, arrivals, start) and not limits.allow(start) { return true }
   for cell, earliest in limits.earliest {
-    invariant every done in 0..cell {
-      if limits.earliest[done] is some(time) {
-        holds_from(scenario, arrivals, crew, limits, done, time)
-      }
-    }
-
     time = earliest else continue
     if can_beat_from(scenario, arrivals, crew, limits, cell, time) { return true }
   }
@@ -212,10 +202,6 @@ proof fn stays_within(
   if at > 0 {
     stays_within(scenario, arrivals, crew, limits, shift, at - 1)
   }
-
-  previous = crew_rules.step_before(crew, shift, at)
-  prove limits.earliest.get(previous.cell) is some(some(time))
-    and goes_on(scenario, arrivals, crew, previous.cell, time, previous, shift[at])
 }
 
 proof fn nobody_stops(

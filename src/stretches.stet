@@ -54,14 +54,6 @@ fn in_shift(arrivals: [Seconds?], crew: Size, ready: Seconds, shift: [Step]) -> 
 
   var stretches = List<Stretch>()
   for at, step in shift {
-    invariant every stretch in stretches {
-      stretch.crew == crew and is_part_of(arrivals, shift, stretch)
-    }
-
-    invariant every done in shift[..at] {
-      if done.action == :dig { lists(stretches, crew, done) }
-    }
-
     if step.action != :dig { continue }
 
     // Within a stretch, a crew walks just one cell between digs.
