@@ -77,20 +77,46 @@ time to spare doesn't dig a cell just to keep that cell from burning. On the map
 the fire at (0,0) and a place at (0,2), the line is the middle row, and (1,0) is given up.
 
 ## What's proved, checked and tested
-Every line goes through one check before it's printed, and the program stops if it fails. It's proved
-that a line which passes that check has these properties:
-- With the line and the existing barriers, no grid path leads from the fire to a protected place,
-  and every cell that the fire can still reach is marked as given up.
-- No cell is dug or walked into later than the fire's arrival there minus the safety margin.
-- Each crew's steps come one after another, and after it's ready.
+The searches aren't proved. Instead, the arrival times, the line and each "impossible" are checked on
+every run, and the program stops without an answer if a check fails. It's proved that whatever passes
+those checks has the properties below, for any scenario. src/solution.stet gathers the claims.
 
-The arrival times are checked on every run too, and it's proved that times which pass are never later
-than the fire could get there by any route, given the time to cross each cell.
+**The fire**
+- By no route does it get to a cell before that cell's arrival time, or to a cell that has none.
+- By some route, it gets there at just that time.
 
-The same check of a line covers the crews' rates and routes, and keeps them off roads that the fire
-is beside. Those parts of it are only tested. So are reading the scenario, the spread formula, that
-arrival times aren't too early or the area too large, that a cut is a minimum, and the printed text.
+**A line that's found**
+- With the line and the existing barriers, no grid path leads from the fire to a protected place.
+  However the fire runs toward one, it meets a cell that was finished at least the safety margin
+  earlier. No protected cell is dug.
+- The cells that are marked as given up are all that the fire can still reach, and no others.
+- Each crew starts where and when it's ready, and takes one step at a time. It digs the fuel that
+  it's in, or walks to a cell that shares a side and isn't water, and never beats its rates.
+- However the fire runs, a crew sets out and ends each step at least the safety margin before the
+  fire is in that cell, or beside it if it's a road or a rock.
+- Every dug cell is in a stretch, with the time that it's finished and the fire's true arrival. A
+  stretch's margin is the least among its cells.
 
-That the search finds a line, and only says "impossible" when it is, is tested against an exhaustive
-search on maps of up to 12 cells. There it has to find a line whenever one exists, and the best one
-at least 95% of the time. On larger maps it can miss one.
+**"None is possible"** means that the fire has a path to the place that's named, and that no safe
+work by the crews digs any cell of that path. This covers all the work that the rules above allow, so
+it leaves out digging a protected cell, and counting on a line to delay the fire.
+
+**The output** is the report on the answer for the scenario that was read, and nothing else. Unless
+output is lost, the exit code of an answer is 0 just when a line was found.
+
+### Where the proofs stop
+They start from the scenario as it was read, and from the time to cross each cell. They end at the
+cells and times that the report is given. So these are only tested:
+- Reading the scenario, the spread formula, and turning an answer into text, a map and totals. A
+  separate checker in test/ works from the JSON, and checks what the built program prints on a large
+  map and on 1,000 random ones. On some of those it also compares the answer on one core.
+- That the checks pass, so that there's an answer at all. It's also checked on every run, with no
+  claim, that no cell is dug twice.
+- That a cut is a minimum, that every dug cell shields some fuel, and where one stretch ends and the
+  next begins.
+- That the search finds a line, and a good one. It's compared with an exhaustive search over the
+  lines in which every cell shields some fuel. On the test's maps of up to 12 cells with one small
+  place, it has to find a line whenever one exists, and the best one 95% of the time. A second test
+  has maps of up to 7 by 7 with at most 10 cells of unprotected fuel, with several places, wide ones
+  or a protected edge, and crews of different paces. There it has to find the best line 95% of the
+  time, and it misses about one line in a hundred altogether. On larger maps it may miss more.
