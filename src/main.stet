@@ -32,6 +32,8 @@ fn main() -> u8 {
     any scenario_file.parse(_) returned parsed { identical(parsed, answered) }
   }
 
+  claim every print_answer(_, _) returned exit_code { result == exit_code }
+
   options = cli.read<Options>("fireline") catch e { return cli.report(e) }
   source = io.reader_or_stdin(options.scenario.path()).read_all() catch e {
     return report_error(exit_bad_input, "{e}")
