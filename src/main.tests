@@ -111,3 +111,56 @@ test "each step is printed on request" with scenarios {
     expect run_command("valley --steps") == CommandResult { stdout: "{valley_answer}\n{expected}" }
   })
 }
+
+// A map of one row of grass, which is lit at its west end. The safety margin is a minute.
+data Strip {
+  cell_meters: Int,
+  length: Int,
+  meters_per_minute: F64,
+  west_wind: Int = 0,
+  place: Int,
+  crew: Int,
+}
+
+fn Strip.json(self) -> Text {
+  """
+    \{
+      "cell_meters": {@cell_meters},
+      "fuels": [\{"name": "grass", "symbol": "g", "meters_per_minute": {@meters_per_minute}}],
+      "map": ["{"g".repeat(@length)}"],
+      "wind": \{"km_per_hour": {@west_wind}, "from_degrees": 270},
+      "ignition": \{"x": 0, "y": 0},
+      "places": [\{"name": "Farm", "at": \{"x": {@place}, "y": 0}}],
+      "crews": [\{"name": "Alpha", "at": \{"x": {@crew}, "y": 0},
+        "dig_meters_per_hour": \{"grass": 600}}],
+      "safety_margin_minutes": 1
+    }
+    """
+}
+
+// The head runs at 320 m a minute, so it takes over 6 minutes to get to the far end.
+test "a fire that crosses a cell in under two seconds still takes time" with scenarios {
+  strip = Strip {
+    cell_meters: 10,
+    length: 200,
+    meters_per_minute: 20.0,
+    west_wind: 30,
+    place: 199,
+    crew: 198,
+  }
+
+  with_tool(() => {
+    answer = run_command("- --arrivals", input: strip.json())
+    expect answer.stdout.words().list().last() == "6"
+    expect answer.exit_code == 0
+  })
+}
+
+// The crew walks 300 m in 6 minutes, and digs for 6 seconds. The fire gets there in 10 minutes.
+test "a crew keeps its pace over many small cells" with scenarios {
+  strip = Strip { cell_meters: 1, length: 302, meters_per_minute: 0.1, place: 2, crew: 301 }
+  with_tool(() => {
+    expect run_command("-", input: strip.json()).stdout
+      .starts_with("Best line found: 1 m (1 cell), finished 0:06:06 after ignition.")
+  })
+}
