@@ -14,6 +14,10 @@ from decimal import Decimal
 AROUND = [(dx, dy) for dx in (-1, 0, 1) for dy in (-1, 0, 1) if dx or dy]
 COMPASS = ["N", "NE", "E", "SE", "S", "SW", "W", "NW"]
 
+# Rounding may hurry the fire or slow a crew by a second in 50 cells, and never the other way.
+DRIFT_PER_CELL = 1 / 50
+FLOAT_ERROR = 1e-3
+
 
 def point(entry):
     return entry["x"], entry["y"]
@@ -66,7 +70,7 @@ class Landscape:
         width, height = place.get("width", 1), place.get("height", 1)
         return {(left + x, top + y) for x in range(width) for y in range(height)}
 
-    def half_crossing(self, cell, dx, dy):
+    def true_half_crossing(self, cell, dx, dy):
         wind = self.scenario["wind"]
         pushes = [(wind["km_per_hour"], wind["from_degrees"] + 180)]
         if slope := re.fullmatch(r"(\d+)([NESW]+)", self.slopes.get(cell, "0")):
@@ -77,9 +81,9 @@ class Landscape:
         cosine = math.cos(math.atan2(-dy, dx) - math.atan2(north, east))
         share = (1 + cosine) / 2 / speedup + (1 - cosine) / 2
         minutes = self.meters * math.hypot(dx, dy) / 2 / self.fuel[cell]["meters_per_minute"]
-        return int(minutes * 60 * share + 1e-6)
+        return minutes * 60 * share
 
-    def burn(self, line):
+    def burn(self, line, rounded=lambda half: int(half + 1e-6)):
         times, pending = {}, [(0, self.ignition)]
         while pending:
             time, cell = heapq.heappop(pending)
@@ -89,7 +93,7 @@ class Landscape:
             for dx, dy in AROUND:
                 to = (cell[0] + dx, cell[1] + dy)
                 if to in self.fuel and to not in line:
-                    crossing = self.half_crossing(cell, dx, dy) + self.half_crossing(to, dx, dy)
+                    crossing = sum(rounded(self.true_half_crossing(c, dx, dy)) for c in (cell, to))
                     heapq.heappush(pending, (time + crossing, to))
         return times
 
@@ -113,11 +117,22 @@ def check_arrivals(land, table):
     assert [row.split() for row in table.splitlines()[2:]] == expected, "the arrival times"
 
 
+def check_fire_drift(land):
+    """Compares the arrival times with those of the formula, with no rounding at all."""
+    latest = land.burn(set(), lambda half: half)
+    soonest = land.burn(set(), lambda half: max(half - DRIFT_PER_CELL / 2, 0))
+    for cell, time in land.arrivals.items():
+        assert soonest[cell] - FLOAT_ERROR <= time <= latest[cell] + FLOAT_ERROR, (
+            f"the fire is at {label(cell)} after {time} s, and not {latest[cell]:.2f} s"
+        )
+
+
 def follow_steps(land, table):
     """Checks each step, and returns the stretches as (crew, start, {cell: when it's dug})."""
     crews = {crew["name"]: crew for crew in land.scenario["crews"]}
     now = {name: (point(c["at"]), c.get("ready_minutes", 0) * 60) for name, c in crews.items()}
     walked = dict.fromkeys(crews, math.inf)
+    true_times = {name: [ready] for name, (_, ready) in now.items()}
     stretches = []
     for row in table.splitlines()[1:]:
         name, action, where, done, *fire = row.split()
@@ -135,6 +150,9 @@ def follow_steps(land, table):
         else:
             rate = crew.get("walk_meters_per_hour", 3000)
         assert (time - began) * rate >= land.meters * 3600, row
+        true = true_times[name]
+        true.append(true[-1] + land.meters * 3600 / rate)
+        assert time <= true[-1] + len(true) * DRIFT_PER_CELL, f"{row}, and not {true[-1]:.2f} s"
         assert land.is_safe(before, began) and land.is_safe(cell, time), row
         arrival = land.arrivals.get(cell)
         assert fire == ([] if arrival is None else [clock(arrival), clock(arrival - time)]), row
@@ -225,4 +243,5 @@ def check(scenario, finished):
     land = Landscape(scenario)
     *parts, arrival_table = finished.stdout.split("\n\n")
     check_arrivals(land, arrival_table)
+    check_fire_drift(land)
     return check_refusal(land, *parts) if finished.returncode else check_plan(land, *parts)
