@@ -36,7 +36,8 @@
 - A crew does nothing if its starting cell is within the safety margin by the time that it's ready.
 - The road pace applies from one road cell to the next. Slope doesn't slow a crew, crews don't tire,
   and their way out after the last cell isn't planned.
-- The fire's time over half a cell is rounded down to a second, and a crew's time for a step up.
+- The fire's time over half a cell is rounded down to a hundredth of a second, and a crew's time for
+  a step up. Either is out by less than a second in 50 cells.
 - A scenario is refused if it has an unknown field, nothing to protect, an ignition or a whole place
   that isn't on fuel, a crew in water, or two crews or fuels with one name.
 - Numbers have to be in range: cells 1 to 1,000 m, spread 0.01 to 1,000 m a minute, wind up to

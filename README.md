@@ -10,8 +10,8 @@ Build it with `stet release -o out/fireline`, and then run:
     out/fireline examples/valley.json
 
 ```text
-Best line found: 90 m (3 cells), finished 0:58:46 after ignition.
-Least margin: 0:14:41, where 0:10:00 is required.
+Best line found: 90 m (3 cells), finished 0:58:44 after ignition.
+Least margin: 0:14:43, where 0:10:00 is required.
 Area given up: 1.08 ha (12 cells).
 
   0         5
@@ -25,11 +25,12 @@ Area given up: 1.08 ha (12 cells).
 . fuel kept   = road   ^ rock   ~ water
 
    Crew   From   To     Length    Start   Finish  Tightest   Dug by  Fire at   Margin
-A  Alpha  (5,3)  (5,1)    90 m  0:17:04  0:58:46     (5,1)  0:58:46  1:13:27  0:14:41
+A  Alpha  (5,3)  (5,1)    90 m  0:17:02  0:58:44     (5,1)  0:58:44  1:13:27  0:14:43
 ```
 
 Times are h:mm:ss from the ignition. A cell is (x,y), counted from 0 at the northwest corner. A
 stretch's margin is that of its tightest cell: when the fire would get there, less when it's dug.
+Fractions of a second aren't printed, so a margin may be a second less than those two suggest.
 
 `--steps` also lists each step of each crew, and `--arrivals` prints the fire's arrival time at every
 cell. examples/pine-ranch.json is a fuller exercise, with slopes and two crews:

@@ -5,7 +5,7 @@
 import ./cuts { Cutter, Proposal }
 import ./grid { Cell, Direction }
 import ./plan { Shift }
-import ./scenario { Seconds }
+import ./scenario { Ticks }
 import ./schedule { Policy, Schedule }
 import ./travel { Field }
 
@@ -90,7 +90,7 @@ fn reached_sooner_beside(field: Field, cell: Cell) -> List<Cell> {
 }
 
 // Returns a schedule with no late cell if it finds one, and otherwise the one with long stretches.
-fn schedule_with_spare(field: Field, line: [Cell], spare: Seconds) -> Schedule {
+fn schedule_with_spare(field: Field, line: [Cell], spare: Ticks) -> Schedule {
   simple = schedule.assign(field, line, Policy { spare, longest_stretch: line.size })
   if simple.late.is_empty() { return simple }
   for divisor in stretch_divisors {

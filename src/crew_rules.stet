@@ -2,21 +2,16 @@
 // and share nothing with the code that checks a shift or with the code that plans one.
 import ./grid { Cell }
 import ./plan { Shift, Step }
-import ./scenario { Crew, Scenario, Seconds }
+import ./scenario { Crew, Scenario, Ticks, ticks_per_hour }
 
 // There's a shift for each crew, which that crew can work safely.
-pub spec fn are_workable(scenario: Scenario, arrivals: [Seconds?], shifts: [Shift]) -> Bool {
+pub spec fn are_workable(scenario: Scenario, arrivals: [Ticks?], shifts: [Shift]) -> Bool {
   shifts.size == scenario.crews.size and every number, shift in shifts {
     is_workable(scenario, arrivals, scenario.crews[number], shift)
   }
 }
 
-pub spec fn is_workable(
-  scenario: Scenario,
-  arrivals: [Seconds?],
-  crew: Crew,
-  shift: [Step],
-) -> Bool {
+pub spec fn is_workable(scenario: Scenario, arrivals: [Ticks?], crew: Crew, shift: [Step]) -> Bool {
   (shift.size == 0 or is_safe(scenario, arrivals, crew.start, crew.ready))
     and every at, step in shift {
       can_follow(scenario, crew, step_before(crew, shift, at), step)
@@ -32,34 +27,30 @@ pub spec fn step_before(crew: Crew, shift: [Step], at: Int) -> Step {
 // A crew digs the fuel that it's in, or walks to a cell that shares a side with that one and isn't
 // water. It does neither faster than its rate.
 pub spec fn can_follow(scenario: Scenario, crew: Crew, previous: Step, step: Step) -> Bool {
-  seconds = step.ends - previous.ends
+  ticks = step.ends - previous.ends
   match step.action {
     :dig => {
       step.cell == previous.cell
         and scenario.ground.get(step.cell) is some(:fuel(fuel))
         and crew.dig_rates.get(fuel) is some(rate)
-        and covers_a_cell(scenario, rate, seconds)
+        and covers_a_cell(scenario, rate, ticks)
     }
     :walk => {
       is_on_road = scenario.ground.get(previous.cell) is some(:road)
         and scenario.ground.get(step.cell) is some(:road)
       scenario.grid.shares_side(previous.cell, step.cell)
         and scenario.ground.get(step.cell) is some(:fuel(_) | :road | :rock)
-        and covers_a_cell(
-          scenario,
-          if is_on_road { crew.road_rate } else { crew.walk_rate },
-          seconds,
-        )
+        and covers_a_cell(scenario, if is_on_road { crew.road_rate } else { crew.walk_rate }, ticks)
     }
   }
 }
 
-pub spec fn covers_a_cell(scenario: Scenario, meters_per_hour: Int, seconds: Int) -> Bool {
-  seconds * meters_per_hour >= scenario.cell_meters * 3600
+pub spec fn covers_a_cell(scenario: Scenario, meters_per_hour: Int, ticks: Int) -> Bool {
+  ticks * meters_per_hour >= scenario.cell_meters * ticks_per_hour
 }
 
 // At that time, the fire is at least the safety margin from everywhere that threatens the cell.
-pub spec fn is_safe(scenario: Scenario, arrivals: [Seconds?], cell: Int, time: Int) -> Bool {
+pub spec fn is_safe(scenario: Scenario, arrivals: [Ticks?], cell: Int, time: Int) -> Bool {
   every burning: Cell {
     if threatens(scenario, burning, cell) and arrivals.get(burning) is some(some(arrival)) {
       time <= arrival - scenario.safety_margin

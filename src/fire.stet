@@ -1,11 +1,11 @@
 // When the fire first reaches each cell, if nobody digs. A line can only delay it.
 import graph
 import ./grid { Cell, Direction }
-import ./scenario { Scenario, Seconds }
+import ./scenario { Scenario, Ticks }
 import ./spread { Spread }
 
 // Returns each cell's arrival time, which is none if the fire never gets there.
-pub fn arrival_times(scenario: Scenario, spread: Spread) -> List<Seconds?> {
+pub fn arrival_times(scenario: Scenario, spread: Spread) -> List<Ticks?> {
   claim are_exact(scenario, spread, result)
 
   arrivals = search_arrivals(scenario, spread)
@@ -20,16 +20,16 @@ pub fn arrival_times(scenario: Scenario, spread: Spread) -> List<Seconds?> {
   arrivals
 }
 
-fn search_arrivals(scenario: Scenario, spread: Spread) -> List<Seconds?> {
+fn search_arrivals(scenario: Scenario, spread: Spread) -> List<Ticks?> {
   grid = scenario.grid
-  var arrivals = List<Seconds?>.filled(grid.size(), none)
+  var arrivals = List<Ticks?>.filled(grid.size(), none)
   var search = graph.Search.new(grid.size())
   search.start([graph.Step { to: scenario.ignition, cost: 0 }])
   while search.next() is some((cell, time)) {
     arrivals[cell] = time
     for direction in Direction.all {
       if grid.neighbor(cell, direction) is some(to) and scenario.can_burn(to) {
-        _ = search.relax(graph.Step { to, cost: u32(spread.seconds(cell, to, direction)) })
+        _ = search.relax(graph.Step { to, cost: u32(spread.ticks(cell, to, direction)) })
       }
     }
   }
@@ -38,7 +38,7 @@ fn search_arrivals(scenario: Scenario, spread: Spread) -> List<Seconds?> {
 }
 
 // Whether the fire starts on time, and no single step would bring it anywhere sooner.
-fn has_no_shortcut(scenario: Scenario, spread: Spread, arrivals: [Seconds?]) -> Bool {
+fn has_no_shortcut(scenario: Scenario, spread: Spread, arrivals: [Ticks?]) -> Bool {
   claim if result { is_settled(scenario, spread, arrivals) }
 
   if arrivals[scenario.ignition] != 0 { return false }
@@ -48,7 +48,7 @@ fn has_no_shortcut(scenario: Scenario, spread: Spread, arrivals: [Seconds?]) -> 
       to = scenario.grid.neighbor(from, direction) else continue
       if not scenario.can_burn(to) { continue }
       time = arrivals[to] else return false
-      if time > start + spread.seconds(from, to, direction) { return false }
+      if time > start + spread.ticks(from, to, direction) { return false }
     }
   }
 
@@ -58,10 +58,10 @@ fn has_no_shortcut(scenario: Scenario, spread: Spread, arrivals: [Seconds?]) -> 
 // Whether every arrival follows from the ignition by hops that take exactly as long as it says. It
 // isn't enough that each follows from a neighbor's, since a hop may take no time, and then two
 // cells could vouch for each other.
-fn can_make_each(scenario: Scenario, spread: Spread, arrivals: [Seconds?]) -> Bool {
+fn can_make_each(scenario: Scenario, spread: Spread, arrivals: [Ticks?]) -> Bool {
   claim if result { are_made(scenario, spread, arrivals) }
 
-  var made = List<Seconds?>.filled(scenario.grid.size(), none)
+  var made = List<Ticks?>.filled(scenario.grid.size(), none)
   var pending: List<Cell> = [scenario.ignition]
   made[scenario.ignition] = 0
   prove is_made_by(scenario, spread, Route { hops: [] }, scenario.ignition, 0)
@@ -73,7 +73,7 @@ fn can_make_each(scenario: Scenario, spread: Spread, arrivals: [Seconds?]) -> Bo
     for direction in Direction.all {
       to = scenario.grid.neighbor(from, direction) else continue
       if made[to] is not none or not scenario.can_burn(to) { continue }
-      time = start + spread.seconds(from, to, direction)
+      time = start + spread.ticks(from, to, direction)
       if arrivals[to] != time { continue }
       proof goes_on(scenario, spread, Hop { from, direction, to }, start)
       made[to] = time
@@ -87,7 +87,7 @@ fn can_make_each(scenario: Scenario, spread: Spread, arrivals: [Seconds?]) -> Bo
 // ## Routes, for the proof
 // By no route does the fire get to a cell before its arrival time, or to a cell that has none. And
 // by some route, it gets there at just that time.
-pub spec fn are_exact(scenario: Scenario, spread: Spread, arrivals: [Seconds?]) -> Bool {
+pub spec fn are_exact(scenario: Scenario, spread: Spread, arrivals: [Ticks?]) -> Bool {
   are_made(scenario, spread, arrivals) and every route: Route {
     if is_route(scenario, route.hops) { is_foreseen(scenario, spread, arrivals, route.hops) }
   }
@@ -114,24 +114,23 @@ pub spec fn end_of(scenario: Scenario, route: [Hop]) -> Int {
 
 pub spec fn duration_of(spread: Spread, route: [Hop]) -> Int {
   hop = route.last() else return 0
-  duration_of(spread, route[..route.size - 1])
-    + spread.exact_seconds(hop.from, hop.to, hop.direction)
+  duration_of(spread, route[..route.size - 1]) + spread.exact_ticks(hop.from, hop.to, hop.direction)
 }
 
-spec fn arrives_by(arrivals: [Seconds?], cell: Int, limit: Int) -> Bool {
+spec fn arrives_by(arrivals: [Ticks?], cell: Int, limit: Int) -> Bool {
   0 <= cell < arrivals.size and arrivals[cell] is some(time) and time <= limit
 }
 
 pub spec fn is_foreseen(
   scenario: Scenario,
   spread: Spread,
-  arrivals: [Seconds?],
+  arrivals: [Ticks?],
   route: [Hop],
 ) -> Bool {
   arrives_by(arrivals, end_of(scenario, route), duration_of(spread, route))
 }
 
-spec fn are_made(scenario: Scenario, spread: Spread, arrivals: [Seconds?]) -> Bool {
+spec fn are_made(scenario: Scenario, spread: Spread, arrivals: [Ticks?]) -> Bool {
   every cell, arrival in arrivals {
     if arrival is some(time) { can_make(scenario, spread, cell, time) }
   }
@@ -147,24 +146,19 @@ spec fn is_made_by(scenario: Scenario, spread: Spread, route: Route, cell: Int, 
     and duration_of(spread, route.hops) == time
 }
 
-spec fn is_settled(scenario: Scenario, spread: Spread, arrivals: [Seconds?]) -> Bool {
+spec fn is_settled(scenario: Scenario, spread: Spread, arrivals: [Ticks?]) -> Bool {
   arrives_by(arrivals, scenario.ignition, 0) and every from, arrival in arrivals {
     every direction: Direction, to: Cell {
       if arrival is some(start)
           and scenario.grid.leads(from, direction, to)
           and scenario.has_fuel_at(to) {
-        arrives_by(arrivals, to, start + spread.exact_seconds(from, to, direction))
+        arrives_by(arrivals, to, start + spread.exact_ticks(from, to, direction))
       }
     }
   }
 }
 
-proof fn no_route_is_faster(
-  scenario: Scenario,
-  spread: Spread,
-  arrivals: [Seconds?],
-  route: [Hop],
-) {
+proof fn no_route_is_faster(scenario: Scenario, spread: Spread, arrivals: [Ticks?], route: [Hop]) {
   require is_settled(scenario, spread, arrivals), is_route(scenario, route)
   claim is_foreseen(scenario, spread, arrivals, route)
 
@@ -180,10 +174,10 @@ proof fn goes_on(scenario: Scenario, spread: Spread, hop: Hop, start: Int) {
     scenario,
     spread,
     hop.to,
-    start + spread.exact_seconds(hop.from, hop.to, hop.direction),
+    start + spread.exact_ticks(hop.from, hop.to, hop.direction),
   )
 
-  time = start + spread.exact_seconds(hop.from, hop.to, hop.direction)
+  time = start + spread.exact_ticks(hop.from, hop.to, hop.direction)
   prove every route: Route {
     if is_made_by(scenario, spread, route, hop.from, start) {
       can_make(scenario, spread, hop.to, time)

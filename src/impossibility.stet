@@ -4,13 +4,13 @@ import ./containment
 import ./crew_rules
 import ./grid { Cell, Path, sides }
 import ./plan { Action, Shift, Step }
-import ./scenario { Crew, Place, Scenario, Seconds }
+import ./scenario { Crew, Place, Scenario, Ticks }
 
 // `earliest` has a list for each crew, with a time for each cell that the crew can get to.
 pub fn confirms(
   scenario: Scenario,
-  arrivals: [Seconds?],
-  earliest: [List<Seconds?>],
+  arrivals: [Ticks?],
+  earliest: [List<Ticks?>],
   is_diggable: [Bool],
   place: Place,
 ) -> Bool {
@@ -55,7 +55,7 @@ fn flagged(flags: [Bool]) -> List<Cell> {
 }
 
 // The most that one crew is said to be able to do.
-data Limits { earliest: [Seconds?], may_dig: [Bool] }
+data Limits { earliest: [Ticks?], may_dig: [Bool] }
 
 fn Limits.allow(self, step: Step) -> Bool {
   @earliest.get(step.cell) is some(some(time))
@@ -64,7 +64,7 @@ fn Limits.allow(self, step: Step) -> Bool {
 }
 
 // Whether the crew's start is outside its limits, or one safe step would take it outside them.
-fn can_beat(scenario: Scenario, arrivals: [Seconds?], crew: Crew, limits: Limits) -> Bool {
+fn can_beat(scenario: Scenario, arrivals: [Ticks?], crew: Crew, limits: Limits) -> Bool {
   claim result or digs_only(scenario, arrivals, crew, limits.may_dig)
 
   start = Step { action: :walk, cell: crew.start, ends: crew.ready }
@@ -89,11 +89,11 @@ fn can_beat(scenario: Scenario, arrivals: [Seconds?], crew: Crew, limits: Limits
 
 fn can_beat_from(
   scenario: Scenario,
-  arrivals: [Seconds?],
+  arrivals: [Ticks?],
   crew: Crew,
   limits: Limits,
   from: Cell,
-  time: Seconds,
+  time: Ticks,
 ) -> Bool {
   claim result or holds_from(scenario, arrivals, crew, limits, from, time)
 
@@ -107,11 +107,11 @@ fn can_beat_from(
 // Cells only ever become unsafe, so it's enough to try the step at the crew's full rate.
 fn can_beat_by(
   scenario: Scenario,
-  arrivals: [Seconds?],
+  arrivals: [Ticks?],
   crew: Crew,
   limits: Limits,
   from: Cell,
-  time: Seconds,
+  time: Ticks,
   action: Action,
   cell: Cell,
 ) -> Bool {
@@ -123,20 +123,20 @@ fn can_beat_by(
     }
   }
 
-  seconds = plan.least_seconds(scenario, crew, from, action, cell) else return false
-  quickest = Step { action, cell, ends: time + seconds }
+  ticks = plan.least_ticks(scenario, crew, from, action, cell) else return false
+  quickest = Step { action, cell, ends: time + ticks }
   plan.is_clear(scenario, arrivals, quickest) and not limits.allow(quickest)
 }
 
 // ## For the proof
 // The fire has a path to the place, and no way of working digs a cell of it.
-pub spec fn is_beyond_saving(scenario: Scenario, arrivals: [Seconds?], place: Place) -> Bool {
+pub spec fn is_beyond_saving(scenario: Scenario, arrivals: [Ticks?], place: Place) -> Bool {
   any path: Path {
     is_unstoppable(scenario, arrivals, path) and place.cells.any(cell => cell == path.end())
   }
 }
 
-pub spec fn is_unstoppable(scenario: Scenario, arrivals: [Seconds?], path: Path) -> Bool {
+pub spec fn is_unstoppable(scenario: Scenario, arrivals: [Ticks?], path: Path) -> Bool {
   containment.is_fire_path(scenario, [], path) and every shifts: [Shift] {
     if crew_rules.are_workable(scenario, arrivals, shifts)
         and not crew_rules.digs_a_place(scenario, shifts) {
@@ -145,7 +145,7 @@ pub spec fn is_unstoppable(scenario: Scenario, arrivals: [Seconds?], path: Path)
   }
 }
 
-spec fn digs_only(scenario: Scenario, arrivals: [Seconds?], crew: Crew, may_dig: [Bool]) -> Bool {
+spec fn digs_only(scenario: Scenario, arrivals: [Ticks?], crew: Crew, may_dig: [Bool]) -> Bool {
   every shift: [Step] {
     if crew_rules.is_workable(scenario, arrivals, crew, shift) {
       every step in shift {
@@ -157,7 +157,7 @@ spec fn digs_only(scenario: Scenario, arrivals: [Seconds?], crew: Crew, may_dig:
 
 spec fn goes_on(
   scenario: Scenario,
-  arrivals: [Seconds?],
+  arrivals: [Ticks?],
   crew: Crew,
   from: Int,
   time: Int,
@@ -172,7 +172,7 @@ spec fn goes_on(
 
 spec fn holds_from(
   scenario: Scenario,
-  arrivals: [Seconds?],
+  arrivals: [Ticks?],
   crew: Crew,
   limits: Limits,
   from: Int,
@@ -185,7 +185,7 @@ spec fn holds_from(
 
 proof fn stays_within(
   scenario: Scenario,
-  arrivals: [Seconds?],
+  arrivals: [Ticks?],
   crew: Crew,
   limits: Limits,
   shift: [Step],
@@ -206,7 +206,7 @@ proof fn stays_within(
 
 proof fn nobody_stops(
   scenario: Scenario,
-  arrivals: [Seconds?],
+  arrivals: [Ticks?],
   may_dig: [Bool],
   line: [Cell],
   path: Path,

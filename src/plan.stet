@@ -3,13 +3,13 @@
 import ./containment
 import ./crew_rules
 import ./grid { Cell, Direction, sides }
-import ./scenario { Crew, MetersPerHour, Scenario, Seconds }
+import ./scenario { Crew, MetersPerHour, Scenario, Ticks, ticks_per_hour }
 
 // A crew walks into the next cell, or digs the one that it's in.
 pub type Action = walk | dig
 
 // A step begins when the one before it ends, and the first when the crew is ready.
-pub data Step { action: Action, cell: Cell, ends: Seconds }
+pub data Step { action: Action, cell: Cell, ends: Ticks }
 
 pub type Shift = List<Step>
 
@@ -49,7 +49,7 @@ pub fn line_of(shifts: [Shift]) -> List<Cell> {
 }
 
 // Returns none unless the crews can work these shifts safely, and what they dig holds the fire.
-pub fn accept(scenario: Scenario, arrivals: [Seconds?], shifts: [Shift]) -> Plan? {
+pub fn accept(scenario: Scenario, arrivals: [Ticks?], shifts: [Shift]) -> Plan? {
   claim if result is some(plan) { plan.shifts == shifts and is_sound(scenario, arrivals, plan) }
 
   // No cell is dug, or walked into, later than the fire's arrival minus the safety margin.
@@ -86,14 +86,14 @@ pub fn accept(scenario: Scenario, arrivals: [Seconds?], shifts: [Shift]) -> Plan
 
 // The crews can safely dig the line, which leaves the places alone and keeps the fire from them.
 // The area given up is all that the fire can still reach, and nothing else.
-pub spec fn is_sound(scenario: Scenario, arrivals: [Seconds?], plan: Plan) -> Bool {
+pub spec fn is_sound(scenario: Scenario, arrivals: [Ticks?], plan: Plan) -> Bool {
   crew_rules.are_workable(scenario, arrivals, plan.shifts)
     and not crew_rules.digs_a_place(scenario, plan.shifts)
     and containment.holds(scenario, plan.line)
     and containment.is_burned_area(scenario, plan.line, plan.is_burned)
 }
 
-fn can_work(scenario: Scenario, arrivals: [Seconds?], crew: Crew, shift: [Step]) -> Bool {
+fn can_work(scenario: Scenario, arrivals: [Ticks?], crew: Crew, shift: [Step]) -> Bool {
   claim result == crew_rules.is_workable(scenario, arrivals, crew, shift)
   claim if result {
     every at, step in shift {
@@ -118,27 +118,27 @@ fn can_work(scenario: Scenario, arrivals: [Seconds?], crew: Crew, shift: [Step])
 fn can_take(scenario: Scenario, crew: Crew, previous: Step, step: Step) -> Bool {
   claim result == crew_rules.can_follow(scenario, crew, previous, step)
 
-  seconds = least_seconds(scenario, crew, previous.cell, step.action, step.cell) else return false
-  step.ends - previous.ends >= seconds
+  ticks = least_ticks(scenario, crew, previous.cell, step.action, step.cell) else return false
+  step.ends - previous.ends >= ticks
 }
 
 // The time that a step takes at the crew's full rate, or none if it can't take that step.
-pub fn least_seconds(
+pub fn least_ticks(
   scenario: Scenario,
   crew: Crew,
   from: Cell,
   action: Action,
   cell: Cell,
-) -> Seconds? {
+) -> Ticks? {
   require from < scenario.ground.size
   claim every previous: Step, step: Step {
     if previous.cell == from and step.action == action and step.cell == cell {
       crew_rules.can_follow(scenario, crew, previous, step)
-        == (result is some(seconds) and step.ends - previous.ends >= seconds)
+        == (result is some(ticks) and step.ends - previous.ends >= ticks)
     }
   }
 
-  (scenario.cell_meters * 3600).ceil_div(try rate_of(scenario, crew, from, action, cell))
+  (scenario.cell_meters * ticks_per_hour).ceil_div(try rate_of(scenario, crew, from, action, cell))
 }
 
 // The crew's meters an hour for a step, or none if it can't take that step from where it is.
@@ -167,7 +167,7 @@ fn rate_of(
 
 // Whether the step ends at least the safety margin ahead of the fire. A road or a rock never burns,
 // but is no place to be once the fire is beside it.
-pub fn is_clear(scenario: Scenario, arrivals: [Seconds?], step: Step) -> Bool {
+pub fn is_clear(scenario: Scenario, arrivals: [Ticks?], step: Step) -> Bool {
   require step.cell < scenario.grid.size()
   claim result == crew_rules.is_safe(scenario, arrivals, step.cell, step.ends)
 
@@ -179,4 +179,4 @@ pub fn is_clear(scenario: Scenario, arrivals: [Seconds?], step: Step) -> Bool {
   })
 }
 
-fn comes_before(arrival: Seconds?, time: Seconds) -> Bool { arrival is some(at) and at < time }
+fn comes_before(arrival: Ticks?, time: Ticks) -> Bool { arrival is some(at) and at < time }

@@ -2,7 +2,7 @@
 import unicode { Align }
 import ./drawing
 import ./plan { Plan }
-import ./scenario { Scenario, Seconds }
+import ./scenario { Scenario, Ticks, ticks_per_minute, ticks_per_second }
 import ./solution { Solution }
 import ./stretches { Stretch }
 
@@ -117,15 +117,17 @@ fn area(scenario: Scenario, cell_count: Int) -> Text {
   "{hectares.text().with_commas().without_trailing_zeros()} ha ({cell_count.with_noun("cell", "cells")})"
 }
 
-fn clock(time: Seconds) -> Text {
-  "{time / 3600}:{(time / 60 % 60).zero_pad(2)}:{(time % 60).zero_pad(2)}"
+// Drops any fraction of a second.
+fn clock(time: Ticks) -> Text {
+  seconds = time / ticks_per_second
+  "{seconds / 3600}:{(seconds / 60 % 60).zero_pad(2)}:{(seconds % 60).zero_pad(2)}"
 }
 
-expect clock(0) == "0:00:00"
-expect clock(100 * 3600 + 61) == "100:01:01"
+expect clock(ticks_per_second - 1) == "0:00:00"
+expect clock((100 * 3600 + 61) * ticks_per_second) == "100:01:01"
 
 // A table of every step that each crew takes, so that a reader can check the plan by hand.
-fn step_table(scenario: Scenario, arrivals: [Seconds?], plan: Plan) -> Text {
+fn step_table(scenario: Scenario, arrivals: [Ticks?], plan: Plan) -> Text {
   var rows: List<List<Text>> = [["Crew", "Step", "Cell", "Done by", "Fire at", "Margin"]]
   for crew, shift in plan.shifts {
     for step in shift {
@@ -144,13 +146,13 @@ fn step_table(scenario: Scenario, arrivals: [Seconds?], plan: Plan) -> Text {
 }
 
 // A table of each cell's arrival time in whole minutes, rounded down.
-fn arrival_table(scenario: Scenario, arrivals: [Seconds?]) -> Text {
+fn arrival_table(scenario: Scenario, arrivals: [Ticks?]) -> Text {
   grid = scenario.grid
   var rows: List<List<Text>> = [["y\\x"] + List.filled_by(grid.width, x => "{x}")]
   for y in 0..grid.height {
     var row: List<Text> = ["{y}"]
     for arrival in arrivals[y * grid.width..(y + 1) * grid.width] {
-      row.push(if arrival is some(time) { "{time / 60}" } else { "-" })
+      row.push(if arrival is some(time) { "{time / ticks_per_minute}" } else { "-" })
     }
 
     rows.push(row)

@@ -2,13 +2,16 @@
 import random
 import ./fire
 import ./grid { Direction, Grid }
-import ./scenario { Crew, Fuel, Ground, Place, Scenario, Seconds, Slope, Wind }
+import ./scenario {
+  Crew, Fuel, Ground, Place, Scenario, Slope, Ticks, Wind, ticks_per_minute, ticks_per_second,
+}
 import ./spread { Spread }
 
 // Builds a flat, calm scenario with 60 m cells from a picture. Fire crosses a cell of grass (.) in
 // 10 minutes, and one of timber (t) in an hour. The ignition (*), the places (P) and the crews (C)
 // are on grass. A crew walks a cell in a minute, or in half that along a road, and digs one in 2
-// minutes, or in 6 in timber. The safety margin is 5 minutes.
+// minutes, or in 6 in timber. The safety margin is 5 minutes. Tests write a time in ticks as 60_00,
+// for 60 seconds.
 pub fn drawn(rows: [Str]) -> Scenario {
   symbols = copy rows.join("").bytes
   var places = List<Place>(), crews = List<Crew>()
@@ -33,7 +36,7 @@ pub fn drawn(rows: [Str]) -> Scenario {
     ignition: symbols.find('*') else panic("the picture has an ignition"),
     places,
     crews,
-    safety_margin: 300,
+    safety_margin: 5 * ticks_per_minute,
   }
 }
 
@@ -67,13 +70,13 @@ pub fn shuffled(seed: u64, longest_side: Int) -> Scenario {
   rows = symbols.chunks(width).map(row => row.utf8_lossy())
   var scenario = drawn(rows.map(row => row[..]))
   scenario.wind = Wind { km_per_hour: F64(rng.below(12)), from_degrees: F64(rng.below(360)) }
-  scenario.safety_margin = 60 * rng.below(8)
+  scenario.safety_margin = ticks_per_minute * rng.below(8)
   for edit slope in scenario.slopes {
     slope = Slope { percent: rng.below(30), uphill: Direction.all[rng.below(8)] }
   }
 
   for edit crew in scenario.crews {
-    crew.ready = 60 * rng.below(10)
+    crew.ready = ticks_per_minute * rng.below(10)
     crew.dig_rates = [300 + rng.below(2000), 100 + rng.below(600)]
   }
 
@@ -128,7 +131,7 @@ fn any_crew(edit rng: random.Rng, scenario: Scenario) -> Crew {
   Crew {
     name: "Crew at {start}",
     start,
-    ready: scenario.cell_meters * rng.below(10),
+    ready: scenario.cell_meters * ticks_per_second * rng.below(10),
     walk_rate: 300 + rng.below(6000),
     road_rate: 300 + rng.below(12_000),
     dig_rates: [300 + rng.below(4000), 100 + rng.below(2000)],
@@ -147,6 +150,6 @@ pub fn either_kind(seed: u64, longest_side: Int) -> Scenario {
   if each(false, true) { varied(seed, longest_side) } else { shuffled(seed, longest_side) }
 }
 
-pub fn arrivals(scenario: Scenario) -> List<Seconds?> {
+pub fn arrivals(scenario: Scenario) -> List<Ticks?> {
   fire.arrival_times(scenario, Spread(scenario))
 }

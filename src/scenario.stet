@@ -11,8 +11,13 @@ pub type Percent = Int where 0 <= it <= 1000
 pub type MetersPerHour = Int where 1 <= it <= 1_000_000
 pub type Minutes = Int where 0 <= it <= 1_000_000
 
-// Times count from the ignition.
-pub type Seconds = Int
+// Times count from the ignition, in hundredths of a second. The time for each cell is rounded, and
+// those errors add up along a route, so a tick has to be much less than the second that's printed.
+pub type Ticks = Int
+
+pub const ticks_per_second = 100
+pub const ticks_per_minute = 60 * ticks_per_second
+pub const ticks_per_hour = 60 * ticks_per_minute
 
 // A fuel holds its position in the scenario's list of fuels. The other kinds are barriers to fire.
 pub type Ground = fuel(Size) | road | rock | water
@@ -28,7 +33,7 @@ pub data Place { name: Text, cells: List<Cell> }
 pub data Crew {
   name: Text,
   start: Cell,
-  ready: Seconds,
+  ready: Ticks,
   walk_rate: MetersPerHour,
   road_rate: MetersPerHour,
   dig_rates: List<MetersPerHour>,  // one for each fuel
@@ -44,7 +49,7 @@ pub data Scenario {
   ignition: Cell,
   places: List<Place>,
   crews: List<Crew>,
-  safety_margin: Seconds,
+  safety_margin: Ticks,
 } where ground.size == grid.width * grid.height
 
 pub fn Scenario.can_burn(self, cell: Cell) -> Bool { @ground[cell] is :fuel(_) }

@@ -2,7 +2,7 @@
 import json { Json }
 import ./grid { Cell, Direction, Grid }
 import ./scenario { CellMeters, Crew, Fuel, Ground, MetersPerHour, Minutes, Percent, Place }
-import ./scenario { Scenario, Slope, SpreadRate, Wind }
+import ./scenario { Scenario, Slope, SpreadRate, Wind, ticks_per_minute }
 
 pub data Invalid { message: Text }
 
@@ -66,7 +66,7 @@ pub fn parse(source: [u8]) -> Scenario fails Invalid {
     ignition,
     places,
     crews: document.crews.map(entry => read_crew(entry, grid, ground, fuels)),
-    safety_margin: document.safety_margin_minutes * 60,
+    safety_margin: document.safety_margin_minutes * ticks_per_minute,
     fuels,
     ground,
   }
@@ -200,7 +200,7 @@ fn read_crew(entry: CrewEntry, grid: Grid, ground: [Ground], fuels: [Fuel]) -> C
   Crew {
     name: entry.name,
     start,
-    ready: entry.ready_minutes * 60,
+    ready: entry.ready_minutes * ticks_per_minute,
     walk_rate: entry.walk_meters_per_hour,
     road_rate: entry.road_meters_per_hour,
     dig_rates: fuels.map(fuel => {

@@ -23,12 +23,12 @@ test "a scenario is read" {
   expect found.slopes[1] == Slope { percent: 25, uphill: :northeast }
   expect found.slopes[6] == Slope { percent: 5, uphill: :south }
   expect found.places == [Place { name: "Farm", cells: [7, 8] }]
-  expect found.safety_margin == 600
+  expect found.safety_margin == 600_00
   expect found.crews == [
     Crew {
       name: "Alpha",
       start: 2,
-      ready: 300,
+      ready: 300_00,
       walk_rate: 3000,
       road_rate: 5000,
       dig_rates: [200, 60],

@@ -3,11 +3,11 @@
 import ./chains { Chain }
 import ./grid { Cell }
 import ./plan { Shift, Step }
-import ./scenario { Seconds }
+import ./scenario { Ticks, ticks_per_second }
 import ./travel { Field, Routes }
 
 pub data Policy {
-  spare: Seconds,                 // how much more than the safety margin to leave at each cell
+  spare: Ticks,                   // how much more than the safety margin to leave at each cell
   longest_stretch: Int,           // in cells. Short stretches free a crew for more urgent work.
   stops_when_late: Bool = false,  // saves time if it doesn't matter which cells are late
 }
@@ -19,7 +19,7 @@ pub data Schedule { shifts: List<Shift>, late: List<Cell> }
 data Course { chain: read Chain, position: Int, heading: Int }
 
 // The steps start with digging `first`, and leave out the walk there.
-data Offer { crew: Size, first: Cell, steps: List<Step>, cell_count: Int, ends: Seconds }
+data Offer { crew: Size, first: Cell, steps: List<Step>, cell_count: Int, ends: Ticks }
 
 type Scheduler {
   field: read Field,
@@ -40,7 +40,7 @@ pub fn assign(field: Field, line: [Cell], policy: Policy) -> Schedule {
   }
 
   all_chains = chains.split(scenario.grid, line)
-  var by_urgency = List<(Seconds, Size, Size)>()
+  var by_urgency = List<(Ticks, Size, Size)>()
   for number, chain in all_chains {
     for position, cell in chain.cells {
       scheduler.is_waiting[cell] = true
@@ -72,7 +72,7 @@ pub fn with_most_spare(field: Field, take shifts: List<Shift>) -> List<Shift> {
   line = plan.line_of(shifts)
   var reached = least_spare(field, shifts) else return shifts
   var too_much = line.map(cell => field.deadline(cell)).min() else panic("a cell is dug")
-  while too_much - reached > 1 {
+  while too_much - reached > ticks_per_second {
     spare = (reached + too_much) / 2
     tried = assign(field, line, Policy { spare, longest_stretch: line.size, stops_when_late: true })
     if tried.late.is_empty() {
@@ -86,7 +86,7 @@ pub fn with_most_spare(field: Field, take shifts: List<Shift>) -> List<Shift> {
   shifts
 }
 
-fn least_spare(field: Field, shifts: [Shift]) -> Seconds? {
+fn least_spare(field: Field, shifts: [Shift]) -> Ticks? {
   digs = shifts.flat_map(shift => shift.filter(step => step.action == :dig))
   digs.map(step => field.deadline(step.cell) - step.ends).min()
 }
@@ -121,14 +121,14 @@ fn Scheduler.offer(edit self, number: Size, course: Course, lead_in: Int) -> Off
 
   // There's no use in finding a route that leaves too little time to dig as far as the urgent cell.
   var latest = @field.deadline(try course.cell(0)) - @policy.spare
-  for offset in -lead_in..=0 { latest -= @field.dig_seconds(crew, try course.cell(offset)) }
+  for offset in -lead_in..=0 { latest -= @field.dig_ticks(crew, try course.cell(offset)) }
 
   var time = try @routes[number].arrival(@field, crew, first, latest)
   var steps = List<Step>(), previous = first, cell_count = 0
   while cell_count < min(course.chain.cells.size, @policy.longest_stretch) {
     cell = course.cell(cell_count - lead_in) else break
-    arrives = if cell == first { time } else { time + @field.walk_seconds(crew, previous, cell) }
-    finishes = arrives + @field.dig_seconds(crew, cell)
+    arrives = if cell == first { time } else { time + @field.walk_ticks(crew, previous, cell) }
+    finishes = arrives + @field.dig_ticks(crew, cell)
     if not @is_waiting[cell] or finishes + @policy.spare > @field.deadline(cell) { break }
 
     if cell != first { steps.push(Step { action: :walk, cell, ends: arrives }) }

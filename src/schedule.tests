@@ -13,13 +13,13 @@ test "a crew walks to the line and digs along it" {
   found = schedule_for(samples.drawn(["*..CP", "....."]), [2, 7], relaxed)
   expect found.late == []
   expect found.shifts[0].map(step => (step.action, step.cell, step.ends))
-    == [(:walk, 2, 60), (:dig, 2, 180), (:walk, 7, 240), (:dig, 7, 360)]
+    == [(:walk, 2, 60_00), (:dig, 2, 180_00), (:walk, 7, 240_00), (:dig, 7, 360_00)]
 }
 
 test "a cell that can't be dug with the time to spare is late" {
   scenario = samples.drawn(["*..CP"])
-  expect schedule_for(scenario, [2], Policy { ..relaxed, spare: 720 }).late == []
-  expect schedule_for(scenario, [2], Policy { ..relaxed, spare: 721 }).late == [2]
+  expect schedule_for(scenario, [2], Policy { ..relaxed, spare: 720_00 }).late == []
+  expect schedule_for(scenario, [2], Policy { ..relaxed, spare: 720_01 }).late == [2]
 }
 
 test "two crews finish what one can't" {
@@ -38,7 +38,7 @@ test "an idle crew is brought in to widen the margin" {
   wider = with_most_spare(field, first)
   expect plan.line_of(wider) == [2, 7]
   expect wider.all(shift => not shift.is_empty())
-  expect least_spare(field, wider) == 4200 - 300 - 60 - 1200
+  expect least_spare(field, wider) == 4200_00 - 300_00 - 60_00 - 1200_00
 }
 
 test "every cell is dug or late, and the shifts are accepted if what they dig holds" (
@@ -51,7 +51,11 @@ test "every cell is dug or late, and the shifts are accepted if what they dig ho
   field = Field(scenario, arrivals)
   is_diggable = field.best_spare_times().map(time => time is not none)
   proposal = Cutter(scenario).propose(is_diggable, 2) else return
-  found = assign(field, proposal.line, Policy { spare, longest_stretch: Int(longest) + 1 })
+  found = assign(field, proposal.line, Policy {
+    spare: Int(spare) * ticks_per_second,
+    longest_stretch: Int(longest) + 1,
+  })
+
   expect (plan.line_of(found.shifts) + found.late).sorted() == proposal.line.sorted()
 
   // A late cell needn't open a way to a place, since a cut may also save other ground.

@@ -6,7 +6,7 @@ import ./containment
 import ./cuts
 import ./impossibility
 import ./plan { Plan }
-import ./scenario { Scenario, Seconds }
+import ./scenario { Scenario, Ticks, ticks_per_minute }
 import ./schedule
 import ./travel { Field }
 
@@ -18,7 +18,7 @@ pub type Answer =
   | impossible(place: Size)  // the fire can get there through cells that nobody can dig in time
   | not_found(closest: Miss)
 
-pub fn solve(scenario: Scenario, arrivals: [Seconds?]) -> Answer {
+pub fn solve(scenario: Scenario, arrivals: [Ticks?]) -> Answer {
   claim if result is :found(found) { plan.is_sound(scenario, arrivals, found) }
   claim if result is :impossible(number) {
     scenario.places.get(number) is some(place)
@@ -83,9 +83,9 @@ fn wide_leeways(scenario: Scenario) -> List<Int> {
 
 // A head start is the time to spare that a cell needs, if dug first, to be considered at all. The
 // greater it is, the further from the fire the line lies.
-fn head_starts(spare_times: [Seconds?]) -> List<Seconds> {
+fn head_starts(spare_times: [Ticks?]) -> List<Ticks> {
   most = spare_times.filter_map(spare => spare).max() else 0
-  var all: List<Seconds> = [0], next = 60
+  var all: List<Ticks> = [0], next = ticks_per_minute
   while next <= most {
     all.push(next)
     next += next / 2
@@ -95,7 +95,7 @@ fn head_starts(spare_times: [Seconds?]) -> List<Seconds> {
 }
 
 // Makes an attempt with each head start, until that alone loses more ground than the best line.
-fn sweep(field: Field, spare_times: [Seconds?], tactic: Tactic, take best: Outcome) -> Outcome {
+fn sweep(field: Field, spare_times: [Ticks?], tactic: Tactic, take best: Outcome) -> Outcome {
   var previous_lost = 0
   for head_start in head_starts(spare_times) {
     is_diggable = spare_times.map(spare => spare is some(time) and time >= head_start)
@@ -112,7 +112,7 @@ fn sweep(field: Field, spare_times: [Seconds?], tactic: Tactic, take best: Outco
 }
 
 // Takes ground back from behind a line and tries again, for as long as that finds a better one.
-fn tighten(field: Field, spare_times: [Seconds?], take best: Workable) -> Workable {
+fn tighten(field: Field, spare_times: [Ticks?], take best: Workable) -> Workable {
   loop {
     starts = short_distances.map(depth => diggable_within(field.scenario, spare_times, best, depth))
     outcomes = parallel.map(tactics(short_distances), tactic => {
@@ -130,7 +130,7 @@ fn tighten(field: Field, spare_times: [Seconds?], take best: Workable) -> Workab
 // Flags the diggable cells that the line keeps, or that are up to `depth` steps behind it.
 fn diggable_within(
   scenario: Scenario,
-  spare_times: [Seconds?],
+  spare_times: [Ticks?],
   workable: Workable,
   depth: Int,
 ) -> List<Bool> {

@@ -1,5 +1,5 @@
 import ./grid { Cell }
-import ./scenario { Crew }
+import ./scenario { Crew, ticks_per_hour }
 import ./samples
 
 fn answer_for(scenario: Scenario) -> Answer { solve(scenario, samples.arrivals(scenario)) }
@@ -32,8 +32,8 @@ test "a cell that would shield no fuel isn't dug, even with time to spare" {
 
   last = found.shifts[0].last() else panic("the crew digs")
   longer = found.shifts[0] + [
-    plan.Step { action: :walk, cell: 1, ends: last.ends + 60 },
-    plan.Step { action: :dig, cell: 1, ends: last.ends + 420 },
+    plan.Step { action: :walk, cell: 1, ends: last.ends + 60_00 },
+    plan.Step { action: :dig, cell: 1, ends: last.ends + 420_00 },
   ]
   expect plan.accept(scenario, samples.arrivals(scenario), [longer])?.burned_count() == 1
 }
@@ -65,7 +65,7 @@ test "the place that's named is one that's lost" {
 
 test "when each cell could be dug but not all of them, none is found" {
   var scenario = samples.drawn(["..P", "*CP", "..P"])
-  scenario.safety_margin = 450
+  scenario.safety_margin = 450_00
   expect answer_for(scenario) is :not_found(Miss { late_count: 1, .. })
 }
 
@@ -83,7 +83,7 @@ fn are_touching(scenario: Scenario, a: Int, b: Int) -> Bool {
   (a % width - b % width).abs() <= 1 and (a / width - b / width).abs() <= 1
 }
 
-fn is_safe(scenario: Scenario, arrivals: [Seconds?], cell: Int, time: Int) -> Bool {
+fn is_safe(scenario: Scenario, arrivals: [Ticks?], cell: Int, time: Int) -> Bool {
   for other, arrival in arrivals {
     is_threat = other == cell
       or (scenario.ground[cell] is not :fuel(_) and are_touching(scenario, cell, other))
@@ -97,11 +97,11 @@ fn is_protected(scenario: Scenario, cell: Int) -> Bool {
   scenario.places.any(place => place.cells.has(cell))
 }
 
-fn seconds_at(scenario: Scenario, meters_per_hour: Int) -> Int {
-  (scenario.cell_meters * 3600).ceil_div(meters_per_hour)
+fn ticks_at(scenario: Scenario, meters_per_hour: Int) -> Int {
+  (scenario.cell_meters * ticks_per_hour).ceil_div(meters_per_hour)
 }
 
-fn diggable_sets(scenario: Scenario, arrivals: [Seconds?], crew: Crew) -> Set<Int> {
+fn diggable_sets(scenario: Scenario, arrivals: [Ticks?], crew: Crew) -> Set<Int> {
   var earliest = Map<(Int, Int), Int>(), pending = Deque<(Int, Int, Int)>()
   var sets = Set<Int>()
   sets.add(0)
@@ -114,9 +114,7 @@ fn diggable_sets(scenario: Scenario, arrivals: [Seconds?], crew: Crew) -> Set<In
 
     ground = scenario.ground[cell]
     if ground is :fuel(fuel) and not is_protected(scenario, cell) {
-      pending.push_back(
-        (dug | (1 << cell), cell, time + seconds_at(scenario, crew.dig_rates[fuel]))
-      )
+      pending.push_back((dug | (1 << cell), cell, time + ticks_at(scenario, crew.dig_rates[fuel])))
     }
 
     for next, kind in scenario.ground {
@@ -124,7 +122,7 @@ fn diggable_sets(scenario: Scenario, arrivals: [Seconds?], crew: Crew) -> Set<In
         and ((next - cell).abs() == 1 or (next - cell).abs() == scenario.grid.width)
       if is_beside and kind is not :water {
         rate = if ground is :road and kind is :road { crew.road_rate } else { crew.walk_rate }
-        pending.push_back((dug, next, time + seconds_at(scenario, rate)))
+        pending.push_back((dug, next, time + ticks_at(scenario, rate)))
       }
     }
   }

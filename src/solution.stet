@@ -6,7 +6,7 @@ import ./fire { Hop, Route }
 import ./grid { Cell, Path }
 import ./impossibility
 import ./plan { Shift }
-import ./scenario { Scenario, Seconds }
+import ./scenario { Scenario, Ticks }
 import ./search { Answer }
 import ./spread { Spread }
 import ./stretches { Dig, Stretch }
@@ -14,7 +14,7 @@ import ./stretches { Dig, Stretch }
 pub type Solution {
   pub readonly scenario: read Scenario,
   pub readonly spread: Spread,
-  pub readonly arrivals: List<Seconds?>,
+  pub readonly arrivals: List<Ticks?>,
   pub readonly answer: Answer,
 }
   claim fire.are_exact(@scenario, @spread, @arrivals)

@@ -6,18 +6,20 @@ fn crossings(wind: Wind, slope: Slope) -> List<Int> {
   scenario.wind = wind
   scenario.slopes[0] = slope
   spread = Spread(scenario)
-  Direction.all.map(direction => spread.seconds(0, 0, direction))
+  Direction.all.map(direction => spread.ticks(0, 0, direction))
 }
 
 const calm = Wind { km_per_hour: 0.0, from_degrees: 0.0 }
 const westerly = Wind { km_per_hour: 10.0, from_degrees: 270.0 }
 
 // The order is N, E, S, W, NE, SE, SW and NW.
-expect crossings(calm, Slope {}) == [600, 600, 600, 600, 848, 848, 848, 848]
+expect crossings(calm, Slope {}) == [600_00, 600_00, 600_00, 600_00, 848_52, 848_52, 848_52, 848_52]
 
 test "at 10 km/h the head runs four times as fast as the back" {
-  expect crossings(westerly, Slope {}) == [374, 150, 374, 600, 304, 304, 754, 754]
-  expect crossings(Wind { ..westerly, from_degrees: 0.0 }, Slope {})[..4] == [600, 374, 150, 374]
+  expect crossings(westerly, Slope {})
+    == [375_00, 150_00, 375_00, 600_00, 305_32, 305_32, 755_32, 755_32]
+  expect crossings(Wind { ..westerly, from_degrees: 0.0 }, Slope {})[..4]
+    == [600_00, 375_00, 150_00, 375_00]
 }
 
 test "a 40% slope acts as a wind of 10 km/h that blows uphill" {
@@ -28,9 +30,9 @@ test "a 40% slope acts as a wind of 10 km/h that blows uphill" {
 }
 
 test "a step between two fuels is half in each" {
-  expect Spread(samples.drawn(["*t"])).seconds(0, 1, :east) == 300 + 1800
+  expect Spread(samples.drawn(["*t"])).ticks(0, 1, :east) == 300_00 + 1800_00
 }
 
 test "no wind or slope makes a fire slower than in calm air" (wind: Wind, slope: Slope) {
-  for at, seconds in crossings(wind, slope) { expect seconds <= crossings(calm, Slope {})[at] }
+  for at, ticks in crossings(wind, slope) { expect ticks <= crossings(calm, Slope {})[at] }
 }

@@ -1,17 +1,17 @@
 // Groups a plan's cells into stretches, each of which one crew digs without a break.
 import ./grid { Cell }
 import ./plan { Plan, Step }
-import ./scenario { Scenario, Seconds }
+import ./scenario { Scenario, Ticks }
 
-pub data Dig { cell: Cell, finished: Seconds, fire_arrives: Seconds }
+pub data Dig { cell: Cell, finished: Ticks, fire_arrives: Ticks }
 
-pub fn Dig.margin(self) -> Seconds {
+pub fn Dig.margin(self) -> Ticks {
   claim @finished + result == @fire_arrives
 
   @fire_arrives - @finished
 }
 
-pub data Stretch { crew: Size, started: Seconds, digs: List<Dig> }
+pub data Stretch { crew: Size, started: Ticks, digs: List<Dig> }
 
 pub fn Stretch.last(self) -> Dig { @digs[@digs.size - 1] }
 
@@ -24,7 +24,7 @@ pub fn Stretch.tightest(self) -> Dig {
 }
 
 // Returns the stretches crew by crew, in the order that each crew digs them.
-pub fn of(scenario: Scenario, arrivals: [Seconds?], plan: Plan) -> List<Stretch> {
+pub fn of(scenario: Scenario, arrivals: [Ticks?], plan: Plan) -> List<Stretch> {
   claim every stretch in result {
     plan.shifts.get(stretch.crew) is some(shift) and is_part_of(arrivals, shift, stretch)
   }
@@ -43,7 +43,7 @@ pub fn of(scenario: Scenario, arrivals: [Seconds?], plan: Plan) -> List<Stretch>
   stretches
 }
 
-fn in_shift(arrivals: [Seconds?], crew: Size, ready: Seconds, shift: [Step]) -> List<Stretch> {
+fn in_shift(arrivals: [Ticks?], crew: Size, ready: Ticks, shift: [Step]) -> List<Stretch> {
   claim every stretch in result {
     stretch.crew == crew and is_part_of(arrivals, shift, stretch)
   }
@@ -75,7 +75,7 @@ fn in_shift(arrivals: [Seconds?], crew: Size, ready: Seconds, shift: [Step]) -> 
 
 // Each of the stretch's cells is dug in that shift, at the time given, and has its own arrival
 // time.
-spec fn is_part_of(arrivals: [Seconds?], shift: [Step], stretch: Stretch) -> Bool {
+spec fn is_part_of(arrivals: [Ticks?], shift: [Step], stretch: Stretch) -> Bool {
   every dig in stretch.digs {
     arrivals.get(dig.cell) is some(some(arrival))
       and arrival == dig.fire_arrives

@@ -2,13 +2,13 @@
 import graph
 import ./grid { Cell, Direction, sides }
 import ./plan { Step }
-import ./scenario { Crew, MetersPerHour, Scenario, Seconds }
+import ./scenario { Crew, MetersPerHour, Scenario, Ticks, ticks_per_hour }
 
 // A scenario, with the last moment at which a crew may be in each cell. That's none where the fire
 // never comes.
-pub type Field { pub scenario: read Scenario, deadlines: List<Seconds?> }
+pub type Field { pub scenario: read Scenario, deadlines: List<Ticks?> }
 
-pub fn Field.new(scenario: Scenario, arrivals: [Seconds?]) -> Field {
+pub fn Field.new(scenario: Scenario, arrivals: [Ticks?]) -> Field {
   deadlines = List.filled_by(arrivals.size, cell => {
     threat_to(scenario, arrivals, cell).map(time => time - scenario.safety_margin)
   })
@@ -17,39 +17,39 @@ pub fn Field.new(scenario: Scenario, arrivals: [Seconds?]) -> Field {
 }
 
 // When the fire gets to a cell, or beside it if it's a barrier.
-fn threat_to(scenario: Scenario, arrivals: [Seconds?], cell: Cell) -> Seconds? {
+fn threat_to(scenario: Scenario, arrivals: [Ticks?], cell: Cell) -> Ticks? {
   if scenario.can_burn(cell) { return arrivals[cell] }
   Direction.all.filter_map(way => arrivals[try scenario.grid.neighbor(cell, way)]).min()
 }
 
 // The deadline of a cell that the fire reaches, as it does every cell of a line.
-pub fn Field.deadline(self, cell: Cell) -> Seconds {
+pub fn Field.deadline(self, cell: Cell) -> Ticks {
   @deadlines[cell] else panic("the fire reaches this cell")
 }
 
-fn Field.is_safe(self, cell: Cell, time: Seconds) -> Bool {
+fn Field.is_safe(self, cell: Cell, time: Ticks) -> Bool {
   if @deadlines[cell] is some(deadline) { time <= deadline } else { true }
 }
 
 // Rounding up errs toward a slow crew, which is the safe side.
-fn Field.seconds_at(self, rate: MetersPerHour) -> Seconds {
-  (@scenario.cell_meters * 3600).ceil_div(rate)
+fn Field.ticks_at(self, rate: MetersPerHour) -> Ticks {
+  (@scenario.cell_meters * ticks_per_hour).ceil_div(rate)
 }
 
-pub fn Field.dig_seconds(self, crew: Crew, cell: Cell) -> Seconds {
+pub fn Field.dig_ticks(self, crew: Crew, cell: Cell) -> Ticks {
   :fuel(fuel) = @scenario.ground[cell] else panic("only fuel is dug")
-  @seconds_at(crew.dig_rates[fuel])
+  @ticks_at(crew.dig_rates[fuel])
 }
 
-pub fn Field.walk_seconds(self, crew: Crew, from: Cell, to: Cell) -> Seconds {
+pub fn Field.walk_ticks(self, crew: Crew, from: Cell, to: Cell) -> Ticks {
   is_on_road = @scenario.ground[from] is :road and @scenario.ground[to] is :road
-  @seconds_at(if is_on_road { crew.road_rate } else { crew.walk_rate })
+  @ticks_at(if is_on_road { crew.road_rate } else { crew.walk_rate })
 }
 
 // The quickest safe walks from where a crew stands. It only explores as far as it's asked about.
-pub type Routes { search: graph.Search, from: Cell, set_out: Seconds, is_settled: List<Bool> }
+pub type Routes { search: graph.Search, from: Cell, set_out: Ticks, is_settled: List<Bool> }
 
-pub fn Routes.new(field: Field, from: Cell, set_out: Seconds) -> Routes {
+pub fn Routes.new(field: Field, from: Cell, set_out: Ticks) -> Routes {
   size = field.scenario.grid.size()
   var search = graph.Search.new(size)
   if field.is_safe(from, set_out) { search.start([graph.Step { to: from, cost: 0 }]) }
@@ -58,16 +58,10 @@ pub fn Routes.new(field: Field, from: Cell, set_out: Seconds) -> Routes {
 
 // The earliest that the crew can be in `goal`, or none if it can't get there safely by `latest`.
 // Cells only ever become unsafe, so waiting never helps, and the quickest walk is also the safest.
-pub fn Routes.arrival(
-  edit self,
-  field: Field,
-  crew: Crew,
-  goal: Cell,
-  latest: Seconds,
-) -> Seconds? {
+pub fn Routes.arrival(edit self, field: Field, crew: Crew, goal: Cell, latest: Ticks) -> Ticks? {
   grid = field.scenario.grid
   fewest_steps = (grid.x(goal) - grid.x(@from)).abs() + (grid.y(goal) - grid.y(@from)).abs()
-  if @set_out + fewest_steps * field.seconds_at(max(crew.walk_rate, crew.road_rate)) > latest {
+  if @set_out + fewest_steps * field.ticks_at(max(crew.walk_rate, crew.road_rate)) > latest {
     return none
   }
 
@@ -78,7 +72,7 @@ pub fn Routes.arrival(
     for side in sides {
       to = grid.neighbor(cell, side) else continue
       if @is_settled[to] or field.scenario.ground[to] is :water { continue }
-      cost = field.walk_seconds(crew, cell, to)
+      cost = field.walk_ticks(crew, cell, to)
       if field.is_safe(to, @set_out + elapsed + cost) {
         _ = @search.relax(graph.Step { to, cost: u32(cost) })
       }
@@ -89,7 +83,7 @@ pub fn Routes.arrival(
   if time <= latest { time } else { none }
 }
 
-fn Routes.time_at(self, cell: Cell) -> Seconds {
+fn Routes.time_at(self, cell: Cell) -> Ticks {
   @set_out + (@search.paths.cost(cell) else panic("the cell was reached"))
 }
 
@@ -100,7 +94,7 @@ pub fn Routes.steps_to(self, goal: Cell) -> List<Step> {
 }
 
 // For each cell, the earliest that the crew can be there, or none if it can't get there safely.
-pub fn Field.earliest_times(self, crew: Crew) -> List<Seconds?> {
+pub fn Field.earliest_times(self, crew: Crew) -> List<Ticks?> {
   var routes = Routes(self, crew.start, crew.ready)
   List.filled_by(@deadlines.size, cell => routes.arrival(self, crew, cell, Int.max_value()))
 }
@@ -108,15 +102,15 @@ pub fn Field.earliest_times(self, crew: Crew) -> List<Seconds?> {
 // For each cell, the most time that any crew would have to spare if it went straight there and dug
 // only that cell. It's none for a cell that can't be part of a line: nobody could dig it in time,
 // it's protected, or the fire never gets there.
-pub fn Field.best_spare_times(self) -> List<Seconds?> {
+pub fn Field.best_spare_times(self) -> List<Ticks?> {
   is_protected = @scenario.protected_cells()
-  var best = List<Seconds?>.filled(@deadlines.size, none)
+  var best = List<Ticks?>.filled(@deadlines.size, none)
   for crew in @scenario.crews {
     var routes = Routes(self, crew.start, crew.ready)
     for cell, limit in @deadlines {
       if is_protected[cell] or not @scenario.can_burn(cell) { continue }
       deadline = limit else continue
-      latest = deadline - @dig_seconds(crew, cell)
+      latest = deadline - @dig_ticks(crew, cell)
       spare = latest - (routes.arrival(self, crew, cell, latest) else continue)
       best[cell] = max(best[cell] else spare, spare)
     }

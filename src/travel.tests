@@ -1,22 +1,22 @@
 import ./samples
 
 // The first crew's walk to a cell, as the cells that it enters and when.
-fn walk_to(rows: [Str], goal: Cell) -> List<(Cell, Seconds)>? {
+fn walk_to(rows: [Str], goal: Cell) -> List<(Cell, Ticks)>? {
   scenario = samples.drawn(rows)
   field = Field(scenario, samples.arrivals(scenario))
   crew = scenario.crews[0]
   var routes = Routes(field, crew.start, crew.ready)
-  _ = try routes.arrival(field, crew, goal, 3600)
+  _ = try routes.arrival(field, crew, goal, 3600_00)
   routes.steps_to(goal).map(step => (step.cell, step.ends))
 }
 
 test "a crew takes the road when that's quicker" {
   steps = walk_to(["C.......~*", "========~~"], 7) else panic("there's a way")
-  expect steps.last() == (7, 60 + 7 * 30 + 60)
+  expect steps.last() == (7, 60_00 + 7 * 30_00 + 60_00)
 }
 
 test "a crew goes around water" {
-  expect walk_to(["C~.~*", "...~~"], 2) == [(5, 60), (6, 120), (7, 180), (2, 240)]
+  expect walk_to(["C~.~*", "...~~"], 2) == [(5, 60_00), (6, 120_00), (7, 180_00), (2, 240_00)]
 }
 
 test "a crew doesn't go through the fire, or along a road beside it" {
@@ -27,5 +27,5 @@ test "a crew doesn't go through the fire, or along a road beside it" {
 test "a cell can be part of a line only if somebody could dig it in time" {
   scenario = samples.drawn(["*...CP=."])
   expect Field(scenario, samples.arrivals(scenario)).best_spare_times()
-    == [none, 0, 660, 1320, 1980, none, none, none]
+    == [none, 0, 660_00, 1320_00, 1980_00, none, none, none]
 }

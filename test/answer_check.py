@@ -14,9 +14,14 @@ from decimal import Decimal
 AROUND = [(dx, dy) for dx in (-1, 0, 1) for dy in (-1, 0, 1) if dx or dy]
 COMPASS = ["N", "NE", "E", "SE", "S", "SW", "W", "NW"]
 
+# Times are in hundredths of a second.
+SECOND = 100
+MINUTE = 60 * SECOND
+HOUR = 60 * MINUTE
+
 # Rounding may hurry the fire or slow a crew by a second in 50 cells, and never the other way.
-DRIFT_PER_CELL = 1 / 50
-FLOAT_ERROR = 1e-3
+DRIFT_PER_CELL = SECOND / 50
+FLOAT_ERROR = SECOND / 1000
 
 
 def point(entry):
@@ -27,13 +32,8 @@ def label(cell):
     return f"({cell[0]},{cell[1]})"
 
 
-def seconds(clock):
-    hours, minutes, rest = map(int, clock.split(":"))
-    return hours * 3600 + minutes * 60 + rest
-
-
 def clock(time):
-    return f"{time // 3600}:{time // 60 % 60:02}:{time % 60:02}"
+    return f"{time // HOUR}:{time // MINUTE % 60:02}:{time // SECOND % 60:02}"
 
 
 def cells(count):
@@ -44,7 +44,7 @@ class Landscape:
     def __init__(self, scenario):
         self.scenario = scenario
         self.meters = scenario["cell_meters"]
-        self.margin = scenario["safety_margin_minutes"] * 60
+        self.margin = scenario["safety_margin_minutes"] * MINUTE
         self.ignition = point(scenario["ignition"])
         self.width, self.height = len(scenario["map"][0]), len(scenario["map"])
         self.ground = {(x, y): s for y, row in enumerate(scenario["map"]) for x, s in enumerate(row)}
@@ -81,9 +81,9 @@ class Landscape:
         cosine = math.cos(math.atan2(-dy, dx) - math.atan2(north, east))
         share = (1 + cosine) / 2 / speedup + (1 - cosine) / 2
         minutes = self.meters * math.hypot(dx, dy) / 2 / self.fuel[cell]["meters_per_minute"]
-        return minutes * 60 * share
+        return minutes * MINUTE * share
 
-    def burn(self, line, rounded=lambda half: int(half + 1e-6)):
+    def burn(self, line, rounded=lambda half: int(half + 1e-4)):
         times, pending = {}, [(0, self.ignition)]
         while pending:
             time, cell = heapq.heappop(pending)
@@ -109,7 +109,7 @@ def around(cell):
 def check_arrivals(land, table):
     expected = [
         [str(y)] + [
-            str(land.arrivals[x, y] // 60) if (x, y) in land.arrivals else "-"
+            str(land.arrivals[x, y] // MINUTE) if (x, y) in land.arrivals else "-"
             for x in range(land.width)
         ]
         for y in range(land.height)
@@ -123,39 +123,43 @@ def check_fire_drift(land):
     soonest = land.burn(set(), lambda half: max(half - DRIFT_PER_CELL / 2, 0))
     for cell, time in land.arrivals.items():
         assert soonest[cell] - FLOAT_ERROR <= time <= latest[cell] + FLOAT_ERROR, (
-            f"the fire is at {label(cell)} after {time} s, and not {latest[cell]:.2f} s"
+            f"the fire is at {label(cell)} at {time}, and not {latest[cell]:.2f}"
         )
 
 
 def follow_steps(land, table):
     """Checks each step, and returns the stretches as (crew, start, {cell: when it's dug})."""
     crews = {crew["name"]: crew for crew in land.scenario["crews"]}
-    now = {name: (point(c["at"]), c.get("ready_minutes", 0) * 60) for name, c in crews.items()}
+    now = {name: (point(c["at"]), c.get("ready_minutes", 0) * MINUTE) for name, c in crews.items()}
     walked = dict.fromkeys(crews, math.inf)
     true_times = {name: [ready] for name, (_, ready) in now.items()}
     stretches = []
     for row in table.splitlines()[1:]:
         name, action, where, done, *fire = row.split()
-        cell, time = tuple(map(int, re.findall(r"\d+", where))), seconds(done)
+        cell = tuple(map(int, re.findall(r"\d+", where)))
         crew, (before, began) = crews[name], now[name]
         assert math.dist(before, cell) == {"dig": 0, "walk": 1}[action], row
         assert land.ground[cell] != "~", row
         if action == "dig":
             rate = crew["dig_meters_per_hour"][land.fuel[cell]["name"]]
-            if walked[name] > 1:
-                stretches.append((name, began, {}))
-            stretches[-1][2][cell] = time
         elif land.ground[before] == land.ground[cell] == "=":
             rate = crew.get("road_meters_per_hour", 5000)
         else:
             rate = crew.get("walk_meters_per_hour", 3000)
-        assert (time - began) * rate >= land.meters * 3600, row
+
+        # Crews never wait, so the rates give the fractions of a second that aren't printed.
+        time = began + math.ceil(land.meters * HOUR / rate)
+        assert done == clock(time), row
         true = true_times[name]
-        true.append(true[-1] + land.meters * 3600 / rate)
-        assert time <= true[-1] + len(true) * DRIFT_PER_CELL, f"{row}, and not {true[-1]:.2f} s"
+        true.append(true[-1] + land.meters * HOUR / rate)
+        assert time <= true[-1] + len(true) * DRIFT_PER_CELL, f"{row}, and not {true[-1]:.2f}"
         assert land.is_safe(before, began) and land.is_safe(cell, time), row
         arrival = land.arrivals.get(cell)
         assert fire == ([] if arrival is None else [clock(arrival), clock(arrival - time)]), row
+        if action == "dig":
+            if walked[name] > 1:
+                stretches.append((name, began, {}))
+            stretches[-1][2][cell] = time
         now[name] = (cell, time)
         walked[name] = 0 if action == "dig" else walked[name] + 1
     return stretches
