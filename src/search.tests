@@ -58,6 +58,19 @@ test "a line is impossible if the crews can only dig where the fire never comes"
   expect answer_for(samples.drawn(["P*~.C"])) is :impossible(0)
 }
 
+// The fire is in the crew's cell at minute 10. Only the timber can be dug in time, and the crew is
+// out of its own cell once it's halfway there.
+test "a slow crew isn't sent on a walk that the fire would overtake" {
+  var scenario = samples.drawn(["*CtP"])
+  scenario.crews[0].ready = 240_00
+  scenario.crews[0].walk_rate = 180  // It's out at minute 14.
+  expect answer_for(scenario) is :impossible(0)
+  scenario.crews[0].walk_rate = 1799
+  expect answer_for(scenario) is :impossible(0)
+  scenario.crews[0].walk_rate = 1800  // It's out at minute 5, with just the safety margin.
+  expect answer_for(scenario) is :found(_)
+}
+
 test "the place that's named is one that's lost" {
   expect answer_for(samples.drawn(["P.C.t*P"])) is :impossible(1)
   expect answer_for(samples.drawn(["P*t.C.P"])) is :impossible(0)
