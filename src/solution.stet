@@ -5,7 +5,7 @@ import ./crew_rules
 import ./fire { Hop, Route }
 import ./grid { Cell, Path }
 import ./impossibility
-import ./plan { Shift }
+import ./plan { Shift, Step }
 import ./scenario { Scenario, Ticks }
 import ./search { Answer }
 import ./spread { Spread }
@@ -66,8 +66,8 @@ spec fn has_true_margin(solution: Solution, dig: Dig) -> Bool {
 // ## The harm that never happens
 // These are about every way that the fire could run, and don't mention the table of arrival times.
 
-// However the fire runs, a crew has been done with a cell for the safety margin before the fire
-// gets there, or beside it if it's a road or a rock. That includes the cell where the crew starts.
+// However the fire runs, at every moment of a shift it's at least the safety margin from the cell
+// that the crew is in, or from beside that cell if it's a road or a rock.
 pub proof fn no_crew_is_caught(solution: Solution, route: Route) {
   require fire.is_route(solution.scenario, route.hops)
   claim if solution.answer is :found(found) {
@@ -77,6 +77,22 @@ pub proof fn no_crew_is_caught(solution: Solution, route: Route) {
         and every step in shift { is_ahead_of(solution, route.hops, step.cell, step.ends) }
     }
   }
+
+  claim if solution.answer is :found(found) {
+    every number, shift in found.shifts {
+      every at, step in shift {
+        previous = crew_rules.step_before(solution.scenario.crews[number], shift, at)
+        every time in previous.ends..=step.ends {
+          is_ahead_of(solution, route.hops, cell_during(previous, step, time), time)
+        }
+      }
+    }
+  }
+}
+
+// A walk is half in each of its two cells, as a step of the fire is.
+spec fn cell_during(previous: Step, step: Step, time: Int) -> Int {
+  if time - previous.ends <= step.ends - time { previous.cell } else { step.cell }
 }
 
 spec fn is_ahead_of(solution: Solution, route: [Hop], cell: Int, time: Int) -> Bool {

@@ -153,7 +153,7 @@ def follow_steps(land, table):
         true = true_times[name]
         true.append(true[-1] + land.meters * HOUR / rate)
         assert time <= true[-1] + len(true) * DRIFT_PER_CELL, f"{row}, and not {true[-1]:.2f}"
-        assert land.is_safe(before, began) and land.is_safe(cell, time), row
+        assert land.is_safe(before, (began + time) / 2) and land.is_safe(cell, time), row
         arrival = land.arrivals.get(cell)
         assert fire == ([] if arrival is None else [clock(arrival), clock(arrival - time)]), row
         if action == "dig":
