@@ -12,9 +12,6 @@
   reading.
 - **May a crew count on the line to delay the fire?** No. Margins are measured against the fire's
   arrival if nobody digs, so "impossible" means that no line meets those times.
-- **When has a crew left a cell?** As soon as it sets out for the next, since a step is judged by the
-  cell where it ends. If a walk of one cell takes longer than the safety margin, the fire may reach
-  the cell behind a crew before that walk is over.
 
 ## Rules that must always hold
 1. With the line dug, the fire has no path to a protected place, not even across a corner.

@@ -70,7 +70,8 @@ fast as the fuel's calm rate, and its back at the calm rate. At an angle θ from
 times assume that nobody digs, since a line can only delay the fire.
 
 **Crews** walk north, south, east or west, over anything but water, and dig the cell that they're in.
-The safety margin applies to every cell that they walk into, as well as those they dig.
+A walk is half in each of its two cells. The safety margin applies for as long as a crew is in a cell,
+whether it's digging, walking in or walking out, until it has dug its last cell.
 
 **A line** only has cells that shield some fuel: each touches a cell of fuel that's neither burned nor
 dug. Of such lines, the best gives up the least area, and then has the fewest cells. So a crew with
@@ -93,8 +94,8 @@ those checks has the properties below, for any scenario. src/solution.stet gathe
 - The cells that are marked as given up are all that the fire can still reach, and no others.
 - Each crew starts where and when it's ready, and takes one step at a time. It digs the fuel that
   it's in, or walks to a cell that shares a side and isn't water, and never beats its rates.
-- However the fire runs, a crew sets out and ends each step at least the safety margin before the
-  fire is in that cell, or beside it if it's a road or a rock.
+- However the fire runs, at every moment of a crew's work it's at least the safety margin from
+  arriving at the crew's cell, or beside it if it's a road or a rock.
 - Every dug cell is in a stretch, with the time that it's finished and the fire's true arrival. A
   stretch's margin is the least among its cells.
 

@@ -15,7 +15,7 @@ pub spec fn is_workable(scenario: Scenario, arrivals: [Ticks?], crew: Crew, shif
   (shift.size == 0 or is_safe(scenario, arrivals, crew.start, crew.ready))
     and every at, step in shift {
       can_follow(scenario, crew, step_before(crew, shift, at), step)
-        and is_safe(scenario, arrivals, step.cell, step.ends)
+        and is_safe_throughout(scenario, arrivals, step_before(crew, shift, at), step)
     }
 }
 
@@ -47,6 +47,17 @@ pub spec fn can_follow(scenario: Scenario, crew: Crew, previous: Step, step: Ste
 
 pub spec fn covers_a_cell(scenario: Scenario, meters_per_hour: Int, ticks: Int) -> Bool {
   ticks * meters_per_hour >= scenario.cell_meters * ticks_per_hour
+}
+
+// A crew is in the cell where a step begins until halfway, and then in the one where it ends.
+pub spec fn is_safe_throughout(
+  scenario: Scenario,
+  arrivals: [Ticks?],
+  previous: Step,
+  step: Step,
+) -> Bool {
+  is_safe(scenario, arrivals, previous.cell, (previous.ends + step.ends).ceil_div(2))
+    and is_safe(scenario, arrivals, step.cell, step.ends)
 }
 
 // At that time, the fire is at least the safety margin from everywhere that threatens the cell.

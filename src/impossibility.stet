@@ -124,8 +124,9 @@ fn can_beat_by(
   }
 
   ticks = plan.least_ticks(scenario, crew, from, action, cell) else return false
+  earliest = Step { action: :walk, cell: from, ends: time }
   quickest = Step { action, cell, ends: time + ticks }
-  plan.is_clear(scenario, arrivals, quickest) and not limits.allow(quickest)
+  plan.stays_clear(scenario, arrivals, earliest, quickest) and not limits.allow(quickest)
 }
 
 // ## For the proof
@@ -167,7 +168,7 @@ spec fn goes_on(
   previous.cell == from
     and previous.ends >= time
     and crew_rules.can_follow(scenario, crew, previous, step)
-    and crew_rules.is_safe(scenario, arrivals, step.cell, step.ends)
+    and crew_rules.is_safe_throughout(scenario, arrivals, previous, step)
 }
 
 spec fn holds_from(

@@ -109,7 +109,7 @@ fn can_work(scenario: Scenario, arrivals: [Ticks?], crew: Crew, shift: [Step]) -
   for at, step in shift {
     previous = if at == 0 { start } else { shift[at - 1] }
     if not can_take(scenario, crew, previous, step) { return false }
-    if not is_clear(scenario, arrivals, step) { return false }
+    if not stays_clear(scenario, arrivals, previous, step) { return false }
   }
 
   true
@@ -163,6 +163,14 @@ fn rate_of(
       }
     }
   }
+}
+
+// Whether the crew is also out of the cell where the step begins in time. That's at halfway.
+pub fn stays_clear(scenario: Scenario, arrivals: [Ticks?], previous: Step, step: Step) -> Bool {
+  claim result == crew_rules.is_safe_throughout(scenario, arrivals, previous, step)
+
+  leaving = Step { ..previous, ends: (previous.ends + step.ends).ceil_div(2) }
+  is_clear(scenario, arrivals, leaving) and is_clear(scenario, arrivals, step)
 }
 
 // Whether the step ends at least the safety margin ahead of the fire. A road or a rock never burns,

@@ -56,11 +56,16 @@ test "a road or a rock is safe until the margin before the fire touches its corn
   expect not is_clear(scenario, arrivals, walk(6, 300_01))
 }
 
+test "a crew has to be halfway to the next cell by the margin" {
+  var scenario = samples.drawn(["*CtP"])
+  scenario.crews[0].ready = 250_00
+  expect is_accepted(scenario, [[walk(2, 350_00), dig(2, 800_00)]])
+  expect not is_accepted(scenario, [[walk(2, 350_01), dig(2, 800_00)]])
+}
+
 test "a crew that the fire has caught up with can't start" {
   var scenario = samples.drawn(["*CtP"])
-  scenario.crews[0].ready = 300_00
-  expect is_accepted(scenario, [[walk(2, 400_00), dig(2, 800_00)]])
-  scenario.crews[0].ready = 300_01
+  scenario.crews[0].ready = each(300_00, 300_01)
   expect not is_accepted(scenario, [[walk(2, 400_00), dig(2, 800_00)]])
 }
 

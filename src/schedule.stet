@@ -130,6 +130,7 @@ fn Scheduler.offer(edit self, number: Size, course: Course, lead_in: Int) -> Off
     arrives = if cell == first { time } else { time + @field.walk_ticks(crew, previous, cell) }
     finishes = arrives + @field.dig_ticks(crew, cell)
     if not @is_waiting[cell] or finishes + @policy.spare > @field.deadline(cell) { break }
+    if not @field.is_safe_walk(previous, cell, time, arrives) { break }
 
     if cell != first { steps.push(Step { action: :walk, cell, ends: arrives }) }
     steps.push(Step { action: :dig, cell, ends: finishes })

@@ -135,7 +135,10 @@ fn diggable_sets(scenario: Scenario, arrivals: [Ticks?], crew: Crew) -> Set<Int>
         and ((next - cell).abs() == 1 or (next - cell).abs() == scenario.grid.width)
       if is_beside and kind is not :water {
         rate = if ground is :road and kind is :road { crew.road_rate } else { crew.walk_rate }
-        pending.push_back((dug, next, time + ticks_at(scenario, rate)))
+        walk = ticks_at(scenario, rate)
+        if is_safe(scenario, arrivals, cell, time + walk.ceil_div(2)) {
+          pending.push_back((dug, next, time + walk))
+        }
       }
     }
   }

@@ -31,6 +31,11 @@ fn Field.is_safe(self, cell: Cell, time: Ticks) -> Bool {
   if @deadlines[cell] is some(deadline) { time <= deadline } else { true }
 }
 
+// The crew is in `from` for the first half of the walk.
+pub fn Field.is_safe_walk(self, from: Cell, to: Cell, sets_out: Ticks, arrives: Ticks) -> Bool {
+  @is_safe(from, (sets_out + arrives).ceil_div(2)) and @is_safe(to, arrives)
+}
+
 // Rounding up errs toward a slow crew, which is the safe side.
 fn Field.ticks_at(self, rate: MetersPerHour) -> Ticks {
   (@scenario.cell_meters * ticks_per_hour).ceil_div(rate)
@@ -73,7 +78,7 @@ pub fn Routes.arrival(edit self, field: Field, crew: Crew, goal: Cell, latest: T
       to = grid.neighbor(cell, side) else continue
       if @is_settled[to] or field.scenario.ground[to] is :water { continue }
       cost = field.walk_ticks(crew, cell, to)
-      if field.is_safe(to, @set_out + elapsed + cost) {
+      if field.is_safe_walk(cell, to, @set_out + elapsed, @set_out + elapsed + cost) {
         _ = @search.relax(graph.Step { to, cost: u32(cost) })
       }
     }
