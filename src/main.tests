@@ -63,6 +63,16 @@ test "when no line qualifies the answer says so, and exits with 1" with scenario
   })
 }
 
+// The fire is 10 minutes from the farm, where the crew could dig its own cell in 6 seconds.
+test "the crews aren't called too slow for a cell that's only protected" with scenarios {
+  strip = Strip { cell_meters: 1, length: 2, meters_per_minute: 0.1, place: 1, crew: 1 }
+  with_tool(() => {
+    answer = run_command("-", input: strip.json())
+    expect answer.exit_code == 1
+    expect answer.stdout.contains("on which every cell is either protected or can't be dug in time")
+  })
+}
+
 test "the answer says when the barriers are enough" with scenarios {
   with_tool(() => {
     expect run_command("-", input: valley.replace("ggggggg", "g=ggggg")).stdout
