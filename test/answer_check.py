@@ -101,6 +101,38 @@ class Landscape:
         threats = [cell] if cell in self.fuel else around(cell)
         return all(time + self.margin <= self.arrivals.get(other, math.inf) for other in threats)
 
+    def can_step(self, before, began, cell, time):
+        return self.is_safe(before, (began + time) / 2) and self.is_safe(cell, time)
+
+    def pace(self, crew, before, cell):
+        """The crew's meters an hour for a step, which is digging if it stays in its cell."""
+        if before == cell:
+            return crew["dig_meters_per_hour"][self.fuel[cell]["name"]]
+        if self.ground[before] == self.ground[cell] == "=":
+            return crew.get("road_meters_per_hour", 5000)
+        return crew.get("walk_meters_per_hour", 3000)
+
+    def diggable_by(self, crew):
+        """The cells that the crew could dig in time if it went straight there, protected or not."""
+        diggable, reached = set(), set()
+        pending = [(crew.get("ready_minutes", 0) * MINUTE, point(crew["at"]))]
+        while pending:
+            began, before = heapq.heappop(pending)
+            if before in reached:
+                continue
+            reached.add(before)
+            beside = [cell for cell in around(before) if math.dist(before, cell) == 1]
+            dry = [cell for cell in beside if self.ground.get(cell, "~") != "~"]
+            for cell in dry + [before] if before in self.fuel else dry:
+                time = began + math.ceil(self.meters * HOUR / self.pace(crew, before, cell))
+                if not self.can_step(before, began, cell, time):
+                    continue
+                if cell == before:
+                    diggable.add(cell)
+                else:
+                    heapq.heappush(pending, (time, cell))
+        return diggable
+
 
 def around(cell):
     return [(cell[0] + dx, cell[1] + dy) for dx, dy in AROUND]
@@ -140,12 +172,7 @@ def follow_steps(land, table):
         crew, (before, began) = crews[name], now[name]
         assert math.dist(before, cell) == {"dig": 0, "walk": 1}[action], row
         assert land.ground[cell] != "~", row
-        if action == "dig":
-            rate = crew["dig_meters_per_hour"][land.fuel[cell]["name"]]
-        elif land.ground[before] == land.ground[cell] == "=":
-            rate = crew.get("road_meters_per_hour", 5000)
-        else:
-            rate = crew.get("walk_meters_per_hour", 3000)
+        rate = land.pace(crew, before, cell)
 
         # Crews never wait, so the rates give the fractions of a second that aren't printed.
         time = began + math.ceil(land.meters * HOUR / rate)
@@ -153,7 +180,7 @@ def follow_steps(land, table):
         true = true_times[name]
         true.append(true[-1] + land.meters * HOUR / rate)
         assert time <= true[-1] + len(true) * DRIFT_PER_CELL, f"{row}, and not {true[-1]:.2f}"
-        assert land.is_safe(before, (began + time) / 2) and land.is_safe(cell, time), row
+        assert land.can_step(before, began, cell, time), row
         arrival = land.arrivals.get(cell)
         assert fire == ([] if arrival is None else [clock(arrival), clock(arrival - time)]), row
         if action == "dig":
@@ -230,7 +257,10 @@ def check_refusal(land, text):
     if text.startswith("No line qualifies among those tried"):
         return "not found"
     name = re.match(r"No line qualifies, and none is possible.\nThe fire has a path to (.+) on", text)
-    assert not land.places[name[1]].isdisjoint(land.arrivals), text
+    diggable = set().union(*map(land.diggable_by, land.scenario["crews"]))
+    if "protected" in text:
+        diggable -= land.protected
+    assert not land.places[name[1]].isdisjoint(land.burn(diggable)), f"there's no such path: {text}"
     return "impossible"
 
 
