@@ -52,7 +52,8 @@ test "when no line qualifies the answer says so, and exits with 1" with scenario
     expect run_command("-", input: valley.replace(`minutes": 5`, `minutes": 60`)) == CommandResult {
       exit_code: 1,
       stdout: "No line qualifies, and none is possible.\n"
-        + "The fire has a path to Farm on which no crew could dig a single cell in time.\n",
+        + "The fire has a path to Farm on which every cell is either protected or can't be dug in time.\n"
+        + "That goes by the fire's arrival if nobody digs, with no credit for delaying it.\n",
     }
 
     expect run_command("-", input: valley.replace(`minutes": 5`, `minutes": 43`)) == CommandResult {

@@ -26,7 +26,8 @@ fn describe(solution: Solution) -> Text {
     :found(plan) => describe_plan(solution, plan)
     :impossible(place) => """
       No line qualifies, and none is possible.
-      The fire has a path to {solution.scenario.places[place].name} on which no crew could dig a single cell in time.
+      The fire has a path to {solution.scenario.places[place].name} on which every cell is either protected or can't be dug in time.
+      That goes by the fire's arrival if nobody digs, with no credit for delaying it.
 
       """
     :not_found(miss) => """

@@ -15,7 +15,7 @@ const short_distances: [Int; 4] = [1, 2, 4, 8]
 
 pub type Answer =
   | found(Plan)
-  | impossible(place: Size)  // the fire can get there through cells that nobody can dig in time
+  | impossible(place: Size)  // each cell of some path there is protected, or can't be dug in time
   | not_found(closest: Miss)
 
 pub fn solve(scenario: Scenario, arrivals: [Ticks?]) -> Answer {

@@ -256,10 +256,12 @@ def check_refusal(land, text):
     assert not land.protected.isdisjoint(land.arrivals), "the barriers are enough"
     if text.startswith("No line qualifies among those tried"):
         return "not found"
-    name = re.match(r"No line qualifies, and none is possible.\nThe fire has a path to (.+) on", text)
-    diggable = set().union(*map(land.diggable_by, land.scenario["crews"]))
-    if "protected" in text:
-        diggable -= land.protected
+    name = re.match(
+        "No line qualifies, and none is possible.\n"
+        "The fire has a path to (.+) on which every cell is either protected or can't be dug in time.",
+        text,
+    )
+    diggable = set().union(*map(land.diggable_by, land.scenario["crews"])) - land.protected
     assert not land.places[name[1]].isdisjoint(land.burn(diggable)), f"there's no such path: {text}"
     return "impossible"
 
