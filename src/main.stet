@@ -53,6 +53,9 @@ fn print_answer(scenario: Scenario, options: Options) -> u8 {
       and result == if solution.answer is :found(_) { 0 } else { exit_no_line }
   }
 
+  // Output is only called lost when writing it has failed.
+  claim if result == exit_output_lost { io.with_stdout called and io.with_stdout never returned _ }
+
   solution = Solution(scenario)
   output = report.write(solution, options.steps, options.arrivals)
   io.with_stdout(add => add(output)) catch e {
