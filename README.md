@@ -38,6 +38,7 @@ cell. examples/pine-ranch.json is a fuller exercise, with slopes and two crews:
     out/fireline examples/pine-ranch.json --steps --arrivals
 
 The exit code is 0 if a line qualifies, 1 if none does, 2 for bad input and 3 if output was lost.
+If a pipe's reader has gone, as with `| head`, the program ends quietly, and a shell gives 141.
 When none qualifies, the answer says whether a line is impossible or just wasn't found. The search
 doesn't try every line, so a better one may exist.
 
@@ -66,8 +67,9 @@ start from.
 So a road or a line only holds where its cells share sides. Wind and slope add up to one push of U
 km/h, with a slope of 4% counting as 1 km/h uphill. The fire's head runs H = (1 + U/10)² times as
 fast as the fuel's calm rate, and its back at the calm rate. At an angle θ from the push, it takes
-(1 + cos θ) / 2H + (1 − cos θ) / 2 of the calm time. A step is half in each of its two cells. Arrival
-times assume that nobody digs, since a line can only delay the fire.
+(1 + cos θ) / 2H + (1 − cos θ) / 2 of the calm time. A step is half in each of its two cells. The
+fire arrives at a cell when it gets to the middle, so it's over the border before then. Arrival times
+assume that nobody digs, since a line can only delay the fire.
 
 **Crews** walk north, south, east or west, over anything but water, and dig the cell that they're in.
 A walk is half in each of its two cells. The safety margin applies for as long as a crew is in a cell,
@@ -104,14 +106,16 @@ work by the crews digs any cell of that path. This covers all the work that the 
 it leaves out digging a protected cell, and counting on a line to delay the fire.
 
 **The output** is the report on the answer for the scenario that was read, and nothing else. Unless
-output is lost, the exit code of an answer is 0 just when a line was found.
+writing it fails, the exit code of an answer is 0 just when a line was found.
 
 ### Where the proofs stop
-They start from the scenario as it was read, and from the time to cross each cell. They end at the
-cells and times that the report is given. So these are only tested:
+They start from the scenario as it was read, and from the time to cross each cell. They count in
+whole hundredths of a second, and end at the cells and times that the report is given. So these are
+only tested:
 - Reading the scenario, the spread formula, and turning an answer into text, a map and totals. A
   separate checker in test/ works from the JSON, and checks what the built program prints on a large
   map and on 1,000 random ones. On some of those it also compares the answer on one core.
+- That rounding hurries the fire, or slows a crew, by less than a second in 50 cells.
 - That the checks pass, so that there's an answer at all. It's also checked on every run, with no
   claim, that no cell is dug twice.
 - That a cut is a minimum, that every dug cell shields some fuel, and where one stretch ends and the
@@ -121,4 +125,6 @@ cells and times that the report is given. So these are only tested:
   place, it has to find a line whenever one exists, and the best one 95% of the time. A second test
   has maps of up to 7 by 7 with at most 10 cells of unprotected fuel, with several places, wide ones
   or a protected edge, and crews of different paces. There it has to find the best line 95% of the
-  time, and it misses about one line in a hundred altogether. On larger maps it may miss more.
+  time, and it misses fewer than one line in a hundred altogether. On larger maps it misses the best
+  more often: on maps of up to 22 by 18, about one answer in eleven gave up more ground than it did
+  with a stricter safety margin.

@@ -231,7 +231,7 @@ fn unprotected_fuel_count(scenario: Scenario) -> Int {
   count
 }
 
-// Here the search misses about one line in a hundred, since it gives each crew the most urgent cell
+// Here the search misses a line now and then, since it gives each crew the most urgent cell
 // first and bans what's then late. It has to say that it found none, and never that there is none.
 test "answers are sound with several places, wide ones or a protected edge, at any pace" {
   set_time_limit(120s)
