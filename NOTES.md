@@ -1,27 +1,7 @@
 # Notes
 
 ## Open questions about the spec
-- **Has the fire arrived when it's at a cell's middle, or at its border?** At its middle, as if the
-  line ran through the cells' middles. So in most plans the fire is already over the border of some
-  cell while it's being dug. On 60 m cells, fire from grass at 6 m a minute is inside a cell of timber
-  at 1 m a minute for half an hour before it "arrives". Going by the border would be safer, and would
-  give up more ground.
-- **Must a crew have a way out?** None is planned after its last cell, and a crew with no work is
-  left where it starts, with no warning even if that ground is given up. The alternative is to plan a
-  retreat for each crew, and to refuse a line that leaves one without.
-- **Must a line also keep the fire on the map?** The spec accepts a line by the protected places
-  alone, so by default the fire may reach the map's edge, and the answer warns when it does.
-  `"protect_edge": true` asks for a closed line.
-- **What makes a line the best?** Taken to be the least area given up, and then the fewest cells
-  to dig, among lines in which every dug cell shields some fuel.
-- **Does "no line qualifies" mean that none exists?** The search doesn't try every line. The answer
-  says whether a line is impossible, or whether none was found. When time is tight, it can miss even
-  a straight line that starts where a crew stands. A fuller search would take longer.
-- **Is a cell "scheduled" when digging starts or when it ends?** When it ends, which is the safer
-  reading.
-- **May a crew count on the line to delay the fire?** No. Margins are measured against the fire's
-  arrival if nobody digs, so "impossible" means that no line meets those times, and the answer says
-  so. A crew that blocks a fast route may in fact leave another crew hours to close a slow one.
+None.
 
 ## Rules that must always hold
 1. With the line dug, the fire has no path to a protected place, not even across a corner.
@@ -32,21 +12,39 @@
 5. The fire never gets anywhere sooner than its arrival time says.
 6. The area given up is all that the fire can still reach, and nothing else.
 7. When no line qualifies I'm told so, and I'm only told that it's impossible when it is.
+8. With zones, from every cell that a crew digs, it can walk to a zone within the limit, keeping the
+   safety margin all the way.
+9. With zones, every crew ends in one, or I'm warned, and only when it truly has no way out.
 
 ## Other rules that a user would notice
+- Unless the edge is protected, a line may let the fire reach it, and the answer then warns.
+- When time is tight, the search can miss even a straight line that starts where a crew stands.
 - The area given up counts burned cells, and not dug ones.
 - If the barriers already protect every place, a line is still dug where it shields other fuel, and
   the answer says so.
 - Once the line is chosen, it's shared out again to widen its least margin.
 - A protected cell is never dug, though crews may walk through it.
-- A road or a rock is unsafe for a crew from when the fire reaches any cell beside it.
+- A road or a rock is unsafe for a crew from when the fire reaches any cell beside it, unless it's in
+  a safety zone. A zone's cell is safe at any time, on the way to work too.
 - A crew does nothing if its starting cell is within the safety margin by the time that it's ready.
+- A way out is a crew's quickest safe walk to any zone's cell, by the fire's arrival if nobody digs.
+  On a tie, it goes to the zone that's listed first. A cell in several zones counts as the first's.
+- With zones, a crew only digs a cell if it has a way out as it finishes, within
+  `longest_escape_minutes` if that's given. Any other cell counts toward "none is possible".
+- With zones, each crew leaves after its last cell. One with no work leaves when it's ready, however
+  long the walk. One with no way out from its start gets no work, and a warning, line or no line.
+- With zones, each stretch shows its longest way out, and each crew the one that it leaves by. The
+  finishing time and the least margin only cover digging.
+- Without zones, a crew with no work stays at its start, with a warning if that cell is given up. A
+  road or a rock is never given up, and nor is anything when no line qualifies.
 - The road pace applies from one road cell to the next. Slope doesn't slow a crew, and crews don't
   tire.
 - The fire's time over half a cell is rounded down to a hundredth of a second, and a crew's time for
   a step up. Either is out by less than a second in 50 cells.
 - A scenario is refused if it has an unknown field, nothing to protect, an ignition or a whole place
   that isn't on fuel, a crew in water, or two crews or fuels with one name.
+- It's also refused if a zone is off the map, has a cell that isn't road or rock, or has another
+  zone's name, or if there's a `longest_escape_minutes` and no zone. A zone may have a place's name.
 - Numbers have to be in range: cells 1 to 1,000 m, spread 0.01 to 1,000 m a minute, wind up to
   300 km/h, slopes up to 1,000%, crews' rates 1 to 1,000,000 m an hour, and times up to 1,000,000
   minutes. Only spread and wind may have fractions. The map's size has no limit of its own.
