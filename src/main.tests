@@ -175,3 +175,54 @@ test "a crew keeps its pace over many small cells" with scenarios {
       .starts_with("Best line found: 1 m (1 cell), finished 0:06:06 after ignition.")
   })
 }
+
+// ## Ways out
+// With no wind, fire crosses a cell of grass in 30 minutes, and one of brush in an hour.
+const calm_day = `
+  "cell_meters": 30,
+  "safety_margin_minutes": 10,
+  "wind": {"km_per_hour": 0, "from_degrees": 0},
+  "fuels": [
+    {"name": "grass", "symbol": "g", "meters_per_minute": 1},
+    {"name": "brush", "symbol": "b", "meters_per_minute": 0.5}
+  ]
+  `
+
+fn expect_answer(args: Str, fields: Str, expected: CommandResult) {
+  with_tool(() => {
+    expect run_command(args, input: "\{{calm_day}, {fields}}") == expected
+  })
+}
+
+test "without zones, an idle crew on ground that's given up gets a warning" with scenarios {
+  fields = `
+    "ignition": {"x": 2, "y": 1},
+    "places": [{"name": "Farm", "at": {"x": 5, "y": 1}}],
+    "crews": [
+      {"name": "Alpha", "at": {"x": 6, "y": 1}, "ready_minutes": 20,
+        "dig_meters_per_hour": {"grass": 200, "brush": 80}},
+      {"name": "Bravo", "at": {"x": 1, "y": 1}, "ready_minutes": 25,
+        "dig_meters_per_hour": {"grass": 200, "brush": 80}}
+    ],
+    "map": ["^^^^^^^", "^ggggg^", "^^^^^^^"]
+    `
+  stdout = """
+    Best line found: 30 m (1 cell), finished 0:30:12 after ignition.
+    Least margin: 0:29:48, where 0:10:00 is required.
+    Area given up: 0.27 ha (3 cells).
+    Warning: Bravo has no work, and is left on ground that's given up.
+
+      0         5
+    0 ^ ^ ^ ^ ^ ^ ^
+    1 ^ @ * : A # @
+    2 ^ ^ ^ ^ ^ ^ ^
+
+    * ignition   : given up   A-Z line   # protected   @ crew's start
+    . fuel kept   = road   ^ rock   ~ water
+
+       Crew   From   To     Length    Start   Finish  Tightest   Dug by  Fire at   Margin
+    A  Alpha  (4,1)  (4,1)    30 m  0:21:12  0:30:12     (4,1)  0:30:12  1:00:00  0:29:48
+
+    """
+  expect_answer("-", fields, CommandResult { stdout })
+}

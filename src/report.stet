@@ -54,6 +54,7 @@ fn describe_plan(solution: Solution, plan: Plan) -> Text {
     text.add("Warning: the fire reaches the map's edge, and nothing beyond it is counted.\n")
   }
 
+  text.add(idle_warnings(scenario, plan))
   text.add("\n{drawing.draw(scenario, plan, line)}\n{drawing.legend}\n")
   if not line.is_empty() { text.add("\n{stretch_table(scenario, line)}") }
   text
@@ -79,6 +80,17 @@ fn reaches_edge(scenario: Scenario, plan: Plan) -> Bool {
   }
 
   false
+}
+
+fn idle_warnings(scenario: Scenario, plan: Plan) -> Text {
+  var text = ""
+  for number, crew in scenario.crews {
+    if plan.shifts[number].is_empty() and plan.is_burned[crew.start] {
+      text.add("Warning: {crew.name} has no work, and is left on ground that's given up.\n")
+    }
+  }
+
+  text
 }
 
 fn stretch_table(scenario: Scenario, line: [Stretch]) -> Text {

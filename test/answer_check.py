@@ -212,6 +212,15 @@ def expected_summary(land, dug_at, burned):
     return lines
 
 
+def idle_warnings(land, stretches, burned):
+    working = {name for name, _, _ in stretches}
+    return [
+        f"Warning: {crew['name']} has no work, and is left on ground that's given up."
+        for crew in land.scenario["crews"]
+        if crew["name"] not in working and point(crew["at"]) in burned
+    ]
+
+
 def letter(number):
     return chr(ord("A") + number % 26)
 
@@ -244,7 +253,8 @@ def check_plan(land, summary, picture, _legend, *tables):
     kept = land.fuel.keys() - burned - dug_at.keys()
     assert all(kept.intersection(around(cell)) for cell in dug_at), "a cell shields no fuel"
 
-    assert summary.splitlines() == expected_summary(land, dug_at, burned), summary
+    warnings = idle_warnings(land, stretches, burned)
+    assert summary.splitlines() == expected_summary(land, dug_at, burned) + warnings, summary
     drawn = [row.split() for row in picture.splitlines()[1:]]
     assert drawn == expected_picture(land, stretches, burned), picture
     rows = [row.split() for table in tables[:-1] for row in table.splitlines()[1:]]
