@@ -69,9 +69,10 @@ pub spec fn is_safe(scenario: Scenario, arrivals: [Ticks?], cell: Int, time: Int
   }
 }
 
-// Fire threatens the cell that it's in, and any road or rock that it touches.
+// Fire threatens the cell that it's in, and any road or rock that it touches outside a zone.
 pub spec fn threatens(scenario: Scenario, burning: Int, cell: Int) -> Bool {
-  burning == cell or (not scenario.has_fuel_at(cell) and scenario.grid.touches(cell, burning))
+  is_exposed = not scenario.has_fuel_at(cell) and not scenario.has_zone_at(cell)
+  burning == cell or (is_exposed and scenario.grid.touches(cell, burning))
 }
 
 pub spec fn digs(shifts: [Shift], cell: Int) -> Bool {

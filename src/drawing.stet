@@ -3,10 +3,14 @@ import ./plan { Plan }
 import ./scenario { Scenario }
 import ./stretches { Stretch }
 
-pub const legend = """
+const usual_legend = """
   * ignition   : given up   A-Z line   # protected   @ crew's start
   . fuel kept   = road   ^ rock   ~ water
   """
+
+pub fn legend(scenario: Scenario) -> Text {
+  if scenario.has_zones() { "{usual_legend}   + safety zone" } else { usual_legend }
+}
 
 // After Z the letters start again.
 pub fn letter_of(stretch_number: Size) -> Char { Char(u8('A' + stretch_number % 26)) }
@@ -14,6 +18,7 @@ pub fn letter_of(stretch_number: Size) -> Char { Char(u8('A' + stretch_number % 
 // Each cell is two columns wide, so that the map looks about square.
 pub fn draw(scenario: Scenario, plan: Plan, stretches: [Stretch]) -> Text {
   var symbols = List.filled_by(scenario.grid.size(), cell => ground_symbol(scenario, plan, cell))
+  for cell, _ in scenario.zone_at { symbols[cell] = '+' }
   for crew in scenario.crews { symbols[crew.start] = '@' }
   for place in scenario.places {
     for cell in place.cells {

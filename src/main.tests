@@ -226,3 +226,30 @@ test "without zones, an idle crew on ground that's given up gets a warning" with
     """
   expect_answer("-", fields, CommandResult { stdout })
 }
+
+test "a zone with a cell of fuel is refused" with scenarios {
+  fields = `
+    "ignition": {"x": 1, "y": 1},
+    "places": [{"name": "Farm", "at": {"x": 7, "y": 1}}],
+    "crews": [
+      {"name": "Alpha", "at": {"x": 5, "y": 3}, "ready_minutes": 31,
+        "dig_meters_per_hour": {"grass": 200, "brush": 80}}
+    ],
+    "map": ["^^^^^^^^", "^ggg~ggg", "^ggggggg", "========"],
+    "safety_zones": [{"name": "Meadow", "at": {"x": 6, "y": 2}, "height": 2}]
+    `
+  expect_answer("-", fields, CommandResult {
+    exit_code: 2,
+    stderr: "fireline: Meadow has a cell at (6,2) that isn't road or rock\n",
+  })
+}
+
+test "zones are drawn, unless a crew starts there" with scenarios {
+  zone = `"safety_zones": [{"name": "Ledge", "at": {"x": 4, "y": 2}, "width": 3}], "crews"`
+  input = valley.replace(`"crews"`, zone).replace(`"x": 5, "y": 0`, `"x": 5, "y": 2`)
+  with_tool(() => {
+    answer = run_command("-", input: input).stdout
+    expect answer.contains("\n2 ^ ^ ^ ^ + @ +\n")
+    expect answer.contains("\n. fuel kept   = road   ^ rock   ~ water   + safety zone\n")
+  })
+}

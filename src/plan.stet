@@ -174,17 +174,19 @@ pub fn stays_clear(scenario: Scenario, arrivals: [Ticks?], previous: Step, step:
 }
 
 // Whether the step ends at least the safety margin ahead of the fire. A road or a rock never burns,
-// but is no place to be once the fire is beside it.
+// but is no place to be once the fire is beside it, unless it's in a safety zone.
 pub fn is_clear(scenario: Scenario, arrivals: [Ticks?], step: Step) -> Bool {
   require step.cell < scenario.grid.size()
   claim result == crew_rules.is_safe(scenario, arrivals, step.cell, step.ends)
 
   latest = step.ends + scenario.safety_margin
   if comes_before(arrivals[step.cell], latest) { return false }
-  scenario.can_burn(step.cell) or Direction.all.all(direction => {
-    beside = scenario.grid.neighbor(step.cell, direction) else return true
-    not comes_before(arrivals[beside], latest)
-  })
+  scenario.can_burn(step.cell)
+    or scenario.zone_at.has(step.cell)
+    or Direction.all.all(direction => {
+      beside = scenario.grid.neighbor(step.cell, direction) else return true
+      not comes_before(arrivals[beside], latest)
+    })
 }
 
 fn comes_before(arrival: Ticks?, time: Ticks) -> Bool { arrival is some(at) and at < time }

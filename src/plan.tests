@@ -56,6 +56,11 @@ test "a road or a rock is safe until the margin before the fire touches its corn
   expect not is_clear(scenario, arrivals, walk(6, 300_01))
 }
 
+test "a zone is safe at any time, whatever burns beside it" {
+  scenario = samples.drawn(["*.^^", "^^+C", "^^^P"])
+  expect is_clear(scenario, samples.arrivals(scenario), walk(6, each(300_01, 1_000_000_00)))
+}
+
 test "a crew has to be halfway to the next cell by the margin" {
   var scenario = samples.drawn(["*CtP"])
   scenario.crews[0].ready = 250_00

@@ -55,7 +55,7 @@ fn describe_plan(solution: Solution, plan: Plan) -> Text {
   }
 
   text.add(idle_warnings(scenario, plan))
-  text.add("\n{drawing.draw(scenario, plan, line)}\n{drawing.legend}\n")
+  text.add("\n{drawing.draw(scenario, plan, line)}\n{drawing.legend(scenario)}\n")
   if not line.is_empty() { text.add("\n{stretch_table(scenario, line)}") }
   text
 }

@@ -10,8 +10,8 @@ import ./spread { Spread }
 // Builds a flat, calm scenario with 60 m cells from a picture. Fire crosses a cell of grass (.) in
 // 10 minutes, and one of timber (t) in an hour. The ignition (*), the places (P) and the crews (C)
 // are on grass. A crew walks a cell in a minute, or in half that along a road, and digs one in 2
-// minutes, or in 6 in timber. The safety margin is 5 minutes. Tests write a time in ticks as 60_00,
-// for 60 seconds.
+// minutes, or in 6 in timber. Each + is a rock that's a safety zone. The safety margin is 5
+// minutes. Tests write a time in ticks as 60_00, for 60 seconds.
 pub fn drawn(rows: [Str]) -> Scenario {
   symbols = copy rows.join("").bytes
   var places = List<Place>(), crews = List<Crew>()
@@ -23,7 +23,7 @@ pub fn drawn(rows: [Str]) -> Scenario {
     if symbol == 'C' { crews.push(crew_at("Crew {crews.size + 1}", cell)) }
   }
 
-  Scenario {
+  var scenario = Scenario {
     grid: Grid { width: rows[0].size, height: rows.size },
     cell_meters: 60,
     fuels: [
@@ -38,6 +38,17 @@ pub fn drawn(rows: [Str]) -> Scenario {
     crews,
     safety_margin: 5 * ticks_per_minute,
   }
+
+  for cell, symbol in symbols {
+    if symbol == '+' { add_zone(edit scenario, cell) }
+  }
+
+  scenario
+}
+
+fn add_zone(edit scenario: Scenario, cell: Size) {
+  scenario.zone_at[cell] = scenario.zone_names.size
+  scenario.zone_names.push("Zone at {cell}")
 }
 
 fn crew_at(name: Str, start: Size) -> Crew {
@@ -45,11 +56,11 @@ fn crew_at(name: Str, start: Size) -> Crew {
 }
 
 table ground_drawn_as(symbol: u8) -> Ground {
-  '='  => :road
-  '^'  => :rock
-  '~'  => :water
-  't'  => :fuel(1)
-  else => :fuel(0)
+  '='        => :road
+  '^' or '+' => :rock
+  '~'        => :water
+  't'        => :fuel(1)
+  else       => :fuel(0)
 }
 
 // Returns a scenario in which everything is chosen at random, with sides up to `longest_side`.

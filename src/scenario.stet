@@ -50,7 +50,12 @@ pub data Scenario {
   places: List<Place>,
   crews: List<Crew>,
   safety_margin: Ticks,
+  zone_names: List<Text> = [],
+  zone_at: Map<Cell, Size> = Map(),  // for each cell of a safety zone, the first zone that has it
+  longest_escape: Ticks? = none,
 } where ground.size == grid.width * grid.height
+
+pub fn Scenario.has_zones(self) -> Bool { not @zone_at.is_empty() }
 
 pub fn Scenario.can_burn(self, cell: Cell) -> Bool { @ground[cell] is :fuel(_) }
 
@@ -68,6 +73,10 @@ pub fn Scenario.protected_cells(self) -> List<Bool> {
 }
 
 pub spec fn Scenario.has_fuel_at(self, cell: Int) -> Bool { @ground.get(cell) is some(:fuel(_)) }
+
+pub spec fn Scenario.has_zone_at(self, cell: Int) -> Bool {
+  Cell.of(cell) is some(known) and @zone_at.has(known)
+}
 
 pub spec fn Scenario.protects(self, cell: Int) -> Bool {
   @places.any(place => place.cells.any(protected => protected == cell))

@@ -8,6 +8,7 @@ pub data Invalid { message: Text }
 
 type Name = Text where is_printable(it), "can't be blank, or have control characters"
 type Extent = Int where it >= 1
+type EscapeMinutes = Int where 1 <= it <= 1_000_000
 
 fn is_printable(name: Str) -> Bool {
   not name.is_blank()
@@ -38,6 +39,8 @@ data Document is Json {
   protect_edge: Bool = false,
   crews: List<CrewEntry>,
   safety_margin_minutes: Minutes,
+  safety_zones: List<PlaceEntry> = [],
+  longest_escape_minutes: EscapeMinutes?,
 }
 
 pub fn parse(source: [u8]) -> Scenario fails Invalid {
@@ -54,6 +57,13 @@ pub fn parse(source: [u8]) -> Scenario fails Invalid {
   if places.is_empty() { fail Invalid { message: "there's no place to protect" } }
 
   refuse_repeats(document.crews.map(crew => copy crew.name), "crews have the name")
+
+  zone_names = document.safety_zones.map(zone => copy zone.name)
+  refuse_repeats(zone_names, "safety zones have the name")
+  if zone_names.is_empty() and document.longest_escape_minutes is not none {
+    fail Invalid { message: "longest_escape_minutes needs a safety zone" }
+  }
+
   Scenario {
     grid,
     cell_meters: document.cell_meters,
@@ -67,6 +77,9 @@ pub fn parse(source: [u8]) -> Scenario fails Invalid {
     places,
     crews: document.crews.map(entry => read_crew(entry, grid, ground, fuels)),
     safety_margin: document.safety_margin_minutes * ticks_per_minute,
+    zone_names,
+    zone_at: read_zones(document.safety_zones, grid, ground),
+    longest_escape: document.longest_escape_minutes.map(minutes => minutes * ticks_per_minute),
     fuels,
     ground,
   }
@@ -160,7 +173,7 @@ fn locate(grid: Grid, point: Point, what: Str) -> Cell {
   grid.cell_at(point.x, point.y) else fail Invalid { message: "{what} is off the map" }
 }
 
-fn read_place(entry: PlaceEntry, grid: Grid, ground: [Ground]) -> Place {
+fn cells_of(entry: PlaceEntry, grid: Grid) -> List<Cell> {
   corner = locate(grid, entry.at, entry.name)
   if entry.width > grid.width - entry.at.x or entry.height > grid.height - entry.at.y {
     fail Invalid { message: "{entry.name} runs off the map" }
@@ -171,12 +184,35 @@ fn read_place(entry: PlaceEntry, grid: Grid, ground: [Ground]) -> Place {
     for x in 0..entry.width { cells.push(corner + y * grid.width + x) }
   }
 
+  cells
+}
+
+fn read_place(entry: PlaceEntry, grid: Grid, ground: [Ground]) -> Place {
+  cells = cells_of(entry, grid)
+
   // Such a place would count as safe with the fire all around it.
   if cells.all(cell => ground[cell] is not :fuel(_)) {
     fail Invalid { message: "{entry.name} isn't on a fuel" }
   }
 
   Place { name: entry.name, cells }
+}
+
+fn read_zones(entries: [PlaceEntry], grid: Grid, ground: [Ground]) -> Map<Cell, Size> {
+  var zone_at = Map<Cell, Size>()
+  for number, entry in entries {
+    for cell in cells_of(entry, grid) {
+      if ground[cell] is not (:road | :rock) {
+        fail Invalid {
+          message: "{entry.name} has a cell at {grid.label(cell)} that isn't road or rock",
+        }
+      }
+
+      if not zone_at.has(cell) { zone_at[cell] = number }
+    }
+  }
+
+  zone_at
 }
 
 fn edge_of(grid: Grid) -> Place {

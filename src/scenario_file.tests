@@ -71,8 +71,53 @@ test "each mistake is named" {
   expect complaint("ready_minutes", "ready_minute").contains("ready_minute")
 }
 
+const zones = `
+  "safety_zones": [
+    {"name": "Bend", "at": {"x": 2, "y": 1}},
+    {"name": "Farm", "at": {"x": 2, "y": 0}, "height": 2}
+  ]
+  `
+
+// The sample with a rock at (2,1), and some more fields.
+fn sample_with(fields: Str) -> Text {
+  sample.replace("^~g", "^~^").replace(`"crews"`, "{fields}, \"crews\"")
+}
+
+fn complaint_with(fields: Str) -> Text {
+  _ = parse(sample_with(fields)) catch e { return e.message }
+  "accepted"
+}
+
+test "zones may overlap, and a cell counts as the first one's" {
+  found = parse(sample_with(zones))
+  expect found.zone_names == ["Bend", "Farm"]
+  expect found.zone_at == Map.of_pairs([(5, 0), (2, 1)])
+  expect found.longest_escape is none
+  expect not parse(sample_with(`"safety_zones": []`)).has_zones()
+}
+
+test "a zone that's refused is named" {
+  expect complaint_with(zones.replace(`"y": 1`, `"y": 3`)) == "Bend is off the map"
+  expect complaint_with(zones.replace("height", "width")) == "Farm runs off the map"
+  expect complaint_with(zones.replace("Farm", "Bend")) == "two safety zones have the name Bend"
+  expect complaint_with(zones.replace(`"height": 2`, `"height": 3`))
+    == "Farm has a cell at (2,2) that isn't road or rock"
+  expect complaint_with(zones.replace(`"x": 2`, `"x": 1`))
+    == "Bend has a cell at (1,1) that isn't road or rock"
+}
+
+test "the longest escape is 1 to 1,000,000 whole minutes, and needs a zone" {
+  field = `"longest_escape_minutes"`
+  expect parse(sample_with("{zones}, {field}: 1")).longest_escape == 60_00
+  expect complaint_with("{zones}, {field}: 1000000") == "accepted"
+  expect complaint_with("{zones}, {field}: {each("0", "1000001", "1.5")}").contains(field)
+  expect complaint_with("{each("", `"safety_zones": [], `)}{field}: 5")
+    == "longest_escape_minutes needs a safety zone"
+}
+
 test "damaged input is read or refused, and never panics" (position: u16, new_byte: u8?) {
-  var input = copy sample.bytes
+  source: Text = if each(false, true) { sample_with(zones) } else { sample }
+  var input = copy source.bytes
   index = Int(position) % input.size
   if new_byte is some(byte) { input[index] = byte } else { input.truncate(index) }
   _ = parse(input) catch e { expect not e.message.is_empty() }

@@ -67,7 +67,7 @@ spec fn has_true_margin(solution: Solution, dig: Dig) -> Bool {
 // These are about every way that the fire could run, and don't mention the table of arrival times.
 
 // However the fire runs, at every moment of a shift it's at least the safety margin from the cell
-// that the crew is in, or from beside that cell if it's a road or a rock.
+// that the crew is in, or from beside that cell if it's a road or a rock outside a zone.
 pub proof fn no_crew_is_caught(solution: Solution, route: Route) {
   require fire.is_route(solution.scenario, route.hops)
   claim if solution.answer is :found(found) {

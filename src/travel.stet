@@ -5,7 +5,7 @@ import ./plan { Step }
 import ./scenario { Crew, MetersPerHour, Scenario, Ticks, ticks_per_hour }
 
 // A scenario, with the last moment at which a crew may be in each cell. That's none where the fire
-// never comes.
+// never comes, and in a safety zone.
 pub type Field { pub scenario: read Scenario, deadlines: List<Ticks?> }
 
 pub fn Field.new(scenario: Scenario, arrivals: [Ticks?]) -> Field {
@@ -19,6 +19,7 @@ pub fn Field.new(scenario: Scenario, arrivals: [Ticks?]) -> Field {
 // When the fire gets to a cell, or beside it if it's a barrier.
 fn threat_to(scenario: Scenario, arrivals: [Ticks?], cell: Cell) -> Ticks? {
   if scenario.can_burn(cell) { return arrivals[cell] }
+  if scenario.zone_at.has(cell) { return none }
   Direction.all.filter_map(way => arrivals[try scenario.grid.neighbor(cell, way)]).min()
 }
 

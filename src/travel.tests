@@ -24,6 +24,11 @@ test "a crew doesn't go through the fire, or along a road beside it" {
   expect walk_to(["^t*t^", "C===."], 9) is none
 }
 
+test "a crew can pass the fire by way of a zone" {
+  expect walk_to(["~~*~~", "C^^^."], 9) is none
+  expect walk_to(["~~*~~", "C+++."], 9) == [(6, 60_00), (7, 120_00), (8, 180_00), (9, 240_00)]
+}
+
 test "a cell can be part of a line only if somebody could dig it in time" {
   scenario = samples.drawn(["*...CP=."])
   expect Field(scenario, samples.arrivals(scenario)).best_spare_times()
