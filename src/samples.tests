@@ -156,6 +156,23 @@ fn any_cell(edit rng: random.Rng, scenario: Scenario, is_fit: fn(Size) -> Bool) 
   }
 }
 
+// Turns up to three cells into safety zones, and half the time limits the walk to them.
+pub fn with_zones(take scenario: Scenario, seed: u64) -> Scenario {
+  var rng = random.new(~seed)
+  for _ in 0..1 + rng.below(3) {
+    cell = any_cell(edit rng, scenario, cell => cell != scenario.ignition)
+    if scenario.zone_at.has(cell) { continue }
+    scenario.ground[cell] = if rng.below(2) == 0 { :road } else { :rock }
+    add_zone(edit scenario, cell)
+  }
+
+  if rng.below(2) == 0 {
+    scenario.longest_escape = scenario.cell_meters * ticks_per_second * (1 + rng.below(12))
+  }
+
+  scenario
+}
+
 // Runs the test that calls it once with each kind of scenario.
 pub fn either_kind(seed: u64, longest_side: Int) -> Scenario {
   if each(false, true) { varied(seed, longest_side) } else { shuffled(seed, longest_side) }

@@ -37,6 +37,12 @@ pub fn Field.is_safe_walk(self, from: Cell, to: Cell, sets_out: Ticks, arrives: 
   @is_safe(from, (sets_out + arrives).ceil_div(2)) and @is_safe(to, arrives)
 }
 
+// The last moment to set out from a cell on a step of so many ticks, and be done by `arrives_by`.
+pub fn Field.latest_start(self, from: Cell, ticks: Ticks, arrives_by: Ticks) -> Ticks {
+  deadline = @deadlines[from] else return arrives_by - ticks
+  min(arrives_by - ticks, deadline - ticks.ceil_div(2))
+}
+
 // Rounding up errs toward a slow crew, which is the safe side.
 fn Field.ticks_at(self, rate: MetersPerHour) -> Ticks {
   (@scenario.cell_meters * ticks_per_hour).ceil_div(rate)
