@@ -1,5 +1,5 @@
-// What a crew can safely do, as NOTES.md's rules 2 to 4 give it. These definitions are for claims,
-// and share nothing with the code that checks a shift or with the code that plans one.
+// What a crew can safely do, as NOTES.md's rules 2 to 4, 8 and 9 give it. These definitions are for
+// claims, and share nothing with the code that checks a shift or with the code that plans one.
 import ./grid { Cell }
 import ./plan { Shift, Step }
 import ./scenario { Crew, Scenario, Ticks, ticks_per_hour }
@@ -81,4 +81,49 @@ pub spec fn digs(shifts: [Shift], cell: Int) -> Bool {
 
 pub spec fn digs_a_place(scenario: Scenario, shifts: [Shift]) -> Bool {
   shifts.any(shift => shift.any(step => step.action == :dig and scenario.protects(step.cell)))
+}
+
+// ## Ways out
+// Setting out as the step `from` ends, the crew can walk safely to a zone, within any limit.
+pub spec fn has_way_out(
+  scenario: Scenario,
+  arrivals: [Ticks?],
+  crew: Crew,
+  limit: Ticks?,
+  from: Step,
+) -> Bool {
+  any walk: [Step] { is_way_out(scenario, arrivals, crew, limit, from, walk) }
+}
+
+pub spec fn is_way_out(
+  scenario: Scenario,
+  arrivals: [Ticks?],
+  crew: Crew,
+  limit: Ticks?,
+  from: Step,
+  walk: [Step],
+) -> Bool {
+  scenario.has_zone_at(end_of(from, walk).cell)
+    and is_within(limit, end_of(from, walk).ends - from.ends)
+    and every at, step in walk {
+      is_safe_walk(scenario, arrivals, crew, walk.get(at - 1) else from, step)
+    }
+}
+
+pub spec fn end_of(from: Step, walk: [Step]) -> Step { walk.last() else from }
+
+pub spec fn is_within(limit: Ticks?, ticks: Int) -> Bool {
+  if limit is some(most) { ticks <= most }
+}
+
+pub spec fn is_safe_walk(
+  scenario: Scenario,
+  arrivals: [Ticks?],
+  crew: Crew,
+  previous: Step,
+  step: Step,
+) -> Bool {
+  step.action == :walk
+    and can_follow(scenario, crew, previous, step)
+    and is_safe_throughout(scenario, arrivals, previous, step)
 }

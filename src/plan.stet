@@ -179,14 +179,15 @@ pub fn is_clear(scenario: Scenario, arrivals: [Ticks?], step: Step) -> Bool {
   require step.cell < scenario.grid.size()
   claim result == crew_rules.is_safe(scenario, arrivals, step.cell, step.ends)
 
-  latest = step.ends + scenario.safety_margin
-  if comes_before(arrivals[step.cell], latest) { return false }
+  if is_too_soon(scenario, arrivals[step.cell], step) { return false }
   scenario.can_burn(step.cell)
     or scenario.zone_at.has(step.cell)
     or Direction.all.all(direction => {
       beside = scenario.grid.neighbor(step.cell, direction) else return true
-      not comes_before(arrivals[beside], latest)
+      not is_too_soon(scenario, arrivals[beside], step)
     })
 }
 
-fn comes_before(arrival: Ticks?, time: Ticks) -> Bool { arrival is some(at) and at < time }
+fn is_too_soon(scenario: Scenario, arrival: Ticks?, step: Step) -> Bool {
+  arrival is some(at) and at - scenario.safety_margin < step.ends
+}
