@@ -84,6 +84,26 @@ pub spec fn digs_a_place(scenario: Scenario, shifts: [Shift]) -> Bool {
 }
 
 // ## Ways out
+// With zones, a crew has a way out within the limit as it finishes each cell that it digs.
+pub spec fn leave_ways_out(scenario: Scenario, arrivals: [Ticks?], shifts: [Shift]) -> Bool {
+  every number, shift in shifts {
+    scenario.crews.get(number) is some(crew) and leaves_ways_out(scenario, arrivals, crew, shift)
+  }
+}
+
+pub spec fn leaves_ways_out(
+  scenario: Scenario,
+  arrivals: [Ticks?],
+  crew: Crew,
+  shift: [Step],
+) -> Bool {
+  every step in shift {
+    if step.action == :dig and scenario.has_zones() {
+      has_way_out(scenario, arrivals, crew, scenario.longest_escape, step)
+    }
+  }
+}
+
 // Setting out as the step `from` ends, the crew can walk safely to a zone, within any limit.
 pub spec fn has_way_out(
   scenario: Scenario,

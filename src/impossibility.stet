@@ -2,17 +2,21 @@
 // how soon each crew could be in each cell. This only checks that no crew could do better.
 import ./containment
 import ./crew_rules
+import ./escape_bounds
+import ./escape_times { Escape, Table }
 import ./grid { Cell, Path, sides }
 import ./plan { Action, Shift, Step }
 import ./scenario { Crew, Place, Scenario, Ticks }
 
-// `earliest` has a list for each crew, with a time for each cell that the crew can get to.
+// `earliest` has a list for each crew, with a time for each cell that the crew can get to. With
+// zones, `escapes` has a table for each crew too.
 pub fn confirms(
   scenario: Scenario,
   arrivals: [Ticks?],
   earliest: [List<Ticks?>],
   is_diggable: [Bool],
   place: Place,
+  escapes: [Table] = [],
 ) -> Bool {
   claim if result { is_beyond_saving(scenario, arrivals, place) }
 
@@ -23,9 +27,13 @@ pub fn confirms(
   is_protected = scenario.protected_cells()
   may_dig = List.filled_by(is_protected.size, cell => is_protected[cell] or can_dig[cell])
   for number, crew in scenario.crews {
-    if can_beat(scenario, arrivals, crew, Limits { earliest: earliest[number], may_dig }) {
-      return false
+    limits = Limits {
+      earliest: earliest[number],
+      may_dig,
+      escapes: if scenario.has_zones() { escapes[number][..] } else { none },
     }
+
+    if can_beat(scenario, arrivals, crew, limits) { return false }
   }
 
   line = flagged(can_dig)
@@ -55,17 +63,32 @@ fn flagged(flags: [Bool]) -> List<Cell> {
 }
 
 // The most that one crew is said to be able to do.
-data Limits { earliest: [Ticks?], may_dig: [Bool] }
+data Limits { earliest: [Ticks?], may_dig: [Bool], escapes: [List<Escape>]? }
 
 fn Limits.allow(self, step: Step) -> Bool {
   @earliest.get(step.cell) is some(some(time))
     and time <= step.ends
-    and (step.action == :walk or @may_dig.get(step.cell) == true)
+    and (step.action == :walk or @may_dig.get(step.cell) == true or @strands(step))
 }
 
-// Whether the crew's start is outside its limits, or one safe step would take it outside them.
+// Digging that leaves no way out doesn't count, so the limits needn't rule it out.
+fn Limits.strands(self, step: Step) -> Bool {
+  @escapes is some(escapes)
+    and escapes.get(step.cell) is some(ways)
+    and ways.all(escape => escape.latest < step.ends)
+}
+
+// Whether the crew's start is outside its limits, or one safe step would take it outside them, or
+// they leave out one of its ways to a zone.
 fn can_beat(scenario: Scenario, arrivals: [Ticks?], crew: Crew, limits: Limits) -> Bool {
+  require limits.escapes is none or scenario.has_zones()
   claim result or digs_only(scenario, arrivals, crew, limits.may_dig)
+
+  if limits.escapes is some(escapes) {
+    if not escape_bounds.is_complete(scenario, arrivals, crew, scenario.longest_escape, escapes) {
+      return true
+    }
+  }
 
   start = Step { action: :walk, cell: crew.start, ends: crew.ready }
   if plan.is_clear(scenario, arrivals, start) and not limits.allow(start) { return true }
@@ -140,6 +163,7 @@ pub spec fn is_beyond_saving(scenario: Scenario, arrivals: [Ticks?], place: Plac
 pub spec fn is_unstoppable(scenario: Scenario, arrivals: [Ticks?], path: Path) -> Bool {
   containment.is_fire_path(scenario, [], path) and every shifts: [Shift] {
     if crew_rules.are_workable(scenario, arrivals, shifts)
+        and crew_rules.leave_ways_out(scenario, arrivals, shifts)
         and not crew_rules.digs_a_place(scenario, shifts) {
       every i in 1..path.cells.size { not crew_rules.digs(shifts, path.cells[i]) }
     }
@@ -148,7 +172,8 @@ pub spec fn is_unstoppable(scenario: Scenario, arrivals: [Ticks?], path: Path) -
 
 spec fn digs_only(scenario: Scenario, arrivals: [Ticks?], crew: Crew, may_dig: [Bool]) -> Bool {
   every shift: [Step] {
-    if crew_rules.is_workable(scenario, arrivals, crew, shift) {
+    if crew_rules.is_workable(scenario, arrivals, crew, shift)
+        and crew_rules.leaves_ways_out(scenario, arrivals, crew, shift) {
       every step in shift {
         if step.action == :dig { may_dig.get(step.cell) == true }
       }

@@ -244,6 +244,17 @@ test "a zone with a cell of fuel is refused" with scenarios {
   })
 }
 
+test "with zones, both answers without a line speak of a way out" with scenarios {
+  zone = `"safety_zones": [{"name": "Ledge", "at": {"x": 5, "y": 2}}], "crews"`
+  input = valley.replace(`"crews"`, zone)
+  with_tool(() => {
+    expect run_command("-", input: input.replace(`minutes": 5`, `minutes": 45`)).stdout.lines()[1]
+      == "The fire has a path to Farm on which every cell is either protected or can't be dug in time with a way out."
+    expect run_command("-", input: input.replace(`minutes": 5`, `minutes": 42`)).stdout.lines()[1]
+      == "The closest left 1 of its 2 cells too late to dig with a way out."
+  })
+}
+
 test "zones are drawn, unless a crew starts there" with scenarios {
   zone = `"safety_zones": [{"name": "Ledge", "at": {"x": 4, "y": 2}, "width": 3}], "crews"`
   input = valley.replace(`"crews"`, zone).replace(`"x": 5, "y": 0`, `"x": 5, "y": 2`)

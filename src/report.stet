@@ -22,17 +22,18 @@ pub fn write(solution: Solution, with_steps: Bool, with_arrivals: Bool) -> Text 
 }
 
 fn describe(solution: Solution) -> Text {
+  proviso = if solution.scenario.has_zones() { " with a way out" } else { "" }
   match solution.answer {
     :found(plan) => describe_plan(solution, plan)
     :impossible(place) => """
       No line qualifies, and none is possible.
-      The fire has a path to {solution.scenario.places[place].name} on which every cell is either protected or can't be dug in time.
+      The fire has a path to {solution.scenario.places[place].name} on which every cell is either protected or can't be dug in time{proviso}.
       That goes by the fire's arrival if nobody digs, with no credit for delaying it.
 
       """
     :not_found(miss) => """
       No line qualifies among those tried, though one that wasn't tried might.
-      The closest left {miss.late_count} of its {miss.cell_count.with_noun("cell", "cells")} too late to dig.
+      The closest left {miss.late_count} of its {miss.cell_count.with_noun("cell", "cells")} too late to dig{proviso}.
 
       """
   }

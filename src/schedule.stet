@@ -1,4 +1,4 @@
-// Shares a line out among the crews. It takes the cell that the fire reaches first, gives it to the
+// Shares a line out among the crews. It takes the cell that's due first, gives it to the
 // crew that can dig the longest stretch through it in time, and repeats with what's left.
 import ./chains { Chain }
 import ./grid { Cell }
@@ -44,7 +44,7 @@ pub fn assign(field: Field, line: [Cell], policy: Policy) -> Schedule {
   for number, chain in all_chains {
     for position, cell in chain.cells {
       scheduler.is_waiting[cell] = true
-      by_urgency.push((field.deadline(cell), number, position))
+      by_urgency.push((field.due(cell, policy.spare), number, position))
     }
   }
 
@@ -120,7 +120,7 @@ fn Scheduler.offer(edit self, number: Size, course: Course, lead_in: Int) -> Off
   if not @is_waiting[first] { return none }
 
   // There's no use in finding a route that leaves too little time to dig as far as the urgent cell.
-  var latest = @field.deadline(try course.cell(0)) - @policy.spare
+  var latest = try @field.finish_by(number, try course.cell(0), @policy.spare)
   for offset in -lead_in..=0 { latest -= @field.dig_ticks(crew, try course.cell(offset)) }
 
   var time = try @routes[number].arrival(@field, crew, first, latest)
@@ -129,7 +129,8 @@ fn Scheduler.offer(edit self, number: Size, course: Course, lead_in: Int) -> Off
     cell = course.cell(cell_count - lead_in) else break
     arrives = if cell == first { time } else { time + @field.walk_ticks(crew, previous, cell) }
     finishes = arrives + @field.dig_ticks(crew, cell)
-    if not @is_waiting[cell] or finishes + @policy.spare > @field.deadline(cell) { break }
+    deadline = @field.finish_by(number, cell, @policy.spare) else break
+    if not @is_waiting[cell] or finishes > deadline { break }
     if not @field.is_safe_walk(previous, cell, time, arrives) { break }
 
     if cell != first { steps.push(Step { action: :walk, cell, ends: arrives }) }

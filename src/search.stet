@@ -4,6 +4,7 @@ import parallel
 import ./attempt { Ban, Miss, Outcome, Tactic, Workable }
 import ./containment
 import ./cuts
+import ./escape_times
 import ./impossibility
 import ./plan { Plan }
 import ./scenario { Scenario, Ticks, ticks_per_minute }
@@ -31,12 +32,19 @@ pub fn solve(scenario: Scenario, arrivals: [Ticks?]) -> Answer {
   is_lost = cuts.lost_ground(scenario, is_diggable)
   if scenario.places.find_where(place => place.cells.any(cell => is_lost[cell])) is some(place) {
     earliest = scenario.crews.map(crew => field.earliest_times(crew))
+    var escapes = List<escape_times.Table>()
+    if scenario.has_zones() {
+      escapes =
+        scenario.crews.map(crew => escape_times.search(field, crew, scenario.longest_escape))
+    }
+
     if not impossibility.confirms(
       scenario,
       arrivals,
       earliest,
       is_diggable,
       scenario.places[place],
+      escapes,
     ) {
       panic("a lost place can't be saved")
     }

@@ -82,6 +82,20 @@ test "when each cell could be dug but not all of them, none is found" {
   expect answer_for(scenario) is :not_found(Miss { late_count: 1, .. })
 }
 
+test "the line moves back to where the crew has a way out within the limit" {
+  var scenario = samples.drawn(["*t..C.P+"])
+  expect answer_for(scenario) is :found(found) and found.line == [1]
+  scenario.longest_escape = 240_00
+  expect answer_for(scenario) is :found(found) and found.line == [3]
+  scenario.longest_escape = 119_99
+  expect answer_for(scenario) is :impossible(0)
+}
+
+test "a line is impossible if the crew is cut off from every zone" {
+  expect answer_for(samples.drawn(["*t.CP+"])) is :found(_)
+  expect answer_for(samples.drawn([each("*t.CP~+", "+*t.CP")])) is :impossible(0)
+}
+
 test "tightening pulls a loose line in, over several passes" {
   scenario = samples.drawn(["*ttttttttttttttttttCP"])
   field = Field(scenario, samples.arrivals(scenario))
@@ -97,6 +111,7 @@ fn are_touching(scenario: Scenario, a: Int, b: Int) -> Bool {
 }
 
 fn is_safe(scenario: Scenario, arrivals: [Ticks?], cell: Int, time: Int) -> Bool {
+  if scenario.zone_at.has(cell) { return true }
   for other, arrival in arrivals {
     is_threat = other == cell
       or (scenario.ground[cell] is not :fuel(_) and are_touching(scenario, cell, other))
@@ -125,25 +140,60 @@ fn diggable_sets(scenario: Scenario, arrivals: [Ticks?], crew: Crew) -> Set<Int>
     earliest[(dug, cell)] = time
     sets.add(dug)
 
-    ground = scenario.ground[cell]
-    if ground is :fuel(fuel) and not is_protected(scenario, cell) {
-      pending.push_back((dug | (1 << cell), cell, time + ticks_at(scenario, crew.dig_rates[fuel])))
+    if scenario.ground[cell] is :fuel(fuel) and not is_protected(scenario, cell) {
+      finished = time + ticks_at(scenario, crew.dig_rates[fuel])
+      if may_finish(scenario, arrivals, crew, cell, finished) {
+        pending.push_back((dug | (1 << cell), cell, finished))
+      }
     }
 
-    for next, kind in scenario.ground {
-      is_beside = are_touching(scenario, cell, next)
-        and ((next - cell).abs() == 1 or (next - cell).abs() == scenario.grid.width)
-      if is_beside and kind is not :water {
-        rate = if ground is :road and kind is :road { crew.road_rate } else { crew.walk_rate }
-        walk = ticks_at(scenario, rate)
-        if is_safe(scenario, arrivals, cell, time + walk.ceil_div(2)) {
-          pending.push_back((dug, next, time + walk))
-        }
-      }
+    for (next, arrives) in walks_from(scenario, arrivals, crew, cell, time) {
+      pending.push_back((dug, next, arrives))
     }
   }
 
   sets
+}
+
+// Each cell that the crew can step into before it has to be out of this one, and when it's there.
+fn walks_from(
+  scenario: Scenario,
+  arrivals: [Ticks?],
+  crew: Crew,
+  cell: Int,
+  time: Int,
+) -> List<(Int, Int)> {
+  var walks = List<(Int, Int)>()
+  for next, kind in scenario.ground {
+    is_beside = are_touching(scenario, cell, next)
+      and ((next - cell).abs() == 1 or (next - cell).abs() == scenario.grid.width)
+    if is_beside and kind is not :water {
+      is_on_road = scenario.ground[cell] is :road and kind is :road
+      walk = ticks_at(scenario, if is_on_road { crew.road_rate } else { crew.walk_rate })
+      if is_safe(scenario, arrivals, cell, time + walk.ceil_div(2)) {
+        walks.push((next, time + walk))
+      }
+    }
+  }
+
+  walks
+}
+
+// With zones, the crew needs a safe walk to one from the cell that it has dug, within any limit.
+fn may_finish(scenario: Scenario, arrivals: [Ticks?], crew: Crew, dug: Int, finished: Int) -> Bool {
+  if scenario.zone_names.is_empty() { return true }
+  var earliest = Map<Int, Int>(), pending = Deque<(Int, Int)>()
+  pending.push_back((dug, finished))
+  while pending.pop_front() is some((cell, time)) {
+    if earliest.get(cell) is some(known) and known <= time { continue }
+    if scenario.longest_escape is some(limit) and time - finished > limit { continue }
+    if not is_safe(scenario, arrivals, cell, time) { continue }
+    if scenario.zone_at.has(cell) { return true }
+    earliest[cell] = time
+    for walk in walks_from(scenario, arrivals, crew, cell, time) { pending.push_back(walk) }
+  }
+
+  false
 }
 
 // How many cells burn. It's none if a place does, or if a dug cell shields no fuel and so isn't
@@ -252,6 +302,26 @@ test "answers are sound with several places, wide ones or a protected edge, at a
 
   for tally in [edge, several, wide, single] {
     expect tally.impossible > 50 and tally.solvable > 50
+    expect tally.matched * 100 >= tally.solvable * 95
+  }
+}
+
+test "with zones, answers are sound and mostly as good as the model's" {
+  set_time_limit(120s)
+  var limited = Tally {}, unlimited = Tally {}
+  for seed in 0..4000 {
+    scenario = samples.with_zones(samples.varied(u64(seed), 7), u64(seed))
+    if unprotected_fuel_count(scenario) > 10 { continue }
+    if scenario.longest_escape is none {
+      unlimited.compare_with_model(scenario)
+    } else {
+      limited.compare_with_model(scenario)
+    }
+  }
+
+  for tally in [limited, unlimited] {
+    expect tally.impossible > 200 and tally.solvable > 200
+    expect tally.solved * 100 >= tally.solvable * 99
     expect tally.matched * 100 >= tally.solvable * 95
   }
 }

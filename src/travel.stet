@@ -1,19 +1,31 @@
 // How soon crews can get to a cell and dig it, while keeping the safety margin from the fire.
 import graph
+import parallel
+import ./escape_times
 import ./grid { Cell, Direction, sides }
 import ./plan { Step }
 import ./scenario { Crew, MetersPerHour, Scenario, Ticks, ticks_per_hour }
 
 // A scenario, with the last moment at which a crew may be in each cell. That's none where the fire
 // never comes, and in a safety zone.
-pub type Field { pub scenario: read Scenario, deadlines: List<Ticks?> }
+pub type Field {
+  pub scenario: read Scenario,
+  deadlines: List<Ticks?>,
+  last_chances: List<List<Ticks?>> = [],  // with zones, until when each crew can leave each cell
+}
 
 pub fn Field.new(scenario: Scenario, arrivals: [Ticks?]) -> Field {
   deadlines = List.filled_by(arrivals.size, cell => {
     threat_to(scenario, arrivals, cell).map(time => time - scenario.safety_margin)
   })
 
-  Field { scenario, deadlines }
+  var field = Field { scenario, deadlines }
+  if scenario.has_zones() {
+    field.last_chances =
+      parallel.map(scenario.crews, crew => escape_times.last_chances(field, crew))
+  }
+
+  field
 }
 
 // When the fire gets to a cell, or beside it if it's a barrier.
@@ -26,6 +38,24 @@ fn threat_to(scenario: Scenario, arrivals: [Ticks?], cell: Cell) -> Ticks? {
 // The deadline of a cell that the fire reaches, as it does every cell of a line.
 pub fn Field.deadline(self, cell: Cell) -> Ticks {
   @deadlines[cell] else panic("the fire reaches this cell")
+}
+
+// When a crew has to be done digging a cell, to leave so much more than the safety margin, and to
+// have a way out if there are zones. It's none if the crew never has one from there.
+pub fn Field.finish_by(self, crew: Size, cell: Cell, spare: Ticks) -> Ticks? {
+  time = @deadline(cell) - spare
+  if @scenario.has_zones() { min(time, try @last_chances[crew][cell]) } else { time }
+}
+
+// The latest that any crew could be done with a cell of a line.
+pub fn Field.due(self, cell: Cell, spare: Ticks) -> Ticks {
+  var latest: Ticks? = none
+  for crew in 0..@scenario.crews.size {
+    time = @finish_by(crew, cell, spare) else continue
+    latest = max(latest else time, time)
+  }
+
+  latest else panic("a line only has cells that some crew could dig")
 }
 
 fn Field.is_safe(self, cell: Cell, time: Ticks) -> Bool {
@@ -112,16 +142,16 @@ pub fn Field.earliest_times(self, crew: Crew) -> List<Ticks?> {
 }
 
 // For each cell, the most time that any crew would have to spare if it went straight there and dug
-// only that cell. It's none for a cell that can't be part of a line: nobody could dig it in time,
-// it's protected, or the fire never gets there.
+// only that cell. It's none for a cell that can't be part of a line: nobody could dig it in time
+// with a way out, it's protected, or the fire never gets there.
 pub fn Field.best_spare_times(self) -> List<Ticks?> {
   is_protected = @scenario.protected_cells()
   var best = List<Ticks?>.filled(@deadlines.size, none)
-  for crew in @scenario.crews {
+  for number, crew in @scenario.crews {
     var routes = Routes(self, crew.start, crew.ready)
     for cell, limit in @deadlines {
-      if is_protected[cell] or not @scenario.can_burn(cell) { continue }
-      deadline = limit else continue
+      if is_protected[cell] or not @scenario.can_burn(cell) or limit is none { continue }
+      deadline = @finish_by(number, cell, 0) else continue
       latest = deadline - @dig_ticks(crew, cell)
       spare = latest - (routes.arrival(self, crew, cell, latest) else continue)
       best[cell] = max(best[cell] else spare, spare)
