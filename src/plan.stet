@@ -1,5 +1,6 @@
 // Decides whether a line is accepted. The search may propose anything, and only `accept` makes a
 // Plan. It shares none of the scheduler's arithmetic, so that a slip there can't pass here.
+// With zones, retreat.stet then checks that its crews have their ways out.
 import ./containment
 import ./crew_rules
 import ./grid { Cell, Direction, sides }
@@ -115,7 +116,7 @@ fn can_work(scenario: Scenario, arrivals: [Ticks?], crew: Crew, shift: [Step]) -
   true
 }
 
-fn can_take(scenario: Scenario, crew: Crew, previous: Step, step: Step) -> Bool {
+pub fn can_take(scenario: Scenario, crew: Crew, previous: Step, step: Step) -> Bool {
   claim result == crew_rules.can_follow(scenario, crew, previous, step)
 
   ticks = least_ticks(scenario, crew, previous.cell, step.action, step.cell) else return false

@@ -109,27 +109,49 @@ pub fn Routes.arrival(edit self, field: Field, crew: Crew, goal: Cell, latest: T
 
   while not @is_settled[goal] {
     if @set_out + @search.lower_bound > latest { return none }
-    (cell, elapsed) = try @search.next()
-    @is_settled[cell] = true
-    for side in sides {
-      to = grid.neighbor(cell, side) else continue
-      if @is_settled[to] or field.scenario.ground[to] is :water { continue }
-      cost = field.walk_ticks(crew, cell, to)
-      if field.is_safe_walk(cell, to, @set_out + elapsed, @set_out + elapsed + cost) {
-        _ = @search.relax(graph.Step { to, cost: u32(cost) })
-      }
-    }
+    _ = try @settle_next(field, crew)
   }
 
   time = @time_at(goal)
   if time <= latest { time } else { none }
 }
 
+// The cell of a zone that the crew can be in soonest, and on a tie, that of the zone listed first.
+// It has to be the first thing that these routes are asked.
+pub fn Routes.nearest_zone_cell(edit self, field: Field, crew: Crew) -> Cell? {
+  var best: (Ticks, Size, Cell)? = none
+  while @settle_next(field, crew) is some(cell) {
+    time = @time_at(cell)
+    if best is some((soonest, _, _)) and time > soonest { break }
+    zone = field.scenario.zone_at.get(cell) else continue
+    if best is some((_, listed, _)) and listed <= zone { continue }
+    best = (time, zone, cell)
+  }
+
+  (try best).2
+}
+
+// Explores from the nearest cell that's left, and returns it.
+fn Routes.settle_next(edit self, field: Field, crew: Crew) -> Cell? {
+  (cell, elapsed) = try @search.next()
+  @is_settled[cell] = true
+  for side in sides {
+    to = field.scenario.grid.neighbor(cell, side) else continue
+    if @is_settled[to] or field.scenario.ground[to] is :water { continue }
+    cost = field.walk_ticks(crew, cell, to)
+    if field.is_safe_walk(cell, to, @set_out + elapsed, @set_out + elapsed + cost) {
+      _ = @search.relax(graph.Step { to, cost: u32(cost) })
+    }
+  }
+
+  cell
+}
+
 fn Routes.time_at(self, cell: Cell) -> Ticks {
   @set_out + (@search.paths.cost(cell) else panic("the cell was reached"))
 }
 
-// The walk to a cell for which `arrival` has returned a time.
+// The walk to a cell that has been reached.
 pub fn Routes.steps_to(self, goal: Cell) -> List<Step> {
   path = @search.paths.path(goal) else panic("the cell was reached")
   path.nodes[1..].map(cell => Step { action: :walk, cell, ends: @time_at(cell) })

@@ -1,0 +1,116 @@
+// Finds each crew's ways out to a safety zone. The search isn't proved, so each walk that it finds
+// is checked, and so is its finding that there's none.
+import parallel
+import ./crew_rules
+import ./escape_bounds
+import ./escape_times
+import ./plan { Step }
+import ./scenario { Crew, Scenario, Ticks }
+import ./travel { Field, Routes }
+
+// The crew sets out as the step `from` ends. It takes no steps if it's in a zone already.
+pub data WayOut { from: Step, steps: List<Step> }
+
+pub fn WayOut.end(self) -> Step { @steps.last() else @from }
+pub fn WayOut.takes(self) -> Ticks { @end().ends - @from.ends }
+
+pub data Retreat {
+  from_digs: List<WayOut>,  // from each cell that the crew digs, in order
+  last: WayOut?,            // the one that it leaves by, which is none if it's cut off at its start
+}
+
+pub fn after(field: Field, arrivals: [Ticks?], crew: Crew, shift: [Step]) -> Retreat {
+  claim is_sound(field.scenario, arrivals, crew, shift, result)
+
+  scenario = field.scenario
+  var from_digs = List<WayOut>()
+  for at, walk in parallel.map(shift, step => walk_after_dig(field, crew, step)) {
+    if shift[at].action != :dig { continue }
+    way = WayOut { from: shift[at], steps: walk else panic("a cell is only dug with a way out") }
+    if not is_safe(scenario, arrivals, crew, scenario.longest_escape, way) {
+      panic("a way out is safe, and within the limit")
+    }
+
+    from_digs.push(way)
+  }
+
+  from = shift.last() else Step { action: :walk, cell: crew.start, ends: crew.ready }
+  last = way_from(field, arrivals, crew, from)
+  if last is none and not shift.is_empty() { panic("a shift ends with a dug cell") }
+  Retreat { from_digs, last }
+}
+
+fn walk_after_dig(field: Field, crew: Crew, step: Step) -> List<Step>? {
+  if step.action == :dig { quickest_walk(field, crew, step) } else { none }
+}
+
+fn quickest_walk(field: Field, crew: Crew, from: Step) -> List<Step>? {
+  var routes = Routes(field, from.cell, from.ends)
+  routes.steps_to(try routes.nearest_zone_cell(field, crew))
+}
+
+// The way out, however long it takes.
+fn way_from(field: Field, arrivals: [Ticks?], crew: Crew, from: Step) -> WayOut? {
+  claim match result {
+    some(way) => {
+      way.from == from
+        and crew_rules.is_way_out(field.scenario, arrivals, crew, none, from, way.steps)
+    }
+    none => not crew_rules.has_way_out(field.scenario, arrivals, crew, none, from)
+  }
+
+  if quickest_walk(field, crew, from) is some(steps) {
+    way = WayOut { from, steps }
+    if not is_safe(field.scenario, arrivals, crew, none, way) { panic("a way out is safe") }
+    return way
+  }
+
+  escapes = escape_times.search(field, crew, none)
+  if not escape_bounds.is_complete(field.scenario, arrivals, crew, none, escapes)
+      or escapes[from.cell].any(escape => from.ends <= escape.latest) {
+    panic("a way out is found if there is one")
+  }
+
+  none
+}
+
+fn is_safe(scenario: Scenario, arrivals: [Ticks?], crew: Crew, limit: Ticks?, way: WayOut) -> Bool {
+  claim result == crew_rules.is_way_out(scenario, arrivals, crew, limit, way.from, way.steps)
+
+  if not scenario.zone_at.has(way.end().cell) { return false }
+  if limit is some(most) and way.takes() > most { return false }
+  for at, step in way.steps {
+    previous = if at == 0 { way.from } else { way.steps[at - 1] }
+    if step.action != :walk or not plan.can_take(scenario, crew, previous, step) { return false }
+    if not plan.stays_clear(scenario, arrivals, previous, step) { return false }
+  }
+
+  true
+}
+
+// ## For the proof
+// From each cell that it digs, the crew has a way out within the limit. It leaves by one from where
+// its shift ends, unless it has no work and there's none from its start.
+pub spec fn is_sound(
+  scenario: Scenario,
+  arrivals: [Ticks?],
+  crew: Crew,
+  shift: [Step],
+  retreat: Retreat,
+) -> Bool {
+  end = crew_rules.step_before(crew, shift, shift.size)
+  every step in shift {
+    if step.action == :dig { retreat.from_digs.any(way => way.from == step) }
+  }
+    and every way in retreat.from_digs {
+      shift.has(way.from)
+        and crew_rules.is_way_out(
+          scenario, arrivals, crew, scenario.longest_escape, way.from, way.steps,
+        )
+    }
+    and match retreat.last {
+      some(way) =>
+        way.from == end and crew_rules.is_way_out(scenario, arrivals, crew, none, end, way.steps)
+      none => shift.size == 0 and not crew_rules.has_way_out(scenario, arrivals, crew, none, end)
+    }
+}
