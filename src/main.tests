@@ -264,3 +264,26 @@ test "zones are drawn, unless a crew starts there" with scenarios {
     expect answer.contains("\n. fuel kept   = road   ^ rock   ~ water   + safety zone\n")
   })
 }
+
+test "a crew with no way out gets a warning, even when no line qualifies" with scenarios {
+  fields = `
+    "ignition": {"x": 1, "y": 1},
+    "places": [{"name": "Farm", "at": {"x": 7, "y": 1}}],
+    "crews": [
+      {"name": "Alpha", "at": {"x": 2, "y": 4}, "ready_minutes": 28,
+        "dig_meters_per_hour": {"grass": 200, "brush": 80}},
+      {"name": "Bravo", "at": {"x": 3, "y": 3}, "ready_minutes": 40,
+        "dig_meters_per_hour": {"grass": 200, "brush": 80}}
+    ],
+    "map": ["^^^^^^^^^", "^gbbgggg^", "^b~~=~~~^", "~~===~~~~", "~~=~~~~~~"],
+    "safety_zones": [{"name": "Quarry", "at": {"x": 2, "y": 4}}]
+    `
+  stdout = """
+    No line qualifies, and none is possible.
+    The fire has a path to Farm on which every cell is either protected or can't be dug in time with a way out.
+    That goes by the fire's arrival if nobody digs, with no credit for delaying it.
+    Warning: Bravo has no way out from its start.
+
+    """
+  expect_answer("-", fields, CommandResult { exit_code: 1, stdout })
+}

@@ -29,12 +29,12 @@ fn describe(solution: Solution) -> Text {
       No line qualifies, and none is possible.
       The fire has a path to {solution.scenario.places[place].name} on which every cell is either protected or can't be dug in time{proviso}.
       That goes by the fire's arrival if nobody digs, with no credit for delaying it.
-
+      {crew_warnings(solution)}
       """
     :not_found(miss) => """
       No line qualifies among those tried, though one that wasn't tried might.
       The closest left {miss.late_count} of its {miss.cell_count.with_noun("cell", "cells")} too late to dig{proviso}.
-
+      {crew_warnings(solution)}
       """
   }
 }
@@ -55,7 +55,7 @@ fn describe_plan(solution: Solution, plan: Plan) -> Text {
     text.add("Warning: the fire reaches the map's edge, and nothing beyond it is counted.\n")
   }
 
-  text.add(idle_warnings(scenario, plan))
+  text.add(crew_warnings(solution))
   text.add("\n{drawing.draw(scenario, plan, line)}\n{drawing.legend(scenario)}\n")
   if not line.is_empty() { text.add("\n{stretch_table(scenario, line)}") }
   text
@@ -83,11 +83,17 @@ fn reaches_edge(scenario: Scenario, plan: Plan) -> Bool {
   false
 }
 
-fn idle_warnings(scenario: Scenario, plan: Plan) -> Text {
+fn crew_warnings(solution: Solution) -> Text {
   var text = ""
-  for number, crew in scenario.crews {
-    if plan.shifts[number].is_empty() and plan.is_burned[crew.start] {
-      text.add("Warning: {crew.name} has no work, and is left on ground that's given up.\n")
+  for number, crew in solution.scenario.crews {
+    if solution.scenario.has_zones() {
+      if solution.retreats[number].last is none {
+        text.add("Warning: {crew.name} has no way out from its start.\n")
+      }
+    } else if solution.answer is :found(plan) {
+      if plan.shifts[number].is_empty() and plan.is_burned[crew.start] {
+        text.add("Warning: {crew.name} has no work, and is left on ground that's given up.\n")
+      }
     }
   }
 

@@ -6,7 +6,7 @@ import ./containment
 import ./cuts
 import ./escape_times
 import ./impossibility
-import ./plan { Plan }
+import ./plan { Plan, Step }
 import ./scenario { Scenario, Ticks, ticks_per_minute }
 import ./schedule
 import ./travel { Field }
@@ -19,14 +19,19 @@ pub type Answer =
   | impossible(place: Size)  // each cell of some path there is protected, or can't be dug in time
   | not_found(closest: Miss)
 
-pub fn solve(scenario: Scenario, arrivals: [Ticks?]) -> Answer {
-  claim if result is :found(found) { plan.is_sound(scenario, arrivals, found) }
+// A crew's work, which is nothing unless a line was found.
+pub fn Answer.shift(self, crew: Size) -> [Step] {
+  if self is :found(found) { found.shifts[crew] } else { [] }
+}
+
+pub fn solve(field: Field, arrivals: [Ticks?]) -> Answer {
+  claim if result is :found(found) { plan.is_sound(field.scenario, arrivals, found) }
   claim if result is :impossible(number) {
-    scenario.places.get(number) is some(place)
-      and impossibility.is_beyond_saving(scenario, arrivals, place)
+    field.scenario.places.get(number) is some(place)
+      and impossibility.is_beyond_saving(field.scenario, arrivals, place)
   }
 
-  field = Field(scenario, arrivals)
+  scenario = field.scenario
   spare_times = field.best_spare_times()
   is_diggable = spare_times.map(spare => spare is not none)
   is_lost = cuts.lost_ground(scenario, is_diggable)

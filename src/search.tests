@@ -2,7 +2,10 @@ import ./grid { Cell }
 import ./scenario { Crew, ticks_per_hour }
 import ./samples
 
-fn answer_for(scenario: Scenario) -> Answer { solve(scenario, samples.arrivals(scenario)) }
+fn answer_for(scenario: Scenario) -> Answer {
+  arrivals = samples.arrivals(scenario)
+  solve(Field(scenario, arrivals), arrivals)
+}
 
 fn line_in(rows: [Str]) -> List<Cell> {
   :found(found) = answer_for(samples.drawn(rows)) else panic("no line was found")

@@ -6,16 +6,19 @@ import ./fire { Hop, Route }
 import ./grid { Cell, Path }
 import ./impossibility
 import ./plan { Shift, Step }
+import ./retreat { Retreat }
 import ./scenario { Scenario, Ticks }
 import ./search { Answer }
 import ./spread { Spread }
 import ./stretches { Dig, Stretch }
+import ./travel { Field }
 
 pub type Solution {
   pub readonly scenario: read Scenario,
   pub readonly spread: Spread,
   pub readonly arrivals: List<Ticks?>,
   pub readonly answer: Answer,
+  pub readonly retreats: List<Retreat>,  // one for each crew if there are zones, and otherwise none
 }
   claim fire.are_exact(@scenario, @spread, @arrivals)
   claim if @answer is :found(found) { plan.is_sound(@scenario, @arrivals, found) }
@@ -23,13 +26,27 @@ pub type Solution {
     @scenario.places.get(number) is some(place)
       and impossibility.is_beyond_saving(@scenario, @arrivals, place)
   }
+  claim @retreats.size == if @scenario.has_zones() { @scenario.crews.size } else { 0 }
+  claim every number, ways in @retreats {
+    retreat.is_sound(@scenario, @arrivals, @scenario.crews[number], @answer.shift(number), ways)
+  }
 
 pub fn Solution.new(scenario: Scenario) -> Solution {
   claim identical(result.scenario, scenario), result.spread == Spread(scenario)
 
   spread = Spread(scenario)
   arrivals = fire.arrival_times(scenario, spread)
-  Solution { scenario, answer: search.solve(scenario, arrivals), spread, arrivals }
+  field = Field(scenario, arrivals)
+  answer = search.solve(field, arrivals)
+
+  var retreats = List<Retreat>()
+  if scenario.has_zones() {
+    for number, crew in scenario.crews {
+      retreats.push(retreat.after(field, arrivals, crew, answer.shift(number)))
+    }
+  }
+
+  Solution { scenario, spread, arrivals, answer, retreats }
 }
 
 // The stretches of the line that was found, if any.

@@ -15,6 +15,8 @@ pub type Field {
 }
 
 pub fn Field.new(scenario: Scenario, arrivals: [Ticks?]) -> Field {
+  claim identical(result.scenario, scenario)
+
   deadlines = List.filled_by(arrivals.size, cell => {
     threat_to(scenario, arrivals, cell).map(time => time - scenario.safety_margin)
   })
