@@ -287,3 +287,220 @@ test "a crew with no way out gets a warning, even when no line qualifies" with s
     """
   expect_answer("-", fields, CommandResult { exit_code: 1, stdout })
 }
+
+test "each stretch's longest way out is printed, and the steps by which a crew leaves"
+    with scenarios {
+  fields = `
+    "ignition": {"x": 1, "y": 1},
+    "places": [{"name": "Farm", "at": {"x": 7, "y": 1}}],
+    "crews": [
+      {"name": "Alpha", "at": {"x": 5, "y": 3}, "ready_minutes": 31,
+        "dig_meters_per_hour": {"grass": 200, "brush": 80}}
+    ],
+    "map": ["^^^^^^^^", "^ggg~ggg", "^ggggggg", "========"],
+    "safety_zones": [{"name": "Helispot", "at": {"x": 6, "y": 3}, "width": 2}]
+    `
+  stdout = """
+    Best line found: 60 m (2 cells), finished 0:51:31 after ignition.
+    Least margin: 0:18:04, where 0:10:00 is required.
+    Area given up: 0.36 ha (4 cells).
+
+      0         5
+    0 ^ ^ ^ ^ ^ ^ ^ ^
+    1 ^ * : A ~ . . #
+    2 ^ : : A . . . .
+    3 = = = = = @ + +
+
+    * ignition   : given up   A-Z line   # protected   @ crew's start
+    . fuel kept   = road   ^ rock   ~ water   + safety zone
+
+       Crew   From   To     Length    Start   Finish  Tightest   Dug by  Fire at   Margin
+    A  Alpha  (3,1)  (3,2)    60 m  0:32:55  0:51:31     (3,1)  0:41:55  1:00:00  0:18:04
+
+    Way out  Crew   From   Zone      Sets out     Walk  Route
+    A        Alpha  (3,1)  Helispot   0:41:55  0:02:31  1S 1E 1S 2E
+    End      Alpha  (3,2)  Helispot   0:51:31  0:01:55  1E 1S 2E
+
+    Crew   Step   Cell   Done by  Fire at   Margin
+    Alpha  walk   (4,3)  0:31:21
+    Alpha  walk   (3,3)  0:31:43
+    Alpha  walk   (3,2)  0:32:19  1:12:25  0:40:06
+    Alpha  walk   (3,1)  0:32:55  1:00:00  0:27:04
+    Alpha  dig    (3,1)  0:41:55  1:00:00  0:18:04
+    Alpha  walk   (3,2)  0:42:31  1:12:25  0:29:54
+    Alpha  dig    (3,2)  0:51:31  1:12:25  0:20:54
+    Alpha  leave  (4,2)  0:52:07  1:42:25  0:50:18
+    Alpha  leave  (4,3)  0:52:43
+    Alpha  leave  (5,3)  0:53:04
+    Alpha  leave  (6,3)  0:53:26
+
+    """
+  expect_answer("- --steps", fields, CommandResult { stdout })
+}
+
+test "the line moves back to where the crew isn't cut off" with scenarios {
+  fields = `
+    "ignition": {"x": 1, "y": 1},
+    "places": [{"name": "Farm", "at": {"x": 7, "y": 1}}],
+    "crews": [
+      {"name": "Alpha", "at": {"x": 2, "y": 4}, "ready_minutes": 15,
+        "dig_meters_per_hour": {"grass": 200, "brush": 80}}
+    ],
+    "map": ["^^^^^^^^^", "^gbbgggg^", "^b~~=~~~^", "~~===~~~~", "~~=~~~~~~"],
+    "safety_zones": [{"name": "Quarry", "at": {"x": 2, "y": 4}}]
+    `
+  stdout = """
+    Best line found: 30 m (1 cell), finished 0:26:02 after ignition.
+    Least margin: 2:03:57, where 0:10:00 is required.
+    Area given up: 0.36 ha (4 cells).
+
+      0         5
+    0 ^ ^ ^ ^ ^ ^ ^ ^ ^
+    1 ^ * : : A . . # ^
+    2 ^ : ~ ~ = ~ ~ ~ ^
+    3 ~ ~ = = = ~ ~ ~ ~
+    4 ~ ~ @ ~ ~ ~ ~ ~ ~
+
+    * ignition   : given up   A-Z line   # protected   @ crew's start
+    . fuel kept   = road   ^ rock   ~ water   + safety zone
+
+       Crew   From   To     Length    Start   Finish  Tightest   Dug by  Fire at   Margin
+    A  Alpha  (4,1)  (4,1)    30 m  0:17:02  0:26:02     (4,1)  0:26:02  2:30:00  2:03:57
+
+    Way out  Crew   From   Zone    Sets out     Walk  Route
+    A        Alpha  (4,1)  Quarry   0:26:02  0:02:02  2S 2W 1S
+    End      Alpha  (4,1)  Quarry   0:26:02  0:02:02  2S 2W 1S
+
+    """
+  expect_answer("-", fields, CommandResult { stdout })
+}
+
+test "a way out may take just as long as the limit" with scenarios {
+  fields = `
+    "ignition": {"x": 0, "y": 0},
+    "places": [{"name": "Farm", "at": {"x": 9, "y": 0}}],
+    "crews": [
+      {"name": "Alpha", "at": {"x": 10, "y": 0}, "ready_minutes": 0,
+        "dig_meters_per_hour": {"grass": 200, "brush": 80}}
+    ],
+    "map": ["gggggggggg="],
+    "safety_zones": [{"name": "Yard", "at": {"x": 10, "y": 0}}],
+    "longest_escape_minutes": 3
+    `
+  stdout = """
+    Best line found: 30 m (1 cell), finished 0:12:00 after ignition.
+    Least margin: 2:18:00, where 0:10:00 is required.
+    Area given up: 0.45 ha (5 cells).
+    Warning: the fire reaches the map's edge, and nothing beyond it is counted.
+
+      0         5         10
+    0 * : : : : A . . . # @
+
+    * ignition   : given up   A-Z line   # protected   @ crew's start
+    . fuel kept   = road   ^ rock   ~ water   + safety zone
+
+       Crew   From   To     Length    Start   Finish  Tightest   Dug by  Fire at   Margin
+    A  Alpha  (5,0)  (5,0)    30 m  0:03:00  0:12:00     (5,0)  0:12:00  2:30:00  2:18:00
+
+    Way out  Crew   From   Zone  Sets out     Walk  Route
+    A        Alpha  (5,0)  Yard   0:12:00  0:03:00  5E
+    End      Alpha  (5,0)  Yard   0:12:00  0:03:00  5E
+
+    """
+  expect_answer("-", fields, CommandResult { stdout })
+}
+
+test "a crew that's in a zone stays there, and one that's cut off doesn't spoil the line"
+    with scenarios {
+  fields = `
+    "ignition": {"x": 1, "y": 0},
+    "places": [{"name": "Farm", "at": {"x": 4, "y": 0}}],
+    "crews": [
+      {"name": "Alpha", "at": {"x": 5, "y": 0}, "ready_minutes": 0,
+        "dig_meters_per_hour": {"grass": 200, "brush": 80}},
+      {"name": "Bravo", "at": {"x": 0, "y": 0}, "ready_minutes": 60,
+        "dig_meters_per_hour": {"grass": 200, "brush": 80}},
+      {"name": "Delta", "at": {"x": 5, "y": 0}, "ready_minutes": 200,
+        "dig_meters_per_hour": {"grass": 200, "brush": 80}}
+    ],
+    "map": ["=gggg===", "~~~~~~~=", "~~~~~~~="],
+    "safety_zones": [
+      {"name": "Ridge", "at": {"x": 0, "y": 0}},
+      {"name": "Camp", "at": {"x": 7, "y": 2}}
+    ]
+    `
+  stdout = """
+    Best line found: 30 m (1 cell), finished 0:10:48 after ignition.
+    Least margin: 0:19:12, where 0:10:00 is required.
+    Area given up: 0.09 ha (1 cell).
+    Warning: the fire reaches the map's edge, and nothing beyond it is counted.
+    Warning: Delta has no way out from its start.
+
+      0         5
+    0 @ * A . # @ = =
+    1 ~ ~ ~ ~ ~ ~ ~ =
+    2 ~ ~ ~ ~ ~ ~ ~ +
+
+    * ignition   : given up   A-Z line   # protected   @ crew's start
+    . fuel kept   = road   ^ rock   ~ water   + safety zone
+
+       Crew   From   To     Length    Start   Finish  Tightest   Dug by  Fire at   Margin
+    A  Alpha  (2,0)  (2,0)    30 m  0:01:48  0:10:48     (2,0)  0:10:48  0:30:00  0:19:12
+
+    Way out  Crew   From   Zone   Sets out     Walk  Route
+    A        Alpha  (2,0)  Camp    0:10:48  0:03:14  5E 2S
+    End      Alpha  (2,0)  Camp    0:10:48  0:03:14  5E 2S
+    End      Bravo  (0,0)  Ridge   1:00:00  0:00:00  -
+
+    """
+  expect_answer("-", fields, CommandResult { stdout })
+}
+
+test "crews leave even if nothing is dug, on a tie for the zone that's listed first"
+    with scenarios {
+  fields = `
+    "ignition": {"x": 0, "y": 0},
+    "places": [{"name": "Farm", "at": {"x": 2, "y": 0}}],
+    "crews": [
+      {"name": "Alpha", "at": {"x": 5, "y": 0}, "ready_minutes": 20,
+        "dig_meters_per_hour": {"grass": 200, "brush": 80}}
+    ],
+    "map": ["g~g====="],
+    "safety_zones": [
+      {"name": "East lot", "at": {"x": 7, "y": 0}},
+      {"name": "West lot", "at": {"x": 3, "y": 0}}
+    ]
+    `
+  stdout = """
+    No digging is needed: the barriers already keep the fire from every place.
+    Area given up: 0.09 ha (1 cell).
+    Warning: the fire reaches the map's edge, and nothing beyond it is counted.
+
+      0         5
+    0 * ~ # + = @ = +
+
+    * ignition   : given up   A-Z line   # protected   @ crew's start
+    . fuel kept   = road   ^ rock   ~ water   + safety zone
+
+    Way out  Crew   From   Zone      Sets out     Walk  Route
+    End      Alpha  (5,0)  East lot   0:20:00  0:00:43  2E
+
+    Crew   Step   Cell   Done by  Fire at  Margin
+    Alpha  leave  (6,0)  0:20:21
+    Alpha  leave  (7,0)  0:20:43
+
+    """
+  expect_answer("- --steps", fields, CommandResult { stdout })
+}
+
+test "the table of ways out is left out if it has no rows" with scenarios {
+  zone = `"safety_zones": [{"name": "Ledge", "at": {"x": 0, "y": 2}}], "crews"`
+  input =
+    valley.replace(`"crews"`, zone).replace("ggggggg", "g~ggggg").replace("^^^^^^^", "^~^^^^^")
+  with_tool(() => {
+    answer = run_command("-", input: input)
+    expect answer.exit_code == 0
+    expect answer.stdout.contains("Warning: Alpha has no way out from its start.\n\n")
+    expect answer.stdout.ends_with("+ safety zone\n")
+  })
+}

@@ -1,7 +1,9 @@
 // Puts answers into words, tables and maps.
 import unicode { Align }
 import ./drawing
-import ./plan { Plan }
+import ./grid { Grid, sides }
+import ./plan { Plan, Step }
+import ./retreat { WayOut }
 import ./scenario { Scenario, Ticks, ticks_per_minute, ticks_per_second }
 import ./solution { Solution }
 import ./stretches { Stretch }
@@ -10,14 +12,13 @@ type Hectares = Decimal(4)  // The last place is a square meter.
 
 // The whole of what's printed.
 pub fn write(solution: Solution, with_steps: Bool, with_arrivals: Bool) -> Text {
-  scenario = solution.scenario
-  arrivals = solution.arrivals
   var text = describe(solution)
-  if with_steps and solution.answer is :found(plan) {
-    text.add("\n{step_table(scenario, arrivals, plan)}")
+  if with_steps and solution.answer is :found(plan) { text.add("\n{step_table(solution, plan)}") }
+
+  if with_arrivals {
+    text.add("\n{arrival_table(solution.scenario, solution.arrivals)}")
   }
 
-  if with_arrivals { text.add("\n{arrival_table(scenario, arrivals)}") }
   text
 }
 
@@ -58,6 +59,7 @@ fn describe_plan(solution: Solution, plan: Plan) -> Text {
   text.add(crew_warnings(solution))
   text.add("\n{drawing.draw(scenario, plan, line)}\n{drawing.legend(scenario)}\n")
   if not line.is_empty() { text.add("\n{stretch_table(scenario, line)}") }
+  if way_out_table(solution, line) is some(ways_out) { text.add("\n{ways_out}") }
   text
 }
 
@@ -128,6 +130,52 @@ fn stretch_table(scenario: Scenario, line: [Stretch]) -> Text {
   unicode.format_table(rows, List.filled(4, Align.left) + List.filled(7, Align.right))
 }
 
+// Each stretch's longest way out, and then the one that each crew leaves by. It's none if there
+// would be no rows.
+fn way_out_table(solution: Solution, line: [Stretch]) -> Text? {
+  scenario = solution.scenario
+  if not scenario.has_zones() { return none }
+
+  var rows = List<List<Text>>()
+  for number, stretch in line {
+    longest = solution.retreats[stretch.crew].longest_from(stretch)
+    rows.push(way_out_row(scenario, "{drawing.letter_of(number)}", stretch.crew, longest))
+  }
+
+  for crew, retreat in solution.retreats {
+    if retreat.last is some(way) { rows.push(way_out_row(scenario, "End", crew, way)) }
+  }
+
+  if rows.is_empty() { return none }
+  rows.insert(0, ["Way out", "Crew", "From", "Zone", "Sets out", "Walk", "Route"])
+  unicode.format_table(rows, [:left, :left, :left, :left, :right, :right, :left])
+}
+
+fn way_out_row(scenario: Scenario, title: Str, crew: Size, way: WayOut) -> List<Text> {
+  zone = scenario.zone_at.get(way.end().cell) else panic("a way out ends in a zone")
+  [
+    title,
+    scenario.crews[crew].name,
+    scenario.grid.label(way.from.cell),
+    scenario.zone_names[zone],
+    clock(way.from.ends),
+    clock(way.takes()),
+    legs(scenario.grid, way),
+  ]
+}
+
+// The straight legs of a walk, such as "2S 3E".
+fn legs(grid: Grid, way: WayOut) -> Text {
+  if way.steps.is_empty() { return "-" }
+  headings = List.filled_by(way.steps.size, at => {
+    from = if at == 0 { way.from.cell } else { way.steps[at - 1].cell }
+    sides.first_where(side => grid.neighbor(from, side) == way.steps[at].cell)
+      else panic("a step is to a cell that shares a side")
+  })
+
+  headings.chunks_by(heading => heading).map(leg => "{leg.size}{leg[0].letters}").join(" ")
+}
+
 fn length(scenario: Scenario, cell_count: Int) -> Text {
   "{(cell_count * scenario.cell_meters).with_commas()} m"
 }
@@ -147,22 +195,28 @@ expect clock(ticks_per_second - 1) == "0:00:00"
 expect clock((100 * 3600 + 61) * ticks_per_second) == "100:01:01"
 
 // A table of every step that each crew takes, so that a reader can check the plan by hand.
-fn step_table(scenario: Scenario, arrivals: [Ticks?], plan: Plan) -> Text {
+fn step_table(solution: Solution, plan: Plan) -> Text {
   var rows: List<List<Text>> = [["Crew", "Step", "Cell", "Done by", "Fire at", "Margin"]]
   for crew, shift in plan.shifts {
-    for step in shift {
-      var row: List<Text> = [
-        scenario.crews[crew].name,
-        step.action.name,
-        scenario.grid.label(step.cell),
-        clock(step.ends),
-      ]
-      if arrivals[step.cell] is some(time) { row += [clock(time), clock(time - step.ends)] }
-      rows.push(row)
+    for step in shift { rows.push(step_row(solution, crew, step.action.name, step)) }
+    if solution.scenario.has_zones() and solution.retreats[crew].last is some(way) {
+      for step in way.steps { rows.push(step_row(solution, crew, "leave", step)) }
     }
   }
 
   unicode.format_table(rows, List.filled(3, Align.left) + List.filled(3, Align.right))
+}
+
+fn step_row(solution: Solution, crew: Size, action: Str, step: Step) -> List<Text> {
+  scenario = solution.scenario
+  var row: List<Text> = [
+    scenario.crews[crew].name,
+    action,
+    scenario.grid.label(step.cell),
+    clock(step.ends),
+  ]
+  if solution.arrivals[step.cell] is some(time) { row += [clock(time), clock(time - step.ends)] }
+  row
 }
 
 // A table of each cell's arrival time in whole minutes, rounded down.

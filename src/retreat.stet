@@ -6,6 +6,7 @@ import ./escape_bounds
 import ./escape_times
 import ./plan { Step }
 import ./scenario { Crew, Scenario, Ticks }
+import ./stretches { Stretch }
 import ./travel { Field, Routes }
 
 // The crew sets out as the step `from` ends. It takes no steps if it's in a zone already.
@@ -17,6 +18,12 @@ pub fn WayOut.takes(self) -> Ticks { @end().ends - @from.ends }
 pub data Retreat {
   from_digs: List<WayOut>,  // from each cell that the crew digs, in order
   last: WayOut?,            // the one that it leaves by, which is none if it's cut off at its start
+}
+
+// Of the ways out from a stretch's cells, the one that takes longest. A tie goes to the first dug.
+pub fn Retreat.longest_from(self, stretch: Stretch) -> WayOut {
+  ways = @from_digs.filter(way => stretch.digs.any(dig => dig.cell == way.from.cell))
+  ways.min_by(way => -way.takes()) else panic("a stretch has a cell")
 }
 
 pub fn after(field: Field, arrivals: [Ticks?], crew: Crew, shift: [Step]) -> Retreat {
