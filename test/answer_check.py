@@ -13,6 +13,7 @@ from decimal import Decimal
 
 AROUND = [(dx, dy) for dx in (-1, 0, 1) for dy in (-1, 0, 1) if dx or dy]
 COMPASS = ["N", "NE", "E", "SE", "S", "SW", "W", "NW"]
+SIDES = {"N": (0, -1), "E": (1, 0), "S": (0, 1), "W": (-1, 0)}
 
 # Times are in hundredths of a second.
 SECOND = 100
@@ -26,6 +27,10 @@ FLOAT_ERROR = SECOND / 1000
 
 def point(entry):
     return entry["x"], entry["y"]
+
+
+def start_of(crew):
+    return point(crew["at"]), crew.get("ready_minutes", 0) * MINUTE
 
 
 def label(cell):
@@ -62,6 +67,10 @@ class Landscape:
         if scenario.get("protect_edge"):
             self.places["the map's edge"] = self.edge
         self.protected = set().union(*self.places.values())
+        self.crews = {crew["name"]: crew for crew in scenario["crews"]}
+        self.zones = {zone["name"]: self.cells_of(zone) for zone in scenario.get("safety_zones", [])}
+        self.zone_cells = set().union(*self.zones.values())
+        self.longest_escape = scenario.get("longest_escape_minutes", math.inf) * MINUTE
         self.arrivals = self.burn(set())
 
     @staticmethod
@@ -98,6 +107,8 @@ class Landscape:
         return times
 
     def is_safe(self, cell, time):
+        if cell in self.zone_cells:
+            return True
         threats = [cell] if cell in self.fuel else around(cell)
         return all(time + self.margin <= self.arrivals.get(other, math.inf) for other in threats)
 
@@ -112,26 +123,52 @@ class Landscape:
             return crew.get("road_meters_per_hour", 5000)
         return crew.get("walk_meters_per_hour", 3000)
 
-    def diggable_by(self, crew):
-        """The cells that the crew could dig in time if it went straight there, protected or not."""
-        diggable, reached = set(), set()
-        pending = [(crew.get("ready_minutes", 0) * MINUTE, point(crew["at"]))]
+    def step_ends(self, crew, before, began, cell):
+        """When the crew is done with a step, or None if it can't take it safely."""
+        if self.ground.get(cell, "~") == "~":
+            return None
+        time = began + math.ceil(self.meters * HOUR / self.pace(crew, before, cell))
+        return time if self.can_step(before, began, cell, time) else None
+
+    def walks(self, crew, start, sets_out):
+        """Yields each cell that the crew can get to, and when, soonest first."""
+        reached, pending = set(), [(sets_out, start)]
         while pending:
             began, before = heapq.heappop(pending)
             if before in reached:
                 continue
             reached.add(before)
-            beside = [cell for cell in around(before) if math.dist(before, cell) == 1]
-            dry = [cell for cell in beside if self.ground.get(cell, "~") != "~"]
-            for cell in dry + [before] if before in self.fuel else dry:
-                time = began + math.ceil(self.meters * HOUR / self.pace(crew, before, cell))
-                if not self.can_step(before, began, cell, time):
-                    continue
-                if cell == before:
-                    diggable.add(cell)
-                else:
+            yield before, began
+            for dx, dy in SIDES.values():
+                cell = (before[0] + dx, before[1] + dy)
+                if cell not in reached and (time := self.step_ends(crew, before, began, cell)):
                     heapq.heappush(pending, (time, cell))
-        return diggable
+
+    def way_out(self, crew, start, sets_out):
+        """How long the quickest walk to a zone takes, and the zone's name, or None."""
+        takes, ends = math.inf, set()
+        for cell, time in self.walks(crew, start, sets_out):
+            if time - sets_out > takes:
+                break
+            if cell in self.zone_cells:
+                takes = time - sets_out
+                ends.add(cell)
+        return next(((takes, name) for name, zone in self.zones.items() if zone & ends), None)
+
+    def may_finish(self, crew, cell, time):
+        if not self.zones:
+            return True
+        way = self.way_out(crew, cell, time)
+        return way is not None and way[0] <= self.longest_escape
+
+    def diggable_by(self, crew):
+        """The cells that the crew could dig in time if it went straight there, protected or not."""
+        return {
+            cell for cell, began in self.walks(crew, *start_of(crew))
+            if cell in self.fuel
+            and (time := self.step_ends(crew, cell, began, cell))
+            and self.may_finish(crew, cell, time)
+        }
 
 
 def around(cell):
@@ -160,9 +197,11 @@ def check_fire_drift(land):
 
 
 def follow_steps(land, table):
-    """Checks each step, and returns the stretches as (crew, start, {cell: when it's dug})."""
-    crews = {crew["name"]: crew for crew in land.scenario["crews"]}
-    now = {name: (point(c["at"]), c.get("ready_minutes", 0) * MINUTE) for name, c in crews.items()}
+    """Checks each step. Returns the stretches as (crew, start, {cell: when it's dug}), and the cells
+    by which each crew leaves."""
+    crews = land.crews
+    now = {name: start_of(crew) for name, crew in crews.items()}
+    leaves = {name: [] for name in crews}
     walked = dict.fromkeys(crews, math.inf)
     true_times = {name: [ready] for name, (_, ready) in now.items()}
     stretches = []
@@ -170,7 +209,8 @@ def follow_steps(land, table):
         name, action, where, done, *fire = row.split()
         cell = tuple(map(int, re.findall(r"\d+", where)))
         crew, (before, began) = crews[name], now[name]
-        assert math.dist(before, cell) == {"dig": 0, "walk": 1}[action], row
+        assert math.dist(before, cell) == {"dig": 0, "walk": 1, "leave": 1}[action], row
+        assert action == "leave" or not leaves[name], f"{row}, after leaving"
         assert land.ground[cell] != "~", row
         rate = land.pace(crew, before, cell)
 
@@ -187,9 +227,58 @@ def follow_steps(land, table):
             if walked[name] > 1:
                 stretches.append((name, began, {}))
             stretches[-1][2][cell] = time
+        if action == "leave":
+            assert leaves[name] or walked[name] in (0, math.inf), f"{row}, and not after digging"
+            leaves[name].append(cell)
         now[name] = (cell, time)
         walked[name] = 0 if action == "dig" else walked[name] + 1
-    return stretches
+    return stretches, leaves
+
+
+def check_way_out(land, row, title, name, start, sets_out):
+    """Checks a row of the table, and returns the cells of its route."""
+    crew = land.crews[name]
+    takes, zone = land.way_out(crew, start, sets_out)
+    *columns, route = re.split("  +", row)
+    assert columns == [title, name, label(start), zone, clock(sets_out), clock(takes)], row
+    assert re.fullmatch(r"-|[1-9]\d*[NESW]( [1-9]\d*[NESW])*", route), row
+    assert not re.search(r"([NESW]) \d+\1", route), f"a leg is split: {row}"
+
+    cell, time, entered = start, sets_out, []
+    for count, side in re.findall(r"(\d+)(\w)", route):
+        for _ in range(int(count)):
+            before, cell = cell, (cell[0] + SIDES[side][0], cell[1] + SIDES[side][1])
+            time = land.step_ends(crew, before, time, cell)
+            assert time, f"the route isn't safe: {row}"
+            entered.append(cell)
+    assert cell in land.zones[zone] and time == sets_out + takes, row
+    return entered
+
+
+def check_ways_out(land, tables, stretches, leaves):
+    """Checks the table of ways out, if there should be one, and the steps by which crews leave."""
+    expected = []
+    ends = {name: start_of(crew) for name, crew in land.crews.items()}
+    for number, (name, _, digs) in enumerate(stretches if land.zones else []):
+        crew = land.crews[name]
+        assert land.way_out(crew, *start_of(crew)), f"{name} has work, and no way out from its start"
+        assert all(land.may_finish(crew, *dig) for dig in digs.items()), f"{name} is cut off"
+        longest = max(digs.items(), key=lambda dig: land.way_out(crew, *dig)[0])
+        expected.append((letter(number), name, *longest))
+        ends[name] = list(digs.items())[-1]
+    for name, crew in land.crews.items():
+        if land.zones and land.way_out(crew, *ends[name]):
+            expected.append(("End", name, *ends[name]))
+
+    assert len(tables) == bool(expected), tables
+    rows = [row for table in tables for row in table.splitlines()[1:]]
+    assert len(rows) == len(expected), rows
+    routes = {name: [] for name in land.crews}
+    for row, (title, name, *start) in zip(rows, expected):
+        route = check_way_out(land, row, title, name, *start)
+        if title == "End":
+            routes[name] = route
+    assert leaves == routes, leaves
 
 
 def expected_summary(land, dug_at, burned):
@@ -212,7 +301,13 @@ def expected_summary(land, dug_at, burned):
     return lines
 
 
-def idle_warnings(land, stretches, burned):
+def crew_warnings(land, stretches=(), burned=()):
+    if land.zones:
+        return [
+            f"Warning: {name} has no way out from its start."
+            for name, crew in land.crews.items()
+            if not land.way_out(crew, *start_of(crew))
+        ]
     working = {name for name, _, _ in stretches}
     return [
         f"Warning: {crew['name']} has no work, and is left on ground that's given up."
@@ -227,6 +322,7 @@ def letter(number):
 
 def expected_picture(land, stretches, burned):
     symbols = land.ground | {cell: ":" if cell in burned else "." for cell in land.fuel}
+    symbols |= dict.fromkeys(land.zone_cells, "+")
     symbols |= {point(crew["at"]): "@" for crew in land.scenario["crews"]}
     symbols |= {cell: "#" for cell in land.protected if cell in land.fuel}
     symbols |= {cell: letter(n) for n, (_, _, digs) in enumerate(stretches) for cell in digs}
@@ -244,8 +340,8 @@ def expected_row(land, number, name, start, digs):
     ]
 
 
-def check_plan(land, summary, picture, _legend, *tables):
-    stretches = follow_steps(land, tables[-1])
+def check_plan(land, summary, picture, legend, *tables):
+    stretches, leaves = follow_steps(land, tables[-1])
     dug_at = {cell: time for _, _, digs in stretches for cell, time in digs.items()}
     burned = set(land.burn(dug_at))
     assert len(dug_at) == tables[-1].split().count("dig"), "a cell is dug twice"
@@ -253,19 +349,25 @@ def check_plan(land, summary, picture, _legend, *tables):
     kept = land.fuel.keys() - burned - dug_at.keys()
     assert all(kept.intersection(around(cell)) for cell in dug_at), "a cell shields no fuel"
 
-    warnings = idle_warnings(land, stretches, burned)
+    warnings = crew_warnings(land, stretches, burned)
     assert summary.splitlines() == expected_summary(land, dug_at, burned) + warnings, summary
     drawn = [row.split() for row in picture.splitlines()[1:]]
     assert drawn == expected_picture(land, stretches, burned), picture
-    rows = [row.split() for table in tables[:-1] for row in table.splitlines()[1:]]
+    assert legend.endswith("~ water   + safety zone" if land.zones else "~ water"), legend
+    rows = [row.split() for row in tables[0].splitlines()[1:]] if stretches else []
     assert rows == [expected_row(land, n, *stretch) for n, stretch in enumerate(stretches)], rows
+    check_ways_out(land, tables[1 if stretches else 0:-1], stretches, leaves)
     return "line" if dug_at else "no digging"
 
 
 def check_refusal(land, text):
     assert not land.protected.isdisjoint(land.arrivals), "the barriers are enough"
+    lines = text.splitlines()
+    proviso = " with a way out" if land.zones else ""
     if text.startswith("No line qualifies among those tried"):
+        assert lines[1].endswith(f"too late to dig{proviso}.") and lines[2:] == crew_warnings(land), text
         return "not found"
+    assert lines[1].endswith(f"dug in time{proviso}.") and lines[3:] == crew_warnings(land), text
     name = re.match(
         "No line qualifies, and none is possible.\n"
         "The fire has a path to (.+) on which every cell is either protected or can't be dug in time.",

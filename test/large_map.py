@@ -45,3 +45,12 @@ scenario = {
 }
 
 assert check(scenario, run(scenario)) == "line"
+
+# With a refuge at each end of the road, and then with a limit on the walk there.
+scenario["safety_zones"] = [
+    {"name": "Base", "at": {"x": BASE[0], "y": BASE[1]}},
+    {"name": "Road end", "at": {"x": 31, "y": BASE[1]}, "width": 2},
+]
+assert check(scenario, run(scenario)) == "line"
+scenario["longest_escape_minutes"] = 60
+assert check(scenario, run(scenario)) == "line"

@@ -5,7 +5,7 @@ import json
 import os
 import random
 
-from answer_check import COMPASS, check, run
+from answer_check import COMPASS, Landscape, check, point, run
 
 RUNS = 1000
 
@@ -75,16 +75,42 @@ def random_scenario(rng):
     return scenario
 
 
+def with_zones(rng, scenario):
+    """Adds up to four zones, which may overlap. They're paved over anything but a place or the fire."""
+    rows = [list(row) for row in scenario["map"]]
+    width, height = len(rows[0]), len(rows)
+    needed = {point(scenario["ignition"])} | {point(place["at"]) for place in scenario["places"]}
+    zones = []
+    for number in range(rng.randint(1, 4)):
+        x, y = rng.randrange(width), rng.randrange(height)
+        zone = {
+            "name": f"Zone {number}", "at": {"x": x, "y": y},
+            "width": rng.randint(1, min(3, width - x)), "height": rng.randint(1, min(2, height - y)),
+        }
+        if needed.isdisjoint(Landscape.cells_of(zone)):
+            zones.append(zone)
+            for x, y in Landscape.cells_of(zone):
+                rows[y][x] = rng.choice("=^")
+
+    scenario = scenario | {"map": ["".join(row) for row in rows], "safety_zones": zones}
+    if zones and rng.random() < 0.6:
+        scenario["longest_escape_minutes"] = rng.choice([1, 1_000_000, *range(2, 20)])
+    return scenario
+
+
 def use_one_core():
     os.sched_setaffinity(0, [min(os.sched_getaffinity(0))])
 
 
 kinds = collections.Counter()
-for seed in range(RUNS):
-    scenario = random_scenario(random.Random(seed))
+for seed in range(2 * RUNS):
+    rng = random.Random(seed)
+    scenario = random_scenario(rng)
+    if seed >= RUNS:
+        scenario = with_zones(rng, scenario)
     finished = run(scenario)
     try:
-        kinds[check(scenario, finished)] += 1
+        kinds[check(scenario, finished), bool(scenario.get("safety_zones"))] += 1
         if seed % 10 == 0 and hasattr(os, "sched_setaffinity"):
             alone = run(scenario, preexec_fn=use_one_core)
             assert alone.stdout == finished.stdout, "the answer differs on one core"
@@ -94,4 +120,5 @@ for seed in range(RUNS):
 
 print(dict(kinds))
 for kind in ("line", "no digging", "impossible", "not found"):
-    assert kinds[kind] >= 5, f"too few answers were of this kind: {kind}"
+    for has_zones in (False, True):
+        assert kinds[kind, has_zones] >= 5, f"too few answers were of this kind: {kind}, {has_zones}"
