@@ -63,3 +63,13 @@ test "every cell is dug or late, and the shifts are accepted if what they dig ho
   expect holds or not found.late.is_empty()
   expect (plan.accept(scenario, arrivals, found.shifts) is not none) == holds
 }
+
+// The only way out is by (1,0), which the crew has to leave by minute 5.
+test "a cell is late if its crew would be cut off, though the fire is far from it" {
+  var scenario = samples.drawn(["*.C.P", "~+~~~"])
+  scenario.crews[0].dig_rates[0] = 7200  // half a minute a cell
+  scenario.crews[0].ready = 60_00
+  expect schedule_for(scenario, [3], relaxed).late == []
+  scenario.crews[0].ready = 60_01
+  expect schedule_for(scenario, [3], relaxed).late == [3]
+}

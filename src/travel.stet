@@ -174,10 +174,11 @@ pub fn Field.best_spare_times(self) -> List<Ticks?> {
   for number, crew in @scenario.crews {
     var routes = Routes(self, crew.start, crew.ready)
     for cell, limit in @deadlines {
-      if is_protected[cell] or not @scenario.can_burn(cell) or limit is none { continue }
-      deadline = @finish_by(number, cell, 0) else continue
-      latest = deadline - @dig_ticks(crew, cell)
-      spare = latest - (routes.arrival(self, crew, cell, latest) else continue)
+      if is_protected[cell] or not @scenario.can_burn(cell) { continue }
+      deadline = limit else continue
+      digging = @dig_ticks(crew, cell)
+      latest = (@finish_by(number, cell, 0) else continue) - digging
+      spare = deadline - digging - (routes.arrival(self, crew, cell, latest) else continue)
       best[cell] = max(best[cell] else spare, spare)
     }
   }
