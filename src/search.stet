@@ -21,6 +21,8 @@ pub type Answer =
 
 // A crew's work, which is nothing unless a line was found.
 pub fn Answer.shift(self, crew: Size) -> [Step] {
+  claim if self is :found(found) { result == found.shifts[crew] } else { result.size == 0 }
+
   if self is :found(found) { found.shifts[crew] } else { [] }
 }
 

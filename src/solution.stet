@@ -6,7 +6,7 @@ import ./fire { Hop, Route }
 import ./grid { Cell, Path }
 import ./impossibility
 import ./plan { Shift, Step }
-import ./retreat { Retreat }
+import ./retreat { Retreat, WayOut }
 import ./scenario { Scenario, Ticks }
 import ./search { Answer }
 import ./spread { Spread }
@@ -105,6 +105,58 @@ pub proof fn no_crew_is_caught(solution: Solution, route: Route) {
       }
     }
   }
+}
+
+// With zones, from each cell that a crew digs, it can walk to one within the limit. However the
+// fire runs, the crew keeps the safety margin at every moment of that walk.
+pub proof fn no_crew_is_cut_off(solution: Solution, route: Route) {
+  require fire.is_route(solution.scenario, route.hops), solution.scenario.has_zones()
+  claim if solution.answer is :found(found) {
+    every number, shift in found.shifts {
+      every step in shift {
+        if step.action == :dig {
+          solution.retreats[number].from_digs.any(way => {
+            way.from == step
+              and gets_clear(solution, route.hops, way)
+              and if solution.scenario.longest_escape is some(limit) {
+                (way.steps.last() else step).ends <= step.ends + limit
+              }
+          })
+        }
+      }
+    }
+  }
+
+  prove every ways in solution.retreats {
+    every way in ways.from_digs { gets_clear(solution, route.hops, way) }
+  }
+}
+
+// With zones, each crew gets safely to one from where its work ends. Otherwise it has no work, and
+// no walk at all would get it there from its start.
+pub proof fn no_crew_is_left_behind(solution: Solution, route: Route) {
+  require fire.is_route(solution.scenario, route.hops), solution.scenario.has_zones()
+  claim every number, crew in solution.scenario.crews {
+    start = Step { action: :walk, cell: crew.start, ends: crew.ready }
+    last_work = if solution.answer is :found(found) { found.shifts[number].last() } else { none }
+    match solution.retreats[number].last {
+      some(way) => way.from == (last_work else start) and gets_clear(solution, route.hops, way)
+      none => {
+        last_work is none
+          and not crew_rules.has_way_out(solution.scenario, solution.arrivals, crew, none, start)
+      }
+    }
+  }
+}
+
+spec fn gets_clear(solution: Solution, route: [Hop], way: WayOut) -> Bool {
+  solution.scenario.has_zone_at((way.steps.last() else way.from).cell)
+    and every at, step in way.steps {
+      previous = way.steps.get(at - 1) else way.from
+      every time in previous.ends..=step.ends {
+        is_ahead_of(solution, route, cell_during(previous, step, time), time)
+      }
+    }
 }
 
 // A walk is half in each of its two cells, as a step of the fire is.
