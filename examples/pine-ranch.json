@@ -7,6 +7,11 @@
     {"name": "Pine Ranch", "at": {"x": 31, "y": 9}, "width": 3, "height": 2},
     {"name": "Radio mast", "at": {"x": 22, "y": 1}}
   ],
+  "safety_zones": [
+    {"name": "Boat ramp", "at": {"x": 7, "y": 19}, "width": 2},
+    {"name": "Staging area", "at": {"x": 33, "y": 18}, "width": 3}
+  ],
+  "longest_escape_minutes": 30,
   "fuels": [
     {"name": "grass", "symbol": "g", "meters_per_minute": 0.8},
     {"name": "brush", "symbol": "b", "meters_per_minute": 0.5},

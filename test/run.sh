@@ -21,6 +21,7 @@ expect_text() {
 example="$(dirname "$0")/../examples/pine-ranch.json"
 expect_exit 0 "$PROGRAM" "$example"
 expect_text out 'Best line found'
+expect_text out 'Way out'
 
 # With one crew half a day away and the other hours late, the same fire can't be stopped.
 sed 's/"ready_minutes": 20/"ready_minutes": 720/; s/"ready_minutes": 45/"ready_minutes": 400/' \
