@@ -27,24 +27,18 @@ None.
 - A road or a rock is unsafe for a crew from when the fire reaches any cell beside it, unless it's in
   a safety zone. A zone's cell is safe at any time, on the way to work too.
 - A crew does nothing if its starting cell is within the safety margin by the time that it's ready.
-- A way out is a crew's quickest safe walk to any zone's cell, by the fire's arrival if nobody digs.
-  On a tie, it goes to the zone that's listed first. A cell in several zones counts as the first's.
-- With zones, a crew only digs a cell if it has a way out as it finishes, within
-  `longest_escape_minutes` if that's given. Any other cell counts toward "none is possible".
-- With zones, each crew leaves after its last cell. One with no work leaves when it's ready, however
-  long the walk. One with no way out from its start gets no work, and a warning, line or no line.
-- With zones, each stretch shows its longest way out, and each crew the one that it leaves by. The
-  finishing time and the least margin only cover digging.
-- Without zones, a crew with no work stays at its start, with a warning if that cell is given up. A
-  road or a rock is never given up, and nor is anything when no line qualifies.
+- A cell that's in several zones counts as the first one's.
+- Ways out are compared, with each other and with the limit, in hundredths of a second. So two that
+  print alike may not tie.
+- Without zones, an idle crew on a road or a rock gets no warning, since only fuel is given up. Nor
+  does any crew when no line qualifies.
 - The road pace applies from one road cell to the next. Slope doesn't slow a crew, and crews don't
   tire.
 - The fire's time over half a cell is rounded down to a hundredth of a second, and a crew's time for
   a step up. Either is out by less than a second in 50 cells.
 - A scenario is refused if it has an unknown field, nothing to protect, an ignition or a whole place
   that isn't on fuel, a crew in water, or two crews or fuels with one name.
-- It's also refused if a zone is off the map, has a cell that isn't road or rock, or has another
-  zone's name, or if there's a `longest_escape_minutes` and no zone. A zone may have a place's name.
+- A zone that's refused is named. A zone may have a place's name.
 - Numbers have to be in range: cells 1 to 1,000 m, spread 0.01 to 1,000 m a minute, wind up to
   300 km/h, slopes up to 1,000%, crews' rates 1 to 1,000,000 m an hour, and times up to 1,000,000
   minutes. Only spread and wind may have fractions. The map's size has no limit of its own.

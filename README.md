@@ -33,17 +33,32 @@ stretch's margin is that of its tightest cell: when the fire would get there, le
 Fractions of a second aren't printed, so a margin may be a second less than those two suggest.
 
 `--steps` also lists each step of each crew, and `--arrivals` prints the fire's arrival time at every
-cell. examples/pine-ranch.json is a fuller exercise, with slopes and two crews:
+cell. examples/pine-ranch.json is a fuller exercise, with slopes, two crews and safety zones:
 
     out/fireline examples/pine-ranch.json --steps --arrivals
+
+With zones, the map shows them as `+`, and another table follows the stretches:
+
+```text
+Way out  Crew      From     Zone          Sets out     Walk  Route
+A        Hotshots  (22,8)   Staging area   2:25:14  0:11:38  7E 10S 4E
+...
+End      Crew 7    (6,4)    Boat ramp      4:32:35  0:22:12  6W 18S 1E 1S 6E 1N 1E 3N
+```
+
+A stretch's row is for the cell whose way out takes longest, or on a tie the first dug. An `End` row
+is the walk by which a crew leaves, which `--steps` lists as `leave` steps. A route gives its straight
+legs in cells, or `-` for a crew that's in a zone already. The finishing time and the least margin
+only cover digging.
 
 The exit code is 0 if a line qualifies, 1 if none does, 2 for bad input and 3 if output was lost.
 If a pipe's reader has gone, as with `| head`, the program ends quietly, and a shell gives 141.
 When none qualifies, the answer says whether a line is impossible or just wasn't found. The search
 doesn't try every line, so a better one may exist.
 
-On four cores, a 40 by 40 map takes under a second, and a 100 by 100 map a few seconds. A 200 by 200
-map can take over a minute if the fire outruns the crews.
+On four cores, a 40 by 40 map takes under a second, and a 100 by 100 map usually a few seconds, with
+or without zones. If the fire outruns the crews, that can take 25 seconds, and a 200 by 200 map over a
+minute.
 
 ## The scenario
 It's a JSON file, or `-` for standard input. [examples/valley.json](examples/valley.json) is one to
@@ -61,6 +76,8 @@ start from.
 | `protect_edge` | Optional. If `true`, the outermost cells are protected too, so the line has to close around the fire. |
 | `crews` | Each has a `name`, a starting cell `at`, and `dig_meters_per_hour` for every fuel. Optional: `ready_minutes` (0), `walk_meters_per_hour` (3000) and `road_meters_per_hour` (5000). |
 | `safety_margin_minutes` | How long before the fire's arrival a crew has to be done with a cell. |
+| `safety_zones` | Optional. Each is written like a place, has its own name, and is all road or rock. They may overlap, and an empty list means none. |
+| `longest_escape_minutes` | Optional, and only with zones. The longest that the way out from a dug cell may take, from 1 to 1,000,000. |
 
 ## The model
 **Fire** moves to any of a cell's eight neighbors, and never into a road, rock, water or a dug cell.
@@ -73,17 +90,26 @@ assume that nobody digs, since a line can only delay the fire.
 
 **Crews** walk north, south, east or west, over anything but water, and dig the cell that they're in.
 A walk is half in each of its two cells. The safety margin applies for as long as a crew is in a cell,
-whether it's digging, walking in or walking out, until it has dug its last cell.
+whether it's digging, walking in or walking out, until it has dug its last cell, or with zones until
+it has left for one and got there. A zone's cell is safe at any time, whatever burns beside it.
 
-**A line** only has cells that shield some fuel: each touches a cell of fuel that's neither burned nor
-dug. Of such lines, the best gives up the least area, and then has the fewest cells. So a crew with
-time to spare doesn't dig a cell just to keep that cell from burning. On the map `gg`, `gg`, `g^`, with
-the fire at (0,0) and a place at (0,2), the line is the middle row, and (1,0) is given up.
+**A way out** is a crew's quickest safe walk to any zone's cell, and on a tie to the zone that's
+listed first. It goes by the fire's arrival if nobody digs, since a line may fail. With zones, a crew
+only digs a cell if it has a way out as it finishes, within any limit, and it leaves after its last
+cell. One with no work leaves when it's ready, however long the walk. One with no way out from its
+start gets no work, and a warning, even if no line qualifies. Without zones nobody leaves, and
+there's a warning for a crew with no work whose starting cell is given up.
+
+**A line** only has cells that shield some fuel: each touches a cell of fuel that's neither burned
+nor dug. Of such lines, the best gives up the least area, and then has the fewest cells. So a crew
+with time to spare doesn't dig a cell just to keep that cell from burning. On the map `gg`, `gg`,
+`g^`, with the fire at (0,0) and a place at (0,2), the line is the middle row, and (1,0) is given up.
 
 ## What's proved, checked and tested
-The searches aren't proved. Instead, the arrival times, the line and each "impossible" are checked on
-every run, and the program stops without an answer if a check fails. It's proved that whatever passes
-those checks has the properties below, for any scenario. src/solution.stet gathers the claims.
+The searches aren't proved. Instead, the arrival times, the line, each way out, each "no way out" and
+each "impossible" are checked on every run, and the program stops without an answer if a check fails.
+It's proved that whatever passes those checks has the properties below, for any scenario.
+src/solution.stet gathers the claims.
 
 **The fire**
 - By no route does it get to a cell before that cell's arrival time, or to a cell that has none.
@@ -97,13 +123,20 @@ those checks has the properties below, for any scenario. src/solution.stet gathe
 - Each crew starts where and when it's ready, and takes one step at a time. It digs the fuel that
   it's in, or walks to a cell that shares a side and isn't water, and never beats its rates.
 - However the fire runs, at every moment of a crew's work it's at least the safety margin from
-  arriving at the crew's cell, or beside it if it's a road or a rock.
+  arriving at the crew's cell, or beside it if it's a road or a rock outside a zone.
 - Every dug cell is in a stretch, with the time that it's finished and the fire's true arrival. A
   stretch's margin is the least among its cells.
 
+**With zones**
+- From every cell that a crew digs, setting out as it finishes, it can walk to a zone within the
+  limit. It keeps to the rules above for walking, and to the safety margin at every moment.
+- Each crew has such a walk, of any length, from where its work ends, or from its start if it has no
+  work. The only crew without one has no work, and no safe walk at all from its start to a zone.
+
 **"None is possible"** means that the fire has a path to the place that's named, and that no safe
 work by the crews digs any cell of that path. This covers all the work that the rules above allow, so
-it leaves out digging a protected cell, and counting on a line to delay the fire.
+it leaves out digging a protected cell, and counting on a line to delay the fire. With zones, it
+also leaves out digging a cell with no way out within the limit.
 
 **The output** is the report on the answer for the scenario that was read, and nothing else. Unless
 writing it fails, the exit code of an answer is 0 just when a line was found.
@@ -112,9 +145,11 @@ writing it fails, the exit code of an answer is 0 just when a line was found.
 They start from the scenario as it was read, and from the time to cross each cell. They count in
 whole hundredths of a second, and end at the cells and times that the report is given. So these are
 only tested:
-- Reading the scenario, the spread formula, and turning an answer into text, a map and totals. A
-  separate checker in test/ works from the JSON, and checks what the built program prints on a large
-  map and on 1,000 random ones. On some of those it also compares the answer on one core.
+- Reading the scenario, the spread formula, and turning an answer into text, a map, totals and
+  warnings. A separate checker in test/ works from the JSON, and checks what the built program prints
+  on a large map and on 2,000 random ones, about half with zones. On some of those it also compares
+  the answer on one core.
+- That a way out is the quickest, which zone it goes to on a tie, and which one a stretch's row shows.
 - That rounding hurries the fire, or slows a crew, by less than a second in 50 cells.
 - That the checks pass, so that there's an answer at all. It's also checked on every run, with no
   claim, that no cell is dug twice.
@@ -128,3 +163,6 @@ only tested:
   time, and it misses fewer than one line in a hundred altogether. On larger maps it misses the best
   more often: on maps of up to 22 by 18, about one answer in eleven gave up more ground than it did
   with a stricter safety margin.
+- That it does so with zones. On the second test's kind of map, it has to find a line 99% of the time
+  that one exists, and the best one 95% of the time. On maps of up to 24 by 24, where the plan without
+  zones already had its ways out, adding them gave up more ground about one time in twenty.
