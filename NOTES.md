@@ -1,7 +1,9 @@
 # Notes
 
 ## Open questions about the spec
-None.
+- What should a crew do if it has no safe walk to its `return_to` zone, because the fire or water is
+  in the way? The ticket doesn't say. Rules 4 and 10 rule out walking there anyway and changing its
+  work, so for now it leaves for the nearest zone, as rule 9 asks, and the answer warns.
 
 ## Rules that must always hold
 1. With the line dug, the fire has no path to a protected place, not even across a corner.
@@ -15,6 +17,8 @@ None.
 8. With zones, from every cell that a crew digs, it can walk to a zone within the limit, keeping the
    safety margin all the way.
 9. With zones, every crew ends in one, or I'm warned, and only when it truly has no way out.
+10. `return_to` never changes the line, who digs it, or when.
+11. A scenario without `return_to` gets the answer that it got before there was such a field.
 
 ## Other rules that a user would notice
 - Unless the edge is protected, a line may let the fire reach it, and the answer then warns.
@@ -27,7 +31,10 @@ None.
 - A road or a rock is unsafe for a crew from when the fire reaches any cell beside it, unless it's in
   a safety zone. A zone's cell is safe at any time, on the way to work too.
 - A crew does nothing if its starting cell is within the safety margin by the time that it's ready.
-- A cell that's in several zones counts as the first one's.
+- A cell that's in several zones counts as the first one's, except that for a crew's walk back to
+  its `return_to` zone, it counts as that one's.
+- A crew with no way out at all gets only the warning for that, even if it has a `return_to`.
+- A `return_to` of `null` is the same as none. Anything else that isn't a zone's name is refused.
 - Ways out are compared, with each other and with the limit, in hundredths of a second. So two that
   print alike may not tie.
 - Without zones, an idle crew on a road or a rock gets no warning, since only fuel is given up. Nor
