@@ -504,3 +504,44 @@ test "the table of ways out is left out if it has no rows" with scenarios {
     expect answer.stdout.ends_with("+ safety zone\n")
   })
 }
+
+// ## Going back to a zone
+// A road runs east from the only gap in the water. Fire crosses a cell of grass in an hour.
+fn lakeside(crews: [Str], zones: Str = trailhead_zones) -> Text {
+  fields = `
+    "cell_meters": 30,
+    "safety_margin_minutes": 10,
+    "wind": {"km_per_hour": 0, "from_degrees": 0},
+    "ignition": {"x": 1, "y": 1},
+    "places": [{"name": "Farm", "at": {"x": 5, "y": 1}}],
+    "fuels": [{"name": "grass", "symbol": "g", "meters_per_minute": 0.5}],
+    "map": ["^^^^^^~~~~", "^ggggg~~~~", "~~~=~~~~~~", "~~~======="]
+    `
+  entries = crews.map(crew => "\{{crew}, \"dig_meters_per_hour\": \{\"grass\": 200}}").join(", ")
+  "\{{fields}, \"crews\": [{entries}]{if zones.is_empty() { "" } else { ", " }}{zones}}"
+}
+
+const trailhead_zones = `
+  "safety_zones": [
+    {"name": "Helispot", "at": {"x": 4, "y": 3}},
+    {"name": "Trailhead", "at": {"x": 8, "y": 3}, "width": 2}
+  ]
+  `
+
+const alpha_at_trailhead =
+  `"name": "Alpha", "at": {"x": 9, "y": 3}, "ready_minutes": 20, "return_to": "Trailhead"`
+
+test "a crew can't return to a place, or to a zone when there are none" with scenarios {
+  bravo = `"name": "Bravo", "at": {"x": 9, "y": 3}, "ready_minutes": 20, "return_to": "Farm"`
+  with_tool(() => {
+    expect run_command("-", input: lakeside([alpha_at_trailhead, bravo])) == CommandResult {
+      exit_code: 2,
+      stderr: "fireline: Bravo is to return to \"Farm\", which isn't the name of a safety zone\n",
+    }
+
+    expect run_command("-", input: lakeside([alpha_at_trailhead], "")) == CommandResult {
+      exit_code: 2,
+      stderr: "fireline: Alpha is to return to \"Trailhead\", which isn't the name of a safety zone\n",
+    }
+  })
+}

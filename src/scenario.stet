@@ -30,6 +30,9 @@ pub data Fuel { name: Text, symbol: u8, meters_per_minute: SpreadRate }
 
 pub data Place { name: Text, cells: List<Cell> }
 
+// One safety zone, including the cells that it shares with others.
+pub data Zone { name: Text, cells: Set<Cell> }
+
 pub data Crew {
   name: Text,
   start: Cell,
@@ -37,6 +40,7 @@ pub data Crew {
   walk_rate: MetersPerHour,
   road_rate: MetersPerHour,
   dig_rates: List<MetersPerHour>,  // one for each fuel
+  return_to: Zone? = none,
 }
 
 pub data Scenario {

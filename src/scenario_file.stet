@@ -2,7 +2,7 @@
 import json { Json }
 import ./grid { Cell, Direction, Grid }
 import ./scenario { CellMeters, Crew, Fuel, Ground, MetersPerHour, Minutes, Percent, Place }
-import ./scenario { Scenario, Slope, SpreadRate, Wind, ticks_per_minute }
+import ./scenario { Scenario, Slope, SpreadRate, Wind, Zone, ticks_per_minute }
 
 pub data Invalid { message: Text }
 
@@ -26,6 +26,7 @@ data CrewEntry is Json {
   walk_meters_per_hour: MetersPerHour = 3000,
   road_meters_per_hour: MetersPerHour = 5000,
   dig_meters_per_hour: Map<Text, MetersPerHour>,
+  return_to: json.RawJson?,  // any value, so that the crew can be named if it's refused
 }
 
 data Document is Json {
@@ -75,7 +76,9 @@ pub fn parse(source: [u8]) -> Scenario fails Invalid {
     wind: document.wind,
     ignition,
     places,
-    crews: document.crews.map(entry => read_crew(entry, grid, ground, fuels)),
+    crews: document.crews.map(
+      entry => read_crew(entry, grid, ground, fuels, document.safety_zones)
+    ),
     safety_margin: document.safety_margin_minutes * ticks_per_minute,
     zone_names,
     zone_at: read_zones(document.safety_zones, grid, ground),
@@ -224,7 +227,13 @@ fn edge_of(grid: Grid) -> Place {
   Place { name: "the map's edge", cells }
 }
 
-fn read_crew(entry: CrewEntry, grid: Grid, ground: [Ground], fuels: [Fuel]) -> Crew {
+fn read_crew(
+  entry: CrewEntry,
+  grid: Grid,
+  ground: [Ground],
+  fuels: [Fuel],
+  zones: [PlaceEntry],
+) -> Crew {
   start = locate(grid, entry.at, entry.name)
   if ground[start] is :water { fail Invalid { message: "{entry.name} starts in water" } }
   for name, _ in entry.dig_meters_per_hour {
@@ -243,5 +252,17 @@ fn read_crew(entry: CrewEntry, grid: Grid, ground: [Ground], fuels: [Fuel]) -> C
       entry.dig_meters_per_hour.get(fuel.name)
         else fail Invalid { message: "{entry.name} has no digging rate for {fuel.name}" }
     }),
+    return_to: read_return_zone(entry, grid, zones),
   }
+}
+
+fn read_return_zone(crew: CrewEntry, grid: Grid, zones: [PlaceEntry]) -> Zone? {
+  value = try crew.return_to
+  refusal = Invalid {
+    message: "{crew.name} is to return to {value.text()}, which isn't the name of a safety zone",
+  }
+
+  name = try (value.decode<Text?>() catch _ { fail refusal })
+  zone = zones.first_where(zone => zone.name == name) else fail refusal
+  Zone { name, cells: Set.of(cells_of(zone, grid)) }
 }

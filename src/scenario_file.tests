@@ -115,8 +115,32 @@ test "the longest escape is 1 to 1,000,000 whole minutes, and needs a zone" {
     == "longest_escape_minutes needs a safety zone"
 }
 
+fn returning_to(value: Str, fields: Str = zones) -> Text {
+  sample_with(fields).replace(`"ready_minutes"`, "\"return_to\": {value}, \"ready_minutes\"")
+}
+
+test "the zone that a crew returns to has all its cells, even those that it shares" {
+  expect parse(returning_to(each(`"Farm"`, `"F\u0061rm"`))).crews[0].return_to
+    == Zone { name: "Farm", cells: Set.of([2, 5]) }
+  expect parse(returning_to("null")).crews[0].return_to is none
+}
+
+test "a return_to that isn't exactly a zone's name is refused, and the crew is named" {
+  value = each(`"Yard"`, `"bend"`, `"Bend "`, `""`, `"a\nb"`, "0", "false", `["Bend"]`)
+  expect parse(returning_to(value)) fails Invalid {
+    message: "Alpha is to return to {value}, which isn't the name of a safety zone",
+  }
+}
+
+test "without zones, any return_to is refused, even a place's name" {
+  fields = each(`"safety_zones": []`, `"protect_edge": false`)
+  expect parse(returning_to(`"Farm"`, fields)) fails Invalid {
+    message: `Alpha is to return to "Farm", which isn't the name of a safety zone`,
+  }
+}
+
 test "damaged input is read or refused, and never panics" (position: u16, new_byte: u8?) {
-  source: Text = if each(false, true) { sample_with(zones) } else { sample }
+  source: Text = each(sample, sample_with(zones), returning_to(`"Bend"`))
   var input = copy source.bytes
   index = Int(position) % input.size
   if new_byte is some(byte) { input[index] = byte } else { input.truncate(index) }
