@@ -2,7 +2,7 @@
 // claims, and share nothing with the code that checks a shift or with the code that plans one.
 import ./grid { Cell }
 import ./plan { Shift, Step }
-import ./scenario { Crew, Scenario, Ticks, ticks_per_hour }
+import ./scenario { Crew, Goal, Scenario, Ticks, ticks_per_hour }
 
 // There's a shift for each crew, which that crew can work safely.
 pub spec fn are_workable(scenario: Scenario, arrivals: [Ticks?], shifts: [Shift]) -> Bool {
@@ -99,32 +99,33 @@ pub spec fn leaves_ways_out(
 ) -> Bool {
   every step in shift {
     if step.action == :dig and scenario.has_zones() {
-      has_way_out(scenario, arrivals, crew, scenario.longest_escape, step)
+      has_way_out(scenario, arrivals, crew, scenario.escape_goal(), step)
     }
   }
 }
 
-// Setting out as the step `from` ends, the crew can walk safely to a zone, within any limit.
+// Setting out as the step `from` ends, the crew can walk safely to a zone that meets the goal.
 pub spec fn has_way_out(
   scenario: Scenario,
   arrivals: [Ticks?],
   crew: Crew,
-  limit: Ticks?,
+  goal: Goal,
   from: Step,
 ) -> Bool {
-  any walk: [Step] { is_way_out(scenario, arrivals, crew, limit, from, walk) }
+  any walk: [Step] { is_way_out(scenario, arrivals, crew, goal, from, walk) }
 }
 
 pub spec fn is_way_out(
   scenario: Scenario,
   arrivals: [Ticks?],
   crew: Crew,
-  limit: Ticks?,
+  goal: Goal,
   from: Step,
   walk: [Step],
 ) -> Bool {
   scenario.has_zone_at(end_of(from, walk).cell)
-    and is_within(limit, end_of(from, walk).ends - from.ends)
+    and (if goal.zone is some(zone) { zone.covers(end_of(from, walk).cell) })
+    and is_within(goal.limit, end_of(from, walk).ends - from.ends)
     and every at, step in walk {
       is_safe_walk(scenario, arrivals, crew, walk.get(at - 1) else from, step)
     }

@@ -4,44 +4,47 @@ import ./crew_rules
 import ./escape_times { Escape }
 import ./grid { Cell, sides }
 import ./plan { Step }
-import ./scenario { Crew, Scenario, Ticks }
+import ./scenario { Crew, Goal, Scenario, Ticks }
 
-// Whether the zones are always open, and no single step backward would add to the table.
+// Whether the goal's cells are always open, and no single step backward would add to the table.
 pub fn is_complete(
   scenario: Scenario,
   arrivals: [Ticks?],
   crew: Crew,
-  limit: Ticks?,
+  goal: Goal,
   escapes: [List<Escape>],
 ) -> Bool {
-  claim if result { covers_every_way(scenario, arrivals, crew, limit, escapes) }
+  claim if result { covers_every_way(scenario, arrivals, crew, goal, escapes) }
 
   for cell, _ in scenario.zone_at {
+    if not scenario.is_in_goal(goal, cell) { continue }
     if not escapes[cell].has(Escape { latest: Int.max_value(), takes: 0 }) { return false }
   }
 
   prove every cell, _ in scenario.zone_at {
-    escapes.get(cell) is some(ways) and ways.has(Escape { latest: Int.max_value(), takes: 0 })
+    if scenario.is_in_goal(goal, cell) {
+      escapes.get(cell) is some(ways) and ways.has(Escape { latest: Int.max_value(), takes: 0 })
+    }
   }
 
   for to, ways_on in escapes {
     for onward in ways_on {
-      if not covers_steps_to(scenario, arrivals, crew, limit, escapes, to, onward) { return false }
+      if not covers_steps_to(scenario, arrivals, crew, goal, escapes, to, onward) { return false }
     }
   }
 
   prove every to, ways_on in escapes {
     every onward in ways_on {
-      is_closed_at(scenario, arrivals, crew, limit, escapes, to, onward)
+      is_closed_at(scenario, arrivals, crew, goal, escapes, to, onward)
     }
   }
 
   prove every from: Step, walk: [Step] {
-    if crew_rules.is_way_out(scenario, arrivals, crew, limit, from, walk) {
+    if crew_rules.is_way_out(scenario, arrivals, crew, goal, from, walk) {
       allows(escapes, from, crew_rules.end_of(from, walk).ends)
     }
   } by {
-    allows_rest(scenario, arrivals, crew, limit, escapes, from, walk, 0)
+    allows_rest(scenario, arrivals, crew, goal, escapes, from, walk, 0)
   }
 
   true
@@ -51,18 +54,18 @@ fn covers_steps_to(
   scenario: Scenario,
   arrivals: [Ticks?],
   crew: Crew,
-  limit: Ticks?,
+  goal: Goal,
   escapes: [List<Escape>],
   to: Cell,
   onward: Escape,
 ) -> Bool {
   claim if result {
-    is_closed_at(scenario, arrivals, crew, limit, escapes, to, onward)
+    is_closed_at(scenario, arrivals, crew, goal, escapes, to, onward)
   }
 
   sides.all(side => {
     from = scenario.grid.neighbor(to, side) else return true
-    covers_step(scenario, arrivals, crew, limit, escapes, from, to, onward)
+    covers_step(scenario, arrivals, crew, goal, escapes, from, to, onward)
   })
 }
 
@@ -71,7 +74,7 @@ fn covers_step(
   scenario: Scenario,
   arrivals: [Ticks?],
   crew: Crew,
-  limit: Ticks?,
+  goal: Goal,
   escapes: [List<Escape>],
   from: Cell,
   to: Cell,
@@ -81,7 +84,7 @@ fn covers_step(
     every previous: Step, step: Step, arrives: Int {
       if previous.cell == from
           and step.cell == to
-          and joins(scenario, arrivals, crew, limit, previous, step, onward, arrives) {
+          and joins(scenario, arrivals, crew, goal, previous, step, onward, arrives) {
         allows(escapes, previous, arrives)
       }
     }
@@ -89,7 +92,7 @@ fn covers_step(
 
   ticks = plan.least_ticks(scenario, crew, from, :walk, to) else return true
   takes = ticks + onward.takes
-  if limit is some(most) and takes > most { return true }
+  if goal.limit is some(most) and takes > most { return true }
   best = escapes[from].first_where(escape => escape.takes <= takes) else return false
   if best.latest >= onward.latest - ticks { return true }
 
@@ -102,11 +105,11 @@ pub spec fn covers_every_way(
   scenario: Scenario,
   arrivals: [Ticks?],
   crew: Crew,
-  limit: Ticks?,
+  goal: Goal,
   escapes: [List<Escape>],
 ) -> Bool {
   every from: Step {
-    if crew_rules.has_way_out(scenario, arrivals, crew, limit, from) {
+    if crew_rules.has_way_out(scenario, arrivals, crew, goal, from) {
       escapes.get(from.cell) is some(ways) and ways.any(escape => from.ends <= escape.latest)
     }
   }
@@ -126,7 +129,7 @@ spec fn joins(
   scenario: Scenario,
   arrivals: [Ticks?],
   crew: Crew,
-  limit: Ticks?,
+  goal: Goal,
   previous: Step,
   step: Step,
   onward: Escape,
@@ -134,20 +137,20 @@ spec fn joins(
 ) -> Bool {
   crew_rules.is_safe_walk(scenario, arrivals, crew, previous, step)
     and fits(onward, step, arrives)
-    and crew_rules.is_within(limit, arrives - previous.ends)
+    and crew_rules.is_within(goal.limit, arrives - previous.ends)
 }
 
 spec fn is_closed_at(
   scenario: Scenario,
   arrivals: [Ticks?],
   crew: Crew,
-  limit: Ticks?,
+  goal: Goal,
   escapes: [List<Escape>],
   to: Int,
   onward: Escape,
 ) -> Bool {
   every previous: Step, step: Step, arrives: Int {
-    if step.cell == to and joins(scenario, arrivals, crew, limit, previous, step, onward, arrives) {
+    if step.cell == to and joins(scenario, arrivals, crew, goal, previous, step, onward, arrives) {
       allows(escapes, previous, arrives)
     }
   }
@@ -158,21 +161,23 @@ proof fn allows_rest(
   scenario: Scenario,
   arrivals: [Ticks?],
   crew: Crew,
-  limit: Ticks?,
+  goal: Goal,
   escapes: [List<Escape>],
   from: Step,
   walk: [Step],
   at: Int,
 ) {
-  require crew_rules.is_way_out(scenario, arrivals, crew, limit, from, walk), 0 <= at <= walk.size
+  require crew_rules.is_way_out(scenario, arrivals, crew, goal, from, walk), 0 <= at <= walk.size
   require from.ends <= crew_rules.end_of(from, walk[..at]).ends
   require every cell, _ in scenario.zone_at {
-    escapes.get(cell) is some(ways) and ways.has(Escape { latest: Int.max_value(), takes: 0 })
+    if scenario.is_in_goal(goal, cell) {
+      escapes.get(cell) is some(ways) and ways.has(Escape { latest: Int.max_value(), takes: 0 })
+    }
   }
 
   require every to, ways_on in escapes {
     every onward in ways_on {
-      is_closed_at(scenario, arrivals, crew, limit, escapes, to, onward)
+      is_closed_at(scenario, arrivals, crew, goal, escapes, to, onward)
     }
   }
 
@@ -180,6 +185,6 @@ proof fn allows_rest(
   decreases walk.size - at
 
   if at < walk.size {
-    allows_rest(scenario, arrivals, crew, limit, escapes, from, walk, at + 1)
+    allows_rest(scenario, arrivals, crew, goal, escapes, from, walk, at + 1)
   }
 }

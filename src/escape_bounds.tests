@@ -1,33 +1,40 @@
 import ./samples
 import ./travel { Field }
 
-fn table_for(scenario: Scenario) -> escape_times.Table {
-  field = Field(scenario, samples.arrivals(scenario))
-  escape_times.search(field, scenario.crews[0], scenario.longest_escape)
+// Runs the test that calls it with the goal of a dug cell, and with that of just one zone.
+fn either_goal(scenario: Scenario) -> Goal {
+  each(scenario.escape_goal(), Goal { zone: samples.zone_at(scenario.zone_at.keys()[0]) })
 }
 
-fn passes(scenario: Scenario, escapes: [List<Escape>]) -> Bool {
+fn table_for(scenario: Scenario, goal: Goal) -> escape_times.Table {
+  field = Field(scenario, samples.arrivals(scenario))
+  escape_times.search(field, scenario.crews[0], goal)
+}
+
+fn passes(scenario: Scenario, goal: Goal, escapes: [List<Escape>]) -> Bool {
   arrivals = samples.arrivals(scenario)
-  is_complete(scenario, arrivals, scenario.crews[0], scenario.longest_escape, escapes)
+  is_complete(scenario, arrivals, scenario.crews[0], goal, escapes)
 }
 
 test "the search's table is complete" (seed: u64) {
   scenario = samples.with_zones(samples.varied(seed, 10), seed)
-  expect passes(scenario, table_for(scenario))
+  goal = either_goal(scenario)
+  expect passes(scenario, goal, table_for(scenario, goal))
 }
 
 test "a table isn't complete if an escape is missing, closes early or takes too long" (seed: u64) {
   scenario = samples.with_zones(samples.varied(seed, 5), seed)
-  whole = table_for(scenario)
+  goal = either_goal(scenario)
+  whole = table_for(scenario, goal)
   for cell, escapes in whole {
     for at, escape in escapes {
       var changed = copy whole
       changed[cell][at].latest -= 1
-      expect not passes(scenario, changed)
+      expect not passes(scenario, goal, changed)
       changed[cell][at] = Escape { ..escape, takes: escape.takes + 1 }
-      expect scenario.longest_escape is none or not passes(scenario, changed)
+      expect goal.limit is none or not passes(scenario, goal, changed)
       _ = changed[cell].remove(at)
-      expect not passes(scenario, changed)
+      expect not passes(scenario, goal, changed)
     }
   }
 }

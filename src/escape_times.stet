@@ -3,7 +3,7 @@
 // Cells only ever become unsafe, so a walk that's safe at one time is safe at any before it. One
 // search backward from the zones thus serves for every cell and every time.
 import ./grid { Cell, sides }
-import ./scenario { Crew, Ticks }
+import ./scenario { Crew, Goal, Ticks }
 import ./travel { Field }
 
 // A walk to a zone, with the last moment to set out on it. If there's no limit, its length doesn't
@@ -15,11 +15,12 @@ pub type Table = List<List<Escape>>
 
 // The walk that stays open longest may be a detour, which would break the limit for a cell further
 // back. So a cell also keeps each walk that closes sooner but is quicker.
-pub fn search(field: Field, crew: Crew, limit: Ticks?) -> Table {
+pub fn search(field: Field, crew: Crew, goal: Goal) -> Table {
   scenario = field.scenario
   var escapes = List.filled(scenario.grid.size(), List<Escape>())
   var pending = Heap<(Cell, Escape)>()
   for cell, _ in scenario.zone_at {
+    if not scenario.is_in_goal(goal, cell) { continue }
     pending.push((cell, Escape { latest: Int.max_value(), takes: 0 }), is_better)
   }
 
@@ -30,10 +31,10 @@ pub fn search(field: Field, crew: Crew, limit: Ticks?) -> Table {
     for side in sides {
       from = scenario.grid.neighbor(cell, side) else continue
       ticks = field.walk_ticks(crew, from, cell)
-      if limit is some(most) and onward.takes + ticks > most { continue }
+      if goal.limit is some(most) and onward.takes + ticks > most { continue }
       escape = Escape {
         latest: field.latest_start(from, ticks, onward.latest),
-        takes: if limit is none { 0 } else { onward.takes + ticks },
+        takes: if goal.limit is none { 0 } else { onward.takes + ticks },
       }
 
       if is_quicker(escape, escapes[from]) { pending.push((from, escape), is_better) }
@@ -53,5 +54,5 @@ fn is_quicker(escape: Escape, known: [Escape]) -> Bool {
 
 // For each cell, the last moment at which the crew has a way out within the scenario's limit.
 pub fn last_chances(field: Field, crew: Crew) -> List<Ticks?> {
-  search(field, crew, field.scenario.longest_escape).map(escapes => escapes.first()?.latest)
+  search(field, crew, field.scenario.escape_goal()).map(escapes => escapes.first()?.latest)
 }

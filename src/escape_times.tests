@@ -54,3 +54,11 @@ test "a search forward finds a way out at the last chance, and none a tick later
     }
   }
 }
+
+// The crew has to be out of (2,0) by minute 15, and the way east leads through it.
+test "the way to one zone closes, even for a crew that's safe in another" {
+  scenario = samples.drawn(["++C+", "~~.~", "~~*~"])
+  field = Field(scenario, samples.arrivals(scenario))
+  escapes = search(field, scenario.crews[0], Goal { zone: samples.zone_at(3) })
+  expect escapes[..4].map(ways => ways[0].latest) == [750_00, 810_00, 870_00, Int.max_value()]
+}

@@ -85,7 +85,7 @@ fn can_beat(scenario: Scenario, arrivals: [Ticks?], crew: Crew, limits: Limits) 
   claim result or digs_only(scenario, arrivals, crew, limits.may_dig)
 
   if limits.escapes is some(escapes) {
-    if not escape_bounds.is_complete(scenario, arrivals, crew, scenario.longest_escape, escapes) {
+    if not escape_bounds.is_complete(scenario, arrivals, crew, scenario.escape_goal(), escapes) {
       return true
     }
   }

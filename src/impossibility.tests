@@ -1,5 +1,6 @@
 import ./escape_times
 import ./samples
+import ./scenario { Goal }
 import ./travel { Field }
 
 // The crew has a minute to walk to cell 1 and two to dig it, and has to be done by minute 5.
@@ -45,7 +46,7 @@ fn confirms_with_limit(limit: Ticks, assumed_limit: Ticks) -> Bool {
   arrivals = samples.arrivals(scenario)
   field = Field(scenario, arrivals)
   crew = scenario.crews[0]
-  escapes = escape_times.search(field, crew, assumed_limit)
+  escapes = escape_times.search(field, crew, Goal { limit: assumed_limit })
   confirms(
     scenario,
     arrivals,

@@ -5,7 +5,7 @@ import ./crew_rules
 import ./escape_bounds
 import ./escape_times
 import ./plan { Step }
-import ./scenario { Crew, Scenario, Ticks }
+import ./scenario { Crew, Goal, Scenario, Ticks }
 import ./stretches { Stretch }
 import ./travel { Field, Routes }
 
@@ -34,7 +34,7 @@ pub fn after(field: Field, arrivals: [Ticks?], crew: Crew, shift: [Step]) -> Ret
   for at, walk in parallel.map(shift, step => walk_after_dig(field, crew, step)) {
     if shift[at].action != :dig { continue }
     way = WayOut { from: shift[at], steps: walk else panic("a cell is only dug with a way out") }
-    if not is_safe(scenario, arrivals, crew, scenario.longest_escape, way) {
+    if not is_safe(scenario, arrivals, crew, scenario.escape_goal(), way) {
       panic("a way out is safe, and within the limit")
     }
 
@@ -42,38 +42,39 @@ pub fn after(field: Field, arrivals: [Ticks?], crew: Crew, shift: [Step]) -> Ret
   }
 
   from = shift.last() else Step { action: :walk, cell: crew.start, ends: crew.ready }
-  last = way_from(field, arrivals, crew, from)
+  last = way_from(field, arrivals, crew, Goal {}, from)
   if last is none and not shift.is_empty() { panic("a shift ends with a dug cell") }
   Retreat { from_digs, last }
 }
 
 fn walk_after_dig(field: Field, crew: Crew, step: Step) -> List<Step>? {
-  if step.action == :dig { quickest_walk(field, crew, step) } else { none }
+  if step.action == :dig { quickest_walk(field, crew, Goal {}, step) } else { none }
 }
 
-fn quickest_walk(field: Field, crew: Crew, from: Step) -> List<Step>? {
+fn quickest_walk(field: Field, crew: Crew, goal: Goal, from: Step) -> List<Step>? {
   var routes = Routes(field, from.cell, from.ends)
-  routes.steps_to(try routes.nearest_zone_cell(field, crew))
+  routes.steps_to(try routes.nearest_zone_cell(field, crew, goal))
 }
 
-// The way out, however long it takes.
-fn way_from(field: Field, arrivals: [Ticks?], crew: Crew, from: Step) -> WayOut? {
+// The way out to a goal that has no limit.
+fn way_from(field: Field, arrivals: [Ticks?], crew: Crew, goal: Goal, from: Step) -> WayOut? {
+  require goal.limit is none
   claim match result {
     some(way) => {
       way.from == from
-        and crew_rules.is_way_out(field.scenario, arrivals, crew, none, from, way.steps)
+        and crew_rules.is_way_out(field.scenario, arrivals, crew, goal, from, way.steps)
     }
-    none => not crew_rules.has_way_out(field.scenario, arrivals, crew, none, from)
+    none => not crew_rules.has_way_out(field.scenario, arrivals, crew, goal, from)
   }
 
-  if quickest_walk(field, crew, from) is some(steps) {
+  if quickest_walk(field, crew, goal, from) is some(steps) {
     way = WayOut { from, steps }
-    if not is_safe(field.scenario, arrivals, crew, none, way) { panic("a way out is safe") }
+    if not is_safe(field.scenario, arrivals, crew, goal, way) { panic("a way out is safe") }
     return way
   }
 
-  escapes = escape_times.search(field, crew, none)
-  if not escape_bounds.is_complete(field.scenario, arrivals, crew, none, escapes)
+  escapes = escape_times.search(field, crew, goal)
+  if not escape_bounds.is_complete(field.scenario, arrivals, crew, goal, escapes)
       or escapes[from.cell].any(escape => from.ends <= escape.latest) {
     panic("a way out is found if there is one")
   }
@@ -81,11 +82,11 @@ fn way_from(field: Field, arrivals: [Ticks?], crew: Crew, from: Step) -> WayOut?
   none
 }
 
-fn is_safe(scenario: Scenario, arrivals: [Ticks?], crew: Crew, limit: Ticks?, way: WayOut) -> Bool {
-  claim result == crew_rules.is_way_out(scenario, arrivals, crew, limit, way.from, way.steps)
+fn is_safe(scenario: Scenario, arrivals: [Ticks?], crew: Crew, goal: Goal, way: WayOut) -> Bool {
+  claim result == crew_rules.is_way_out(scenario, arrivals, crew, goal, way.from, way.steps)
 
-  if not scenario.zone_at.has(way.end().cell) { return false }
-  if limit is some(most) and way.takes() > most { return false }
+  if not scenario.is_in_goal(goal, way.end().cell) { return false }
+  if goal.limit is some(most) and way.takes() > most { return false }
   for at, step in way.steps {
     previous = if at == 0 { way.from } else { way.steps[at - 1] }
     if step.action != :walk or not plan.can_take(scenario, crew, previous, step) { return false }
@@ -112,12 +113,17 @@ pub spec fn is_sound(
     and every way in retreat.from_digs {
       shift.has(way.from)
         and crew_rules.is_way_out(
-          scenario, arrivals, crew, scenario.longest_escape, way.from, way.steps,
+          scenario,
+          arrivals,
+          crew,
+          scenario.escape_goal(),
+          way.from,
+          way.steps,
         )
     }
     and match retreat.last {
       some(way) =>
-        way.from == end and crew_rules.is_way_out(scenario, arrivals, crew, none, end, way.steps)
-      none => shift.size == 0 and not crew_rules.has_way_out(scenario, arrivals, crew, none, end)
+        way.from == end and crew_rules.is_way_out(scenario, arrivals, crew, Goal {}, end, way.steps)
+      none => shift.size == 0 and not crew_rules.has_way_out(scenario, arrivals, crew, Goal {}, end)
     }
 }

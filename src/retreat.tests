@@ -53,7 +53,7 @@ test "a crew is cut off if it's a tick too late to get out of its cell, unless t
 fn passes(steps: List<Step>, limit: Ticks?) -> Bool {
   scenario = samples.drawn(["*C.+"])
   way = WayOut { from: walk(1, 0), steps }
-  is_safe(scenario, samples.arrivals(scenario), scenario.crews[0], limit, way)
+  is_safe(scenario, samples.arrivals(scenario), scenario.crews[0], Goal { limit }, way)
 }
 
 test "a walk is refused if it's too long, too quick, too late or short of a zone" {
@@ -62,4 +62,12 @@ test "a walk is refused if it's too long, too quick, too late or short of a zone
   expect not passes([walk(2, 60_00), walk(3, 119_99)], none)
   expect not passes([walk(2, 600_01), walk(3, 660_01)], none)
   expect not passes([walk(2, 60_00)], none)
+}
+
+test "a walk is refused if it ends in another zone than the goal's" {
+  scenario = samples.drawn(["*C++"])
+  arrivals = samples.arrivals(scenario)
+  way = WayOut { from: walk(1, 0), steps: [walk(2, 60_00)] }
+  expect is_safe(scenario, arrivals, scenario.crews[0], Goal { zone: samples.zone_at(2) }, way)
+  expect not is_safe(scenario, arrivals, scenario.crews[0], Goal { zone: samples.zone_at(3) }, way)
 }

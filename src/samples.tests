@@ -3,7 +3,7 @@ import random
 import ./fire
 import ./grid { Direction, Grid }
 import ./scenario {
-  Crew, Fuel, Ground, Place, Scenario, Slope, Ticks, Wind, ticks_per_minute, ticks_per_second,
+  Crew, Fuel, Ground, Place, Scenario, Slope, Ticks, Wind, Zone, ticks_per_minute, ticks_per_second,
 }
 import ./spread { Spread }
 
@@ -50,6 +50,9 @@ fn add_zone(edit scenario: Scenario, cell: Size) {
   scenario.zone_at[cell] = scenario.zone_names.size
   scenario.zone_names.push("Zone at {cell}")
 }
+
+// The zone that `drawn` or `with_zones` made of a cell.
+pub fn zone_at(cell: Size) -> Zone { Zone { name: "Zone at {cell}", cells: Set.of([cell]) } }
 
 fn crew_at(name: Str, start: Size) -> Crew {
   Crew { name, start, ready: 0, walk_rate: 3600, road_rate: 7200, dig_rates: [1800, 600] }

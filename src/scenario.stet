@@ -61,6 +61,16 @@ pub data Scenario {
 
 pub fn Scenario.has_zones(self) -> Bool { not @zone_at.is_empty() }
 
+// What a walk to safety has to do: end in this zone, or else in any, and take at most the limit.
+pub data Goal { zone: Zone? = none, limit: Ticks? = none }
+
+// The goal of a way out from a cell that's dug.
+pub fn Scenario.escape_goal(self) -> Goal { Goal { limit: @longest_escape } }
+
+pub fn Scenario.is_in_goal(self, goal: Goal, cell: Cell) -> Bool {
+  @zone_at.has(cell) and if goal.zone is some(zone) { zone.cells.has(cell) } else { true }
+}
+
 pub fn Scenario.can_burn(self, cell: Cell) -> Bool { @ground[cell] is :fuel(_) }
 
 // Returns a flag for each cell, which is set if the cell is part of a place.
@@ -80,6 +90,10 @@ pub spec fn Scenario.has_fuel_at(self, cell: Int) -> Bool { @ground.get(cell) is
 
 pub spec fn Scenario.has_zone_at(self, cell: Int) -> Bool {
   Cell.of(cell) is some(known) and @zone_at.has(known)
+}
+
+pub spec fn Zone.covers(self, cell: Int) -> Bool {
+  Cell.of(cell) is some(known) and @cells.has(known)
 }
 
 pub spec fn Scenario.protects(self, cell: Int) -> Bool {

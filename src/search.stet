@@ -41,8 +41,7 @@ pub fn solve(field: Field, arrivals: [Ticks?]) -> Answer {
     earliest = scenario.crews.map(crew => field.earliest_times(crew))
     var escapes = List<escape_times.Table>()
     if scenario.has_zones() {
-      escapes =
-        scenario.crews.map(crew => escape_times.search(field, crew, scenario.longest_escape))
+      escapes = scenario.crews.map(crew => escape_times.search(field, crew, scenario.escape_goal()))
     }
 
     if not impossibility.confirms(

@@ -7,7 +7,7 @@ import ./grid { Cell, Path }
 import ./impossibility
 import ./plan { Shift, Step }
 import ./retreat { Retreat, WayOut }
-import ./scenario { Scenario, Ticks }
+import ./scenario { Goal, Scenario, Ticks }
 import ./search { Answer }
 import ./spread { Spread }
 import ./stretches { Dig, Stretch }
@@ -143,7 +143,7 @@ pub proof fn no_crew_is_left_behind(solution: Solution, route: Route) {
       some(way) => way.from == (last_work else start) and gets_clear(solution, route.hops, way)
       none => {
         last_work is none
-          and not crew_rules.has_way_out(solution.scenario, solution.arrivals, crew, none, start)
+          and not crew_rules.has_way_out(solution.scenario, solution.arrivals, crew, Goal {}, start)
       }
     }
   }

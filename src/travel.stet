@@ -4,7 +4,7 @@ import parallel
 import ./escape_times
 import ./grid { Cell, Direction, sides }
 import ./plan { Step }
-import ./scenario { Crew, MetersPerHour, Scenario, Ticks, ticks_per_hour }
+import ./scenario { Crew, Goal, MetersPerHour, Scenario, Ticks, ticks_per_hour }
 
 // A scenario, with the last moment at which a crew may be in each cell. That's none where the fire
 // never comes, and in a safety zone.
@@ -118,14 +118,15 @@ pub fn Routes.arrival(edit self, field: Field, crew: Crew, goal: Cell, latest: T
   if time <= latest { time } else { none }
 }
 
-// The cell of a zone that the crew can be in soonest, and on a tie, that of the zone listed first.
+// The goal's cell that the crew can be in soonest, and on a tie, that of the zone listed first.
 // It has to be the first thing that these routes are asked.
-pub fn Routes.nearest_zone_cell(edit self, field: Field, crew: Crew) -> Cell? {
+pub fn Routes.nearest_zone_cell(edit self, field: Field, crew: Crew, goal: Goal) -> Cell? {
   var best: (Ticks, Size, Cell)? = none
   while @settle_next(field, crew) is some(cell) {
     time = @time_at(cell)
     if best is some((soonest, _, _)) and time > soonest { break }
     zone = field.scenario.zone_at.get(cell) else continue
+    if not field.scenario.is_in_goal(goal, cell) { continue }
     if best is some((_, listed, _)) and listed <= zone { continue }
     best = (time, zone, cell)
   }
