@@ -545,3 +545,183 @@ test "a crew can't return to a place, or to a zone when there are none" with sce
     }
   })
 }
+
+fn expect_result(args: Str, input: Str, expected: CommandResult) {
+  with_tool(() => { expect run_command(args, input: input) == expected })
+}
+
+test "a crew leaves for the zone that it returns to, through a nearer one" with scenarios {
+  stdout = """
+    Best line found: 30 m (1 cell), finished 0:32:43 after ignition.
+    Least margin: 0:27:16, where 0:10:00 is required.
+    Area given up: 0.09 ha (1 cell).
+
+      0         5
+    0 ^ ^ ^ ^ ^ ^ ~ ~ ~ ~
+    1 ^ * A . . # ~ ~ ~ ~
+    2 ~ ~ ~ = ~ ~ ~ ~ ~ ~
+    3 ~ ~ ~ = + = = = + @
+
+    * ignition   : given up   A-Z line   # protected   @ crew's start
+    . fuel kept   = road   ^ rock   ~ water   + safety zone
+
+       Crew   From   To     Length    Start   Finish  Tightest   Dug by  Fire at   Margin
+    A  Alpha  (2,1)  (2,1)    30 m  0:23:43  0:32:43     (2,1)  0:32:43  1:00:00  0:27:16
+
+    Way out  Crew   From   Zone       Sets out     Walk  Route
+    A        Alpha  (2,1)  Helispot    0:32:43  0:01:55  1E 2S 1E
+    End      Alpha  (2,1)  Trailhead   0:32:43  0:03:21  1E 2S 5E
+
+    Crew   Step   Cell   Done by  Fire at   Margin
+    Alpha  walk   (8,3)  0:20:21
+    Alpha  walk   (7,3)  0:20:43
+    Alpha  walk   (6,3)  0:21:04
+    Alpha  walk   (5,3)  0:21:26
+    Alpha  walk   (4,3)  0:21:48
+    Alpha  walk   (3,3)  0:22:09
+    Alpha  walk   (3,2)  0:22:31
+    Alpha  walk   (3,1)  0:23:07  2:00:00  1:36:52
+    Alpha  walk   (2,1)  0:23:43  1:00:00  0:36:16
+    Alpha  dig    (2,1)  0:32:43  1:00:00  0:27:16
+    Alpha  leave  (3,1)  0:33:19  2:00:00  1:26:40
+    Alpha  leave  (3,2)  0:33:55
+    Alpha  leave  (3,3)  0:34:16
+    Alpha  leave  (4,3)  0:34:38
+    Alpha  leave  (5,3)  0:35:00
+    Alpha  leave  (6,3)  0:35:21
+    Alpha  leave  (7,3)  0:35:43
+    Alpha  leave  (8,3)  0:36:04
+
+    """
+  expect_result("- --steps", lakeside([alpha_at_trailhead]), CommandResult { stdout })
+}
+
+test "the walk back may take longer than the longest escape" with scenarios {
+  crew = alpha_at_trailhead + `, "road_meters_per_hour": 1200`
+  zones = trailhead_zones + `, "longest_escape_minutes": 5`
+  stdout = """
+    Best line found: 30 m (1 cell), finished 0:40:42 after ignition.
+    Least margin: 0:19:18, where 0:10:00 is required.
+    Area given up: 0.09 ha (1 cell).
+
+      0         5
+    0 ^ ^ ^ ^ ^ ^ ~ ~ ~ ~
+    1 ^ * A . . # ~ ~ ~ ~
+    2 ~ ~ ~ = ~ ~ ~ ~ ~ ~
+    3 ~ ~ ~ = + = = = + @
+
+    * ignition   : given up   A-Z line   # protected   @ crew's start
+    . fuel kept   = road   ^ rock   ~ water   + safety zone
+
+       Crew   From   To     Length    Start   Finish  Tightest   Dug by  Fire at   Margin
+    A  Alpha  (2,1)  (2,1)    30 m  0:31:42  0:40:42     (2,1)  0:40:42  1:00:00  0:19:18
+
+    Way out  Crew   From   Zone       Sets out     Walk  Route
+    A        Alpha  (2,1)  Helispot    0:40:42  0:04:12  1E 2S 1E
+    End      Alpha  (2,1)  Trailhead   0:40:42  0:10:12  1E 2S 5E
+
+    """
+  expect_result("-", lakeside([crew], zones), CommandResult { stdout })
+}
+
+test "crews with no work go back from their starts" with scenarios {
+  crews: List<Str> = [
+    `"name": "Alpha", "at": {"x": 6, "y": 3}, "ready_minutes": 20`,
+    `"name": "Bravo", "at": {"x": 5, "y": 3}, "ready_minutes": 90, "return_to": "Trailhead"`,
+    `"name": "Charlie", "at": {"x": 7, "y": 3}, "ready_minutes": 95, "return_to": "Helispot"`,
+  ]
+  stdout = """
+    Best line found: 30 m (1 cell), finished 0:31:38 after ignition.
+    Least margin: 0:28:21, where 0:10:00 is required.
+    Area given up: 0.09 ha (1 cell).
+
+      0         5
+    0 ^ ^ ^ ^ ^ ^ ~ ~ ~ ~
+    1 ^ * A . . # ~ ~ ~ ~
+    2 ~ ~ ~ = ~ ~ ~ ~ ~ ~
+    3 ~ ~ ~ = + @ @ @ + +
+
+    * ignition   : given up   A-Z line   # protected   @ crew's start
+    . fuel kept   = road   ^ rock   ~ water   + safety zone
+
+       Crew   From   To     Length    Start   Finish  Tightest   Dug by  Fire at   Margin
+    A  Alpha  (2,1)  (2,1)    30 m  0:22:38  0:31:38     (2,1)  0:31:38  1:00:00  0:28:21
+
+    Way out  Crew     From   Zone       Sets out     Walk  Route
+    A        Alpha    (2,1)  Helispot    0:31:38  0:01:55  1E 2S 1E
+    End      Alpha    (2,1)  Helispot    0:31:38  0:01:55  1E 2S 1E
+    End      Bravo    (5,3)  Trailhead   1:30:00  0:01:04  3E
+    End      Charlie  (7,3)  Helispot    1:35:00  0:01:04  3W
+
+    Crew     Step   Cell   Done by  Fire at   Margin
+    Alpha    walk   (5,3)  0:20:21
+    Alpha    walk   (4,3)  0:20:43
+    Alpha    walk   (3,3)  0:21:04
+    Alpha    walk   (3,2)  0:21:26
+    Alpha    walk   (3,1)  0:22:02  2:00:00  1:37:57
+    Alpha    walk   (2,1)  0:22:38  1:00:00  0:37:21
+    Alpha    dig    (2,1)  0:31:38  1:00:00  0:28:21
+    Alpha    leave  (3,1)  0:32:14  2:00:00  1:27:45
+    Alpha    leave  (3,2)  0:32:50
+    Alpha    leave  (3,3)  0:33:12
+    Alpha    leave  (4,3)  0:33:33
+    Bravo    leave  (6,3)  1:30:21
+    Bravo    leave  (7,3)  1:30:43
+    Bravo    leave  (8,3)  1:31:04
+    Charlie  leave  (6,3)  1:35:21
+    Charlie  leave  (5,3)  1:35:43
+    Charlie  leave  (4,3)  1:36:04
+
+    """
+  expect_result("- --steps", lakeside(crews), CommandResult { stdout })
+}
+
+test "on the walk back, a cell of several zones counts as the named one's" with scenarios {
+  crews: List<Str> = [
+    `"name": "Alpha", "at": {"x": 7, "y": 3}, "ready_minutes": 20, "return_to": "Car park"`,
+    `"name": "Bravo", "at": {"x": 6, "y": 3}, "ready_minutes": 90, "return_to": "Car park"`,
+    `"name": "Charlie", "at": {"x": 6, "y": 3}, "ready_minutes": 90`,
+  ]
+  zones = `
+    "safety_zones": [
+      {"name": "Turnout", "at": {"x": 5, "y": 3}, "width": 2},
+      {"name": "Car park", "at": {"x": 6, "y": 3}, "width": 3}
+    ]
+    `
+  stdout = """
+    Best line found: 30 m (1 cell), finished 0:32:00 after ignition.
+    Least margin: 0:28:00, where 0:10:00 is required.
+    Area given up: 0.09 ha (1 cell).
+
+      0         5
+    0 ^ ^ ^ ^ ^ ^ ~ ~ ~ ~
+    1 ^ * A . . # ~ ~ ~ ~
+    2 ~ ~ ~ = ~ ~ ~ ~ ~ ~
+    3 ~ ~ ~ = = + @ @ + =
+
+    * ignition   : given up   A-Z line   # protected   @ crew's start
+    . fuel kept   = road   ^ rock   ~ water   + safety zone
+
+       Crew   From   To     Length    Start   Finish  Tightest   Dug by  Fire at   Margin
+    A  Alpha  (2,1)  (2,1)    30 m  0:23:00  0:32:00     (2,1)  0:32:00  1:00:00  0:28:00
+
+    Way out  Crew     From   Zone      Sets out     Walk  Route
+    A        Alpha    (2,1)  Turnout    0:32:00  0:02:16  1E 2S 2E
+    End      Alpha    (2,1)  Car park   0:32:00  0:02:38  1E 2S 3E
+    End      Bravo    (6,3)  Car park   1:30:00  0:00:00  -
+    End      Charlie  (6,3)  Turnout    1:30:00  0:00:00  -
+
+    """
+  expect_result("-", lakeside(crews, zones), CommandResult { stdout })
+}
+
+test "return_to doesn't change an answer in which no line qualifies" with scenarios {
+  crew = `"name": "Alpha", "at": {"x": 9, "y": 3}, "ready_minutes": 300, "return_to": "Helispot"`
+  stdout = """
+    No line qualifies, and none is possible.
+    The fire has a path to Farm on which every cell is either protected or can't be dug in time with a way out.
+    That goes by the fire's arrival if nobody digs, with no credit for delaying it.
+
+    """
+  expect_result("-", lakeside([crew]), CommandResult { exit_code: 1, stdout })
+}

@@ -139,11 +139,13 @@ fn way_out_table(solution: Solution, line: [Stretch]) -> Text? {
   var rows = List<List<Text>>()
   for number, stretch in line {
     longest = solution.retreats[stretch.crew].longest_from(stretch)
-    rows.push(way_out_row(scenario, "{drawing.letter_of(number)}", stretch.crew, longest))
+    title = "{drawing.letter_of(number)}"
+    rows.push(way_out_row(scenario, title, stretch.crew, zone_reached(scenario, longest), longest))
   }
 
   for crew, retreat in solution.retreats {
-    if retreat.last is some(way) { rows.push(way_out_row(scenario, "End", crew, way)) }
+    way = retreat.last else continue
+    rows.push(way_out_row(scenario, "End", crew, final_zone(scenario, crew, way), way))
   }
 
   if rows.is_empty() { return none }
@@ -151,13 +153,22 @@ fn way_out_table(solution: Solution, line: [Stretch]) -> Text? {
   unicode.format_table(rows, [:left, :left, :left, :left, :right, :right, :left])
 }
 
-fn way_out_row(scenario: Scenario, title: Str, crew: Size, way: WayOut) -> List<Text> {
-  zone = scenario.zone_at.get(way.end().cell) else panic("a way out ends in a zone")
+fn zone_reached(scenario: Scenario, way: WayOut) -> Text {
+  scenario.zone_names[scenario.zone_at.get(way.end().cell) else panic("a way out ends in a zone")]
+}
+
+// For the walk that a crew leaves by, a cell of several zones counts as the one that it returns to.
+fn final_zone(scenario: Scenario, crew: Size, way: WayOut) -> Text {
+  if scenario.crews[crew].return_to is some(zone) and way.ends_in(zone) { return zone.name }
+  zone_reached(scenario, way)
+}
+
+fn way_out_row(scenario: Scenario, title: Str, crew: Size, zone: Str, way: WayOut) -> List<Text> {
   [
     title,
     scenario.crews[crew].name,
     scenario.grid.label(way.from.cell),
-    scenario.zone_names[zone],
+    zone,
     clock(way.from.ends),
     clock(way.takes()),
     legs(scenario.grid, way),

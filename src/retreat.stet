@@ -5,7 +5,7 @@ import ./crew_rules
 import ./escape_bounds
 import ./escape_times
 import ./plan { Step }
-import ./scenario { Crew, Goal, Scenario, Ticks }
+import ./scenario { Crew, Goal, Scenario, Ticks, Zone }
 import ./stretches { Stretch }
 import ./travel { Field, Routes }
 
@@ -14,6 +14,7 @@ pub data WayOut { from: Step, steps: List<Step> }
 
 pub fn WayOut.end(self) -> Step { @steps.last() else @from }
 pub fn WayOut.takes(self) -> Ticks { @end().ends - @from.ends }
+pub fn WayOut.ends_in(self, zone: Zone) -> Bool { zone.cells.has(@end().cell) }
 
 pub data Retreat {
   from_digs: List<WayOut>,  // from each cell that the crew digs, in order
@@ -42,7 +43,7 @@ pub fn after(field: Field, arrivals: [Ticks?], crew: Crew, shift: [Step]) -> Ret
   }
 
   from = shift.last() else Step { action: :walk, cell: crew.start, ends: crew.ready }
-  last = way_from(field, arrivals, crew, Goal {}, from)
+  last = way_back(field, arrivals, crew, from) else way_from(field, arrivals, crew, Goal {}, from)
   if last is none and not shift.is_empty() { panic("a shift ends with a dug cell") }
   Retreat { from_digs, last }
 }
@@ -54,6 +55,11 @@ fn walk_after_dig(field: Field, crew: Crew, step: Step) -> List<Step>? {
 fn quickest_walk(field: Field, crew: Crew, goal: Goal, from: Step) -> List<Step>? {
   var routes = Routes(field, from.cell, from.ends)
   routes.steps_to(try routes.nearest_zone_cell(field, crew, goal))
+}
+
+// The walk to the zone that the crew returns to, if it has such a zone and can get there safely.
+fn way_back(field: Field, arrivals: [Ticks?], crew: Crew, from: Step) -> WayOut? {
+  way_from(field, arrivals, crew, Goal { zone: try crew.return_to }, from)
 }
 
 // The way out to a goal that has no limit.

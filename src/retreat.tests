@@ -50,6 +50,40 @@ test "a crew is cut off if it's a tick too late to get out of its cell, unless t
   expect idle_walk(scenario) == []
 }
 
+fn returning(rows: [Str], zone_cell: Size, ready: Ticks = 0) -> Scenario {
+  var scenario = samples.drawn(rows)
+  scenario.crews[0].return_to = samples.zone_at(zone_cell)
+  scenario.crews[0].ready = ready
+  scenario
+}
+
+test "a crew goes back through other zones and past the limit, but its ways out stay the nearest" {
+  var scenario = returning(["*tC+.+"], 5)
+  scenario.longest_escape = 60_00
+  dig = Step { action: :dig, cell: 2, ends: 120_00 }
+  found = retreat_in(scenario, [dig])
+  expect found.from_digs == [WayOut { from: dig, steps: [walk(3, 180_00)] }]
+  expect found.last?.steps == [walk(3, 180_00), walk(4, 240_00), walk(5, 300_00)]
+}
+
+// The crew has to be out of (2,1) by minute 5. The fire never gets to the bottom row.
+test "a crew goes back the long way once the fire is too near the short one" {
+  var scenario = returning(["~~*~~", "+t.t+", "^~~~^", "C^^^^"], 9, 150_00)
+  scenario.crews[0].start = 5
+  expect idle_walk(scenario)?.last() == walk(9, 390_00)
+  scenario.crews[0].ready = 150_01
+  expect idle_walk(scenario)?.last() == walk(9, 630_01)
+}
+
+// The crew has to be out of (2,1) by minute 5.
+test "a crew that can't get back safely goes to the nearest zone" {
+  rows = ["~~*~~", "+t.t+", "~~~C~"]
+  expect idle_walk(returning(rows, 5, 150_00))?.last() == walk(5, 390_00)
+  expect idle_walk(returning(rows, 5, 150_01))?.last() == walk(9, 270_01)
+  expect idle_walk(returning(["*~C+~+"], 5)) == [walk(3, 60_00)]
+  expect idle_walk(returning(["*~C~+"], 4)) is none
+}
+
 fn passes(steps: List<Step>, limit: Ticks?) -> Bool {
   scenario = samples.drawn(["*C.+"])
   way = WayOut { from: walk(1, 0), steps }
