@@ -725,3 +725,38 @@ test "return_to doesn't change an answer in which no line qualifies" with scenar
     """
   expect_result("-", lakeside([crew]), CommandResult { exit_code: 1, stdout })
 }
+
+// The only way to the ledge is through (3,1), which has burned by the time that Bravo is ready.
+test "a crew that can't get back safely ends in the nearest zone, with a warning" with scenarios {
+  bravo = `"name": "Bravo", "at": {"x": 6, "y": 3}, "ready_minutes": 200, "return_to": "Ledge"`
+  with_tool(() => {
+    answer = run_command("-", input: lakeside([alpha_at_trailhead, bravo], ledge_zones))
+    expect answer.exit_code == 0
+    expect warnings(answer)
+      == ["Warning: Bravo can't get back to Ledge safely, and ends in Trailhead."]
+    expect answer.stdout.ends_with("\nEnd      Bravo  (6,3)  Trailhead   3:20:00  0:00:43  2E\n")
+  })
+}
+
+test "there's no warning about the walk back if no line qualifies, or a crew has no way out"
+    with scenarios {
+  bravo = `"name": "Bravo", "at": {"x": 6, "y": 3}, "ready_minutes": 200, "return_to": "Ledge"`
+  stranded = bravo.replace(`"x": 6, "y": 3`, `"x": 2, "y": 1`)
+  with_tool(() => {
+    no_line = run_command("-", input: lakeside([bravo], ledge_zones))
+    expect no_line.exit_code == 1 and warnings(no_line).is_empty()
+    expect warnings(run_command("-", input: lakeside([alpha_at_trailhead, stranded], ledge_zones)))
+      == ["Warning: Bravo has no way out from its start."]
+  })
+}
+
+const ledge_zones = `
+  "safety_zones": [
+    {"name": "Ledge", "at": {"x": 3, "y": 0}},
+    {"name": "Trailhead", "at": {"x": 8, "y": 3}, "width": 2}
+  ]
+  `
+
+fn warnings(answer: CommandResult) -> List<Text> {
+  answer.stdout.lines().filter(line => line.starts_with("Warning")).map(line => copy line)
+}

@@ -89,8 +89,16 @@ fn crew_warnings(solution: Solution) -> Text {
   var text = ""
   for number, crew in solution.scenario.crews {
     if solution.scenario.has_zones() {
-      if solution.retreats[number].last is none {
+      way = solution.retreats[number].last else {
         text.add("Warning: {crew.name} has no way out from its start.\n")
+        continue
+      }
+
+      if solution.answer is :found(_) and crew.return_to is some(zone) and not way.ends_in(zone) {
+        instead = zone_reached(solution.scenario, way)
+        text.add(
+          "Warning: {crew.name} can't get back to {zone.name} safely, and ends in {instead}.\n"
+        )
       }
     } else if solution.answer is :found(plan) {
       if plan.shifts[number].is_empty() and plan.is_burned[crew.start] {
