@@ -155,6 +155,14 @@ class Landscape:
                 ends.add(cell)
         return next(((takes, name) for name, zone in self.zones.items() if zone & ends), None)
 
+    def way_back(self, crew, start, sets_out):
+        """The same for the walk that a crew leaves by, which is to its own zone if it can be."""
+        if name := crew.get("return_to"):
+            for cell, time in self.walks(crew, start, sets_out):
+                if cell in self.zones[name]:
+                    return time - sets_out, name
+        return self.way_out(crew, start, sets_out)
+
     def may_finish(self, crew, cell, time):
         if not self.zones:
             return True
@@ -238,7 +246,7 @@ def follow_steps(land, table):
 def check_way_out(land, row, title, name, start, sets_out):
     """Checks a row of the table, and returns the cells of its route."""
     crew = land.crews[name]
-    takes, zone = land.way_out(crew, start, sets_out)
+    takes, zone = (land.way_back if title == "End" else land.way_out)(crew, start, sets_out)
     *columns, route = re.split("  +", row)
     assert columns == [title, name, label(start), zone, clock(sets_out), clock(takes)], row
     assert re.fullmatch(r"-|[1-9]\d*[NESW]( [1-9]\d*[NESW])*", route), row
@@ -255,17 +263,22 @@ def check_way_out(land, row, title, name, start, sets_out):
     return entered
 
 
+def ends_of_work(land, stretches):
+    """Where and when each crew leaves."""
+    starts = {name: start_of(crew) for name, crew in land.crews.items()}
+    return starts | {name: list(digs.items())[-1] for name, _, digs in stretches}
+
+
 def check_ways_out(land, tables, stretches, leaves):
     """Checks the table of ways out, if there should be one, and the steps by which crews leave."""
     expected = []
-    ends = {name: start_of(crew) for name, crew in land.crews.items()}
+    ends = ends_of_work(land, stretches)
     for number, (name, _, digs) in enumerate(stretches if land.zones else []):
         crew = land.crews[name]
         assert land.way_out(crew, *start_of(crew)), f"{name} has work, and no way out from its start"
         assert all(land.may_finish(crew, *dig) for dig in digs.items()), f"{name} is cut off"
         longest = max(digs.items(), key=lambda dig: land.way_out(crew, *dig)[0])
         expected.append((letter(number), name, *longest))
-        ends[name] = list(digs.items())[-1]
     for name, crew in land.crews.items():
         if land.zones and land.way_out(crew, *ends[name]):
             expected.append(("End", name, *ends[name]))
@@ -301,13 +314,20 @@ def expected_summary(land, dug_at, burned):
     return lines
 
 
+def zone_warnings(land, stretches, has_plan):
+    for name, end in ends_of_work(land, stretches).items():
+        crew = land.crews[name]
+        if not land.way_out(crew, *start_of(crew)):
+            yield f"Warning: {name} has no way out from its start."
+        elif has_plan and (wanted := crew.get("return_to")):
+            _, zone = land.way_back(crew, *end)
+            if zone != wanted:
+                yield f"Warning: {name} can't get back to {wanted} safely, and ends in {zone}."
+
+
 def crew_warnings(land, stretches=(), burned=()):
     if land.zones:
-        return [
-            f"Warning: {name} has no way out from its start."
-            for name, crew in land.crews.items()
-            if not land.way_out(crew, *start_of(crew))
-        ]
+        return list(zone_warnings(land, stretches, has_plan=bool(burned)))
     working = {name for name, _, _ in stretches}
     return [
         f"Warning: {crew['name']} has no work, and is left on ground that's given up."
@@ -393,3 +413,21 @@ def check(scenario, finished):
     check_arrivals(land, arrival_table)
     check_fire_drift(land)
     return check_refusal(land, *parts) if finished.returncode else check_plan(land, *parts)
+
+
+def apart_from_leaving(output):
+    """The words of each line, other than those about the walks that crews leave by."""
+    leaving = r"End  |\S+ +leave  |Warning: \S+ can't get back"
+    return [line.split() for line in output.splitlines() if not re.match(leaving, line)]
+
+
+def check_returns(scenario, plain):
+    """Runs and checks a scenario with `return_to`, given the finished run of it without any."""
+    finished = run(scenario)
+    check(scenario, finished)
+    assert finished.returncode == plain.returncode, "return_to changed the exit code"
+    assert apart_from_leaving(finished.stdout) == apart_from_leaving(plain.stdout), finished.stdout
+    assert finished.returncode == 0 or finished.stdout == plain.stdout, finished.stdout
+    if "can't get back" in finished.stdout:
+        return "can't get back"
+    return "same walks" if finished.stdout == plain.stdout else "other walks"

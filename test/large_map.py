@@ -2,7 +2,7 @@
 """Runs the built program on a large map, and checks what it prints against README.md's rules."""
 import math
 
-from answer_check import check, run
+from answer_check import check, check_returns, run
 
 SIDE = 120
 METERS = 30
@@ -53,4 +53,10 @@ scenario["safety_zones"] = [
 ]
 assert check(scenario, run(scenario)) == "line"
 scenario["longest_escape_minutes"] = 60
-assert check(scenario, run(scenario)) == "line"
+plain = run(scenario)
+assert check(scenario, plain) == "line"
+
+# With every crew going back to where it started.
+for crew in scenario["crews"]:
+    crew["return_to"] = "Base"
+assert check_returns(scenario, plain) == "other walks"

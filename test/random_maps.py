@@ -5,7 +5,7 @@ import json
 import os
 import random
 
-from answer_check import COMPASS, Landscape, check, point, run
+from answer_check import COMPASS, MINUTE, Landscape, check, check_returns, point, run
 
 RUNS = 1000
 
@@ -98,11 +98,33 @@ def with_zones(rng, scenario):
     return scenario
 
 
+def with_latecomers(rng, scenario):
+    """Adds crews that start in zones as the fire spreads, when it may have cut them off from others."""
+    times = list(Landscape(scenario).arrivals.values())
+    return scenario | {"crews": scenario["crews"] + [
+        {
+            "name": f"Late{number}", "at": zone["at"],
+            "ready_minutes": min(rng.choice(times) // MINUTE, 1_000_000),
+            "dig_meters_per_hour": {"timber": 100, "grass": 100},
+        }
+        for number, zone in enumerate(scenario["safety_zones"])
+    ]}
+
+
+def with_returns(rng, scenario):
+    """Sends most crews back to a zone."""
+    names = [zone["name"] for zone in scenario["safety_zones"]]
+    return scenario | {"crews": [
+        crew | {"return_to": rng.choice(names)} if rng.random() < 0.8 else crew
+        for crew in scenario["crews"]
+    ]}
+
+
 def use_one_core():
     os.sched_setaffinity(0, [min(os.sched_getaffinity(0))])
 
 
-kinds = collections.Counter()
+kinds, returns = collections.Counter(), collections.Counter()
 for seed in range(2 * RUNS):
     rng = random.Random(seed)
     scenario = random_scenario(rng)
@@ -114,11 +136,19 @@ for seed in range(2 * RUNS):
         if seed % 10 == 0 and hasattr(os, "sched_setaffinity"):
             alone = run(scenario, preexec_fn=use_one_core)
             assert alone.stdout == finished.stdout, "the answer differs on one core"
+        if scenario.get("safety_zones"):
+            if finished.returncode == 0:
+                scenario = with_latecomers(rng, scenario)
+                finished = run(scenario)
+            scenario = with_returns(rng, scenario)
+            returns[check_returns(scenario, finished)] += 1
     except Exception:
         print(f"seed {seed}: {json.dumps(scenario)}\n{finished.stdout}")
         raise
 
-print(dict(kinds))
+print(dict(kinds), dict(returns))
 for kind in ("line", "no digging", "impossible", "not found"):
     for has_zones in (False, True):
         assert kinds[kind, has_zones] >= 5, f"too few answers were of this kind: {kind}, {has_zones}"
+for kind in ("same walks", "other walks", "can't get back"):
+    assert returns[kind] >= 50, f"too few answers with return_to were of this kind: {kind}"
