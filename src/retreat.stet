@@ -14,7 +14,12 @@ pub data WayOut { from: Step, steps: List<Step> }
 
 pub fn WayOut.end(self) -> Step { @steps.last() else @from }
 pub fn WayOut.takes(self) -> Ticks { @end().ends - @from.ends }
-pub fn WayOut.ends_in(self, zone: Zone) -> Bool { zone.cells.has(@end().cell) }
+
+pub fn WayOut.ends_in(self, zone: Zone) -> Bool {
+  claim result == zone.covers(crew_rules.end_of(@from, @steps).cell)
+
+  zone.cells.has(@end().cell)
+}
 
 pub data Retreat {
   from_digs: List<WayOut>,  // from each cell that the crew digs, in order
@@ -104,7 +109,8 @@ fn is_safe(scenario: Scenario, arrivals: [Ticks?], crew: Crew, goal: Goal, way: 
 
 // ## For the proof
 // From each cell that it digs, the crew has a way out within the limit. It leaves by one from where
-// its shift ends, unless it has no work and there's none from its start.
+// its shift ends, unless it has no work and there's none from its start. That one is to the zone
+// that it returns to, if any safe walk is.
 pub spec fn is_sound(
   scenario: Scenario,
   arrivals: [Ticks?],
@@ -131,5 +137,10 @@ pub spec fn is_sound(
       some(way) =>
         way.from == end and crew_rules.is_way_out(scenario, arrivals, crew, Goal {}, end, way.steps)
       none => shift.size == 0 and not crew_rules.has_way_out(scenario, arrivals, crew, Goal {}, end)
+    }
+    and if crew.return_to is some(zone) {
+      if crew_rules.has_way_out(scenario, arrivals, crew, Goal { zone }, end) {
+        retreat.last is some(way) and zone.covers(crew_rules.end_of(end, way.steps).cell)
+      }
     }
 }

@@ -149,6 +149,22 @@ pub proof fn no_crew_is_left_behind(solution: Solution, route: Route) {
   }
 }
 
+// A crew only ends outside the zone that it returns to if no safe walk at all, of any length, would
+// get it there from where its work ends.
+pub proof fn no_crew_is_kept_from_its_zone(solution: Solution, number: Size, walk: [Step]) {
+  require solution.scenario.has_zones(), number < solution.scenario.crews.size
+  claim if solution.scenario.crews[number].return_to is some(zone) {
+    crew = solution.scenario.crews[number]
+    start = Step { action: :walk, cell: crew.start, ends: crew.ready }
+    last_work = if solution.answer is :found(found) { found.shifts[number].last() } else { none }
+    from = last_work else start
+    if crew_rules.is_way_out(solution.scenario, solution.arrivals, crew, Goal {}, from, walk)
+        and zone.covers((walk.last() else from).cell) {
+      solution.retreats[number].last is some(way) and zone.covers((way.steps.last() else from).cell)
+    }
+  }
+}
+
 spec fn gets_clear(solution: Solution, route: [Hop], way: WayOut) -> Bool {
   solution.scenario.has_zone_at((way.steps.last() else way.from).cell)
     and every at, step in way.steps {
