@@ -99,7 +99,7 @@ pub spec fn leaves_ways_out(
 ) -> Bool {
   every step in shift {
     if step.action == :dig and scenario.has_zones() {
-      has_way_out(scenario, arrivals, crew, scenario.escape_goal(), step)
+      has_way_out(scenario, arrivals, crew, Goal { limit: scenario.longest_escape }, step)
     }
   }
 }

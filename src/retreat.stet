@@ -128,7 +128,7 @@ pub spec fn is_sound(
           scenario,
           arrivals,
           crew,
-          scenario.escape_goal(),
+          Goal { limit: scenario.longest_escape },
           way.from,
           way.steps,
         )

@@ -119,7 +119,7 @@ pub fn Routes.arrival(edit self, field: Field, crew: Crew, goal: Cell, latest: T
 }
 
 // The goal's cell that the crew can be in soonest, and on a tie, that of the zone listed first.
-// It has to be the first thing that these routes are asked.
+// It doesn't apply the goal's limit, and has to be the first thing that these routes are asked.
 pub fn Routes.nearest_zone_cell(edit self, field: Field, crew: Crew, goal: Goal) -> Cell? {
   var best: (Ticks, Size, Cell)? = none
   while @settle_next(field, crew) is some(cell) {
