@@ -48,8 +48,8 @@ End      Crew 7    (6,4)    Boat ramp      4:32:35  0:22:12  6W 18S 1E 1S 6E 1N 
 
 A stretch's row is for the cell whose way out takes longest, or on a tie the first dug. An `End` row
 is the walk by which a crew leaves, which `--steps` lists as `leave` steps. A route gives its straight
-legs in cells, or `-` for a crew that's in a zone already. The finishing time and the least margin
-only cover digging.
+legs in cells, or `-` for a crew that's already in the zone that it's heading for. The finishing time
+and the least margin only cover digging.
 
 The exit code is 0 if a line qualifies, 1 if none does, 2 for bad input and 3 if output was lost.
 If a pipe's reader has gone, as with `| head`, the program ends quietly, and a shell gives 141.
@@ -74,7 +74,7 @@ start from.
 | `ignition` | Its `x` and `y`. |
 | `places` | What to protect. Each has a `name`, its northwest cell `at`, and optionally a `width` and `height` in cells. |
 | `protect_edge` | Optional. If `true`, the outermost cells are protected too, so the line has to close around the fire. |
-| `crews` | Each has a `name`, a starting cell `at`, and `dig_meters_per_hour` for every fuel. Optional: `ready_minutes` (0), `walk_meters_per_hour` (3000) and `road_meters_per_hour` (5000). |
+| `crews` | Each has a `name`, a starting cell `at`, and `dig_meters_per_hour` for every fuel. Optional: `ready_minutes` (0), `walk_meters_per_hour` (3000), `road_meters_per_hour` (5000), and `return_to`, the exact name of the safety zone that it goes back to. |
 | `safety_margin_minutes` | How long before the fire's arrival a crew has to be done with a cell. |
 | `safety_zones` | Optional. Each is written like a place, has its own name, and is all road or rock. They may overlap, and an empty list means none. |
 | `longest_escape_minutes` | Optional, and only with zones. The longest that the way out from a dug cell may take, from 1 to 1,000,000. |
@@ -100,14 +100,21 @@ cell. One with no work leaves when it's ready, however long the walk. One with n
 start gets no work, and a warning, even if no line qualifies. Without zones nobody leaves, and
 there's a warning for a crew with no work whose starting cell is given up.
 
+**A crew with a `return_to`** leaves for that zone instead of the nearest, by the quickest safe walk
+to any of its cells. That walk may pass through other zones, and has no limit. If there's no safe
+walk there, the crew ends in the nearest zone, and the answer warns. `return_to` only changes that
+crew's `End` row, its `leave` steps and that warning: never the line, who digs it or when, the
+stretches' ways out, or an answer in which no line qualifies.
+
 **A line** only has cells that shield some fuel: each touches a cell of fuel that's neither burned
 nor dug. Of such lines, the best gives up the least area, and then has the fewest cells. So a crew
 with time to spare doesn't dig a cell just to keep that cell from burning. On the map `gg`, `gg`,
 `g^`, with the fire at (0,0) and a place at (0,2), the line is the middle row, and (1,0) is given up.
 
 ## What's proved, checked and tested
-The searches aren't proved. Instead, the arrival times, the line, each way out, each "no way out" and
-each "impossible" are checked on every run, and the program stops without an answer if a check fails.
+The searches aren't proved. Instead, the arrival times, the line, each way out, each "no way out",
+each "can't get back" and each "impossible" are checked on every run, and the program stops without
+an answer if a check fails.
 It's proved that whatever passes those checks has the properties below, for any scenario.
 src/solution.stet gathers the claims.
 
@@ -132,6 +139,8 @@ src/solution.stet gathers the claims.
   limit. It keeps to the rules above for walking, and to the safety margin at every moment.
 - Each crew has such a walk, of any length, from where its work ends, or from its start if it has no
   work. The only crew without one has no work, and no safe walk at all from its start to a zone.
+- If a crew has a `return_to`, that walk ends in the zone that it names, unless no safe walk at all,
+  of any length, leads there.
 
 **"None is possible"** means that the fire has a path to the place that's named, and that no safe
 work by the crews digs any cell of that path. This covers all the work that the rules above allow, so
@@ -150,6 +159,9 @@ only tested:
   on a large map and on 2,000 random ones, about half with zones. On some of those it also compares
   the answer on one core.
 - That a way out is the quickest, which zone it goes to on a tie, and which one a stretch's row shows.
+- That a walk back is the quickest, and that a crew that can't get back goes to the nearest zone.
+- That `return_to` changes nothing else. The checker runs each of its maps that has zones with and
+  without it, and compares the answers.
 - That rounding hurries the fire, or slows a crew, by less than a second in 50 cells.
 - That the checks pass, so that there's an answer at all. It's also checked on every run, with no
   claim, that no cell is dug twice.
