@@ -112,40 +112,44 @@ with time to spare doesn't dig a cell just to keep that cell from burning. On th
 `g^`, with the fire at (0,0) and a place at (0,2), the line is the middle row, and (1,0) is given up.
 
 ## What's proved, checked and tested
-The searches aren't proved. Instead, the arrival times, the line, each way out, each "no way out",
-each "can't get back" and each "impossible" are checked on every run, and the program stops without
-an answer if a check fails.
-It's proved that whatever passes those checks has the properties below, for any scenario.
-src/solution.stet gathers the claims.
+The searches aren't proved. Instead, every run checks what they find: the arrival times, the line,
+each way out, and each "no way out", "can't get back" and "none is possible". If a check fails, the
+program stops without an answer. It's proved that whatever passes those checks keeps the rules below,
+for any scenario. src/solution.stet gathers the claims.
+
+In these rules, the fire's times are to the middle of a cell, and as if nobody digs. A crew is *safe*
+while the fire is at least the safety margin from reaching its cell, or any cell beside it if the crew
+is on a road or a rock. In a zone it's always safe. So a safe crew may be in a cell whose border is
+burning, and a walk behind a finished line may count as unsafe.
 
 **The fire**
-- By no route does it get to a cell before that cell's arrival time, or to a cell that has none.
-- By some route, it gets there at just that time.
+- A cell's arrival time is that of the fire's quickest route there. If it has none, the fire has no
+  route there.
 
 **A line that's found**
 - With the line and the existing barriers, no grid path leads from the fire to a protected place.
   However the fire runs toward one, it meets a cell that was finished at least the safety margin
   earlier. No protected cell is dug.
 - The cells that are marked as given up are all that the fire can still reach, and no others.
-- Each crew starts where and when it's ready, and takes one step at a time. It digs the fuel that
-  it's in, or walks to a cell that shares a side and isn't water, and never beats its rates.
-- However the fire runs, at every moment of a crew's work it's at least the safety margin from
-  arriving at the crew's cell, or beside it if it's a road or a rock outside a zone.
-- Every dug cell is in a stretch, with the time that it's finished and the fire's true arrival. A
+- Each crew sets out from its starting cell, no sooner than it's ready, and takes one step at a time.
+  It digs the fuel that it's in, or walks to a cell that shares a side and isn't water, and never
+  beats its rates.
+- A crew with work is safe at every moment from when it's ready until its last cell is dug. Without
+  zones, nothing is proved of it after that, or of a crew with no work.
+- Every dug cell is in a stretch, with the time that it's finished and the fire's arrival there. A
   stretch's margin is the least among its cells.
 
 **With zones**
-- From every cell that a crew digs, setting out as it finishes, it can walk to a zone within the
-  limit. It keeps to the rules above for walking, and to the safety margin at every moment.
-- Each crew has such a walk, of any length, from where its work ends, or from its start if it has no
-  work. The only crew without one has no work, and no safe walk at all from its start to a zone.
-- If a crew has a `return_to`, that walk ends in the zone that it names, unless no safe walk at all,
-  of any length, leads there.
+- As a crew finishes each cell, it has a walk to a zone that's safe at every moment, keeps to the
+  rules above for walking, and takes no more than any `longest_escape_minutes`.
+- Each crew leaves by a safe walk to a zone, of any length, from its last cell, or from its start if
+  it has no work. The one exception is a crew with no work and no safe walk to any zone.
+- If a crew has a `return_to`, it ends in that zone, unless no safe walk leads there from where it
+  leaves.
 
-**"None is possible"** means that the fire has a path to the place that's named, and that no safe
-work by the crews digs any cell of that path. This covers all the work that the rules above allow, so
-it leaves out digging a protected cell, and counting on a line to delay the fire. With zones, it
-also leaves out digging a cell with no way out within the limit.
+**"None is possible"** means that the fire has a path to the place that's named, and that no crew can
+dig any cell of that path under the rules above. It doesn't consider plans that dig a protected cell,
+count on a line to delay the fire, or, with zones, dig a cell with no way out within the limit.
 
 **The output** is the report on the answer for the scenario that was read, and nothing else. Unless
 writing it fails, the exit code of an answer is 0 just when a line was found.
@@ -165,16 +169,16 @@ only tested:
 - That rounding hurries the fire, or slows a crew, by less than a second in 50 cells.
 - That the checks pass, so that there's an answer at all. It's also checked on every run, with no
   claim, that no cell is dug twice.
-- That a cut is a minimum, that every dug cell shields some fuel, and where one stretch ends and the
-  next begins.
+- That a cut is a minimum, that every dug cell shields some fuel, where one stretch ends and the next
+  begins, and a stretch's `Start` time.
 - That the search finds a line, and a good one. It's compared with an exhaustive search over the
   lines in which every cell shields some fuel. On the test's maps of up to 12 cells with one small
   place, it has to find a line whenever one exists, and the best one 95% of the time. A second test
   has maps of up to 7 by 7 with at most 10 cells of unprotected fuel, with several places, wide ones
   or a protected edge, and crews of different paces. There it has to find the best line 95% of the
-  time, and it misses fewer than one line in a hundred altogether. On larger maps it misses the best
-  more often: on maps of up to 22 by 18, about one answer in eleven gave up more ground than it did
-  with a stricter safety margin.
+  time. When last measured, it found no line at all on 1 of the 614 that had one. On larger maps it
+  misses the best more often: on maps of up to 22 by 18, about one answer in eleven gave up more
+  ground than it did with a stricter safety margin.
 - That it does so with zones. On the second test's kind of map, it has to find a line 99% of the time
   that one exists, and the best one 95% of the time. On maps of up to 24 by 24, where the plan without
   zones already had its ways out, adding them gave up more ground about one time in twenty.
