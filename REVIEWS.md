@@ -1,5 +1,76 @@
 # Reviews
 
+## 2027-01-09, at 9390907 (a second look)
+**Two bugs found.** Neither puts a crew or a place at risk in a printed plan. Unless a case says
+otherwise, it has 30 m cells, a margin of 10 minutes, no wind, a fuel `g` that spreads at 1 m a
+minute, and crews that dig 200 m an hour. Both bugs show in a release build too.
+
+### Bugs
+1. **It says that a line is too late to dig when the crews can dig it in time.** A ridge has a gap at
+   each end, and a crew stands beside each gap:
+
+   ```json
+   {"cell_meters": 30, "safety_margin_minutes": 10,
+    "wind": {"km_per_hour": 0, "from_degrees": 270}, "ignition": {"x": 4, "y": 0},
+    "places": [{"name": "Town", "at": {"x": 0, "y": 2}, "width": 9}],
+    "fuels": [{"name": "g", "symbol": "g", "meters_per_minute": 3}],
+    "crews": [
+      {"name": "West", "at": {"x": 0, "y": 2}, "ready_minutes": 20, "dig_meters_per_hour": {"g": 200}},
+      {"name": "East", "at": {"x": 8, "y": 2}, "ready_minutes": 10, "dig_meters_per_hour": {"g": 200}}],
+    "map": ["ggggggggg", "g^^^^^^^g", "ggggggggg"]}
+   ```
+
+   - The right answer is a line of 2 cells. West finishes (0,1) at 0:29:36, East finishes (8,1) at
+     0:19:36, and the fire gets to both at 0:44:08. The program prints that line itself if East is
+     ready later, at 20 minutes, or if the crews' ready times are swapped.
+   - It exits with 1, and says "No line qualifies among those tried, though one that wasn't tried
+     might. The closest left 1 of its 2 cells too late to dig." It does so with East ready at any of
+     10 to 15 minutes.
+   - This goes beyond README.md's "doesn't try every line". The two gaps are the only line of 2 cells
+     that could be dug, so the answer rejects the very line that qualifies. A trainee who sends each
+     crew to its own gap is told that it doesn't work.
+   - Of 1,450 such two-gap maps on which each crew could close its own gap, 30 got no line.
+2. **A 100 by 100 map can take over two minutes.** The ticket for zones (6334f85) says that with them
+   such a map "should still take seconds", and README.md gives 25 seconds for a hard one.
+   - 100 by 100, all `g` at 3 m a minute but for a road along the last row. Fire at (50,50), no places,
+     `protect_edge`, and a zone at (0,99). All the crews start there, ready at 20 minutes.
+   - On four idle cores, 20 crews that dig 60 m an hour took 138 seconds, 10 at 120 took 82, and 6 at
+     200 took 50. Each found a line that passed test/answer_check.py.
+   - Without the zone, the 20 crews took 126 and 143 seconds in two runs.
+
+### For the owner to decide
+1. **The search can miss a line that has half an hour to spare.** This adds to gap 3 of the last
+   review, where time was tight.
+   - 27 by 5. Rows 0, 1 and 3 are `g`, row 2 is rock but for `g` at x = 10, 12, 20 and 26, and row 4 is
+     road. Fire at (22,0), all of row 3 protected, and a crew at (9,4) that's ready at 10 minutes and
+     digs 60 m an hour.
+   - With a margin of 0, 5, 10, 15 or 20 it finds no line. With 25 it finds one whose least margin is
+     0:39:41.
+   - On 6,000 ridges with two to four gaps, it said "among those tried" 141 times. In 28 of those, the
+     crews could simply have dug the gaps in time.
+2. **A road that's drawn on a diagonal doesn't stop the fire, and the answer doesn't say why.** On the
+   map `ggg=g`, `gg=gg`, `g=ggg`, `=gggg`, with the fire at (0,0) and a place and a crew at (4,3), the
+   crew digs three cells along the road. If it's ready at 600 minutes, "none is possible". Should
+   there be a warning where the fire slips between the corners of two barriers?
+3. **One letter can stand for two stretches.** Bug 2's layout at 40 by 40, with the fire at (20,20), no
+   zone and 6 crews at (0,39) that dig 200, has 27 stretches. Two crews each have an `A`, which the
+   map can't tell apart.
+4. **A zone isn't always named when it's refused,** as NOTES.md says it is. With a `width` of 0, the
+   message is `"safety_zones[1].width": must be at least 1`. That's enough to find it.
+
+### What else I tried
+- 3,500 maps of 12 to 40 cells a side, about 1,100 with zones. All passed test/answer_check.py. On none
+  did a straight line or a box, dug by one crew, work where the program found no line, or give up a
+  third less ground.
+- 1,564 of those again: mirrored, with the crews reversed, with an unused fuel, with a crew more, and
+  with a faster crew. Only mirroring ever lost a line, or doubled the area. Five had a line just one
+  way round, and one gave up 1,166 cells one way and 273 the other.
+- 1,500 without `return_to` against a build from before that ticket (d93dda0). The output was the same.
+- Long thin maps, scattered rock, street grids with an escape limit, 100 zones, 462 places and 40
+  crews. None took over 30 seconds, or panicked.
+- Input and output pipes that stall for 100 seconds, closed streams, a file name that isn't UTF-8,
+  nulls, and winds near zero. Each was handled or refused.
+
 ## 2027-01-09, at ab84677 (after `return_to`)
 **No bug found.** Five gaps that README.md or NOTES.md names could hurt a user, and are listed below
 for the owner.
