@@ -54,9 +54,7 @@ pub fn improve(edit best: Outcome, field: Field, take is_diggable: List<Bool>, t
     outcome = outcome_of(proposal, tried)
     if outcome.rank() < best.rank() { best = outcome }
     if tried.late.is_empty() { return }
-    for cell in cells_to_ban(field, proposal.line, tried.late, tactic.ban) {
-      is_diggable[cell] = false
-    }
+    for cell in cells_to_ban(field, proposal.line, tried, tactic.ban) { is_diggable[cell] = false }
   }
 }
 
@@ -72,12 +70,14 @@ fn outcome_of(proposal: Proposal, tried: Schedule) -> Outcome {
   }
 }
 
-fn cells_to_ban(field: Field, line: [Cell], late: [Cell], ban: Ban) -> List<Cell> {
+fn cells_to_ban(field: Field, line: [Cell], tried: Schedule, ban: Ban) -> List<Cell> {
   match ban {
-    :late_cells => copy late
-    :late_cells_and_sooner => late.flat_map(cell => [cell] + reached_sooner_beside(field, cell))
+    :late_cells => copy tried.late
+    :late_cells_and_sooner =>
+      tried.late.flat_map(cell => [cell] + reached_sooner_beside(field, cell))
     :late_in_short_stretches => {
       longest_stretch = line.size.ceil_div(stretch_divisors[0])
+      if tried.longest_stretch <= longest_stretch { return copy tried.late }
       schedule.assign(field, line, Policy { spare: 0, longest_stretch }).late
     }
   }
@@ -95,6 +95,7 @@ fn schedule_with_spare(field: Field, line: [Cell], spare: Ticks) -> Schedule {
   if simple.late.is_empty() { return simple }
   for divisor in stretch_divisors {
     policy = Policy { spare, longest_stretch: line.size.ceil_div(divisor), stops_when_late: true }
+    if simple.longest_stretch <= policy.longest_stretch { continue }  // It would be the same.
     split_up = schedule.assign(field, line, policy)
     if split_up.late.is_empty() { return split_up }
   }

@@ -12,8 +12,9 @@ pub data Policy {
   stops_when_late: Bool = false,  // saves time if it doesn't matter which cells are late
 }
 
-// The shifts dig the whole line, apart from the late cells, unless they stopped at the first.
-pub data Schedule { shifts: List<Shift>, late: List<Cell> }
+// The shifts dig the whole line, apart from the late cells, unless they stopped at the first. A
+// policy that only differs in its limit gives the same schedule, if this longest stretch fits that.
+pub data Schedule { shifts: List<Shift>, late: List<Cell>, longest_stretch: Int }
 
 // A way along a chain, through the urgent cell at `position`. `heading` is 1 or -1.
 data Course { chain: read Chain, position: Int, heading: Int }
@@ -50,12 +51,13 @@ pub fn assign(field: Field, line: [Cell], policy: Policy) -> Schedule {
 
   by_urgency.sort()
 
-  var late = List<Cell>()
+  var late = List<Cell>(), longest_stretch = 0
   for (_, number, position) in by_urgency {
     cell = all_chains[number].cells[position]
     if not scheduler.is_waiting[cell] { continue }
     if scheduler.best_offer(all_chains[number], position) is some(offer) {
       scheduler.commit(offer)
+      longest_stretch = max(longest_stretch, offer.cell_count)
     } else {
       scheduler.is_waiting[cell] = false
       late.push(cell)
@@ -63,7 +65,7 @@ pub fn assign(field: Field, line: [Cell], policy: Policy) -> Schedule {
     }
   }
 
-  Schedule { shifts: take scheduler.shifts, late }
+  Schedule { shifts: take scheduler.shifts, late, longest_stretch }
 }
 
 // Shares out again what these shifts dig, so that the tightest cell has more time to spare. This

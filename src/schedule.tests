@@ -64,6 +64,16 @@ test "every cell is dug or late, and the shifts are accepted if what they dig ho
   expect (plan.accept(scenario, arrivals, found.shifts) is not none) == holds
 }
 
+test "a limit that every stretch is within changes nothing" (seed: u64) {
+  scenario = samples.either_kind(seed, 10)
+  field = Field(scenario, samples.arrivals(scenario))
+  is_diggable = field.best_spare_times().map(time => time is not none)
+  proposal = Cutter(scenario).propose(is_diggable, 2) else return
+  free = assign(field, proposal.line, relaxed)
+  limited = Policy { ..relaxed, longest_stretch: free.longest_stretch }
+  expect assign(field, proposal.line, limited) == free
+}
+
 // The only way out is by (1,0), which the crew has to leave by minute 5.
 test "a cell is late if its crew would be cut off, though the fire is far from it" {
   var scenario = samples.drawn(["*.C.P", "~+~~~"])
