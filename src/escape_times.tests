@@ -34,9 +34,9 @@ test "a detour only counts where the limit leaves time for it" {
 }
 
 fn can_escape(field: Field, crew: Crew, from: Cell, time: Ticks) -> Bool {
-  var routes = Routes(field, from, time)
+  var routes = Routes(field, crew, from, time)
   latest = field.scenario.longest_escape.map(limit => time + limit) else Int.max_value()
-  field.scenario.zone_at.keys().any(cell => routes.arrival(field, crew, cell, latest) is not none)
+  field.scenario.zone_at.keys().any(cell => routes.arrival(field, cell, latest) is not none)
 }
 
 test "a search forward finds a way out at the last chance, and none a tick later" (seed: u64) {

@@ -58,8 +58,8 @@ fn walk_after_dig(field: Field, crew: Crew, step: Step) -> List<Step>? {
 }
 
 fn quickest_walk(field: Field, crew: Crew, goal: Goal, from: Step) -> List<Step>? {
-  var routes = Routes(field, from.cell, from.ends)
-  routes.steps_to(try routes.nearest_zone_cell(field, crew, goal))
+  var routes = Routes(field, crew, from.cell, from.ends)
+  routes.steps_to(field, try routes.nearest_zone_cell(field, goal))
 }
 
 // The walk to the zone that the crew returns to, if it has such a zone and can get there safely.

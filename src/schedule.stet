@@ -36,7 +36,7 @@ pub fn assign(field: Field, line: [Cell], policy: Policy) -> Schedule {
     field,
     policy,
     is_waiting: List.filled(scenario.grid.size(), false),
-    routes: scenario.crews.map(crew => Routes(field, crew.start, crew.ready)),
+    routes: scenario.crews.map(crew => Routes(field, crew, crew.start, crew.ready)),
     shifts: List.filled(scenario.crews.size, Shift()),
   }
 
@@ -125,7 +125,7 @@ fn Scheduler.offer(edit self, number: Size, course: Course, lead_in: Int) -> Off
   var latest = try @field.finish_by(number, try course.cell(0), @policy.spare)
   for offset in -lead_in..=0 { latest -= @field.dig_ticks(crew, try course.cell(offset)) }
 
-  var time = try @routes[number].arrival(@field, crew, first, latest)
+  var time = try @routes[number].arrival(@field, first, latest)
   var steps = List<Step>(), previous = first, cell_count = 0
   while cell_count < min(course.chain.cells.size, @policy.longest_stretch) {
     cell = course.cell(cell_count - lead_in) else break
@@ -149,9 +149,9 @@ fn Scheduler.offer(edit self, number: Size, course: Course, lead_in: Int) -> Off
 fn Course.cell(self, offset: Int) -> Cell? { @chain.at(@position + @heading * offset) }
 
 fn Scheduler.commit(edit self, offer: Offer) {
-  @shifts[offer.crew].append(@routes[offer.crew].steps_to(offer.first) + offer.steps)
+  @shifts[offer.crew].append(@routes[offer.crew].steps_to(@field, offer.first) + offer.steps)
   for step in offer.steps { @is_waiting[step.cell] = false }
 
   last = offer.steps.last() else panic("an offer digs at least one cell")
-  @routes[offer.crew] = Routes(@field, last.cell, last.ends)
+  @routes[offer.crew] = Routes(@field, @field.scenario.crews[offer.crew], last.cell, last.ends)
 }

@@ -1,27 +1,35 @@
 // How soon crews can get to a cell and dig it, while keeping the safety margin from the fire.
-import graph
+import arrays
 import parallel
 import ./escape_times
 import ./grid { Cell, Direction, sides }
 import ./plan { Step }
 import ./scenario { Crew, Goal, MetersPerHour, Scenario, Ticks, ticks_per_hour }
 
-// A scenario, with the last moment at which a crew may be in each cell. That's none where the fire
-// never comes, and in a safety zone.
+// A scenario, with the first moment at which a crew may no longer be in each cell. A cell never
+// closes if the fire never comes, or it's in a safety zone.
 pub type Field {
   pub scenario: read Scenario,
-  deadlines: List<Ticks?>,
+  closing_times: List<Ticks>,
+  beside: List<[u32; 4]>,
   last_chances: List<List<Ticks?>> = [],  // with zones, until when each crew can leave each cell
 }
+
+const never_closes = Int.max_value()
 
 pub fn Field.new(scenario: Scenario, arrivals: [Ticks?]) -> Field {
   claim identical(result.scenario, scenario)
 
-  deadlines = List.filled_by(arrivals.size, cell => {
-    threat_to(scenario, arrivals, cell).map(time => time - scenario.safety_margin)
+  closing_times = List.filled_by(arrivals.size, cell => {
+    if threat_to(scenario, arrivals, cell) is some(time) {
+      time - scenario.safety_margin + 1
+    } else {
+      never_closes
+    }
   })
 
-  var field = Field { scenario, deadlines }
+  beside = List.filled_by(arrivals.size, cell => dry_beside(scenario, cell))
+  var field = Field { scenario, closing_times, beside }
   if scenario.has_zones() {
     field.last_chances =
       parallel.map(scenario.crews, crew => escape_times.last_chances(field, crew))
@@ -37,9 +45,22 @@ fn threat_to(scenario: Scenario, arrivals: [Ticks?], cell: Cell) -> Ticks? {
   Direction.all.filter_map(way => arrivals[try scenario.grid.neighbor(cell, way)]).min()
 }
 
+// Where a step to each side leads. One into water or off the map stays in the cell.
+fn dry_beside(scenario: Scenario, cell: Cell) -> [u32; 4] {
+  arrays.map(sides, side => {
+    to = scenario.grid.neighbor(cell, side) else cell
+    u32(if scenario.ground[to] is :water { cell } else { to })
+  })
+}
+
+// The last moment at which a crew may be in a cell, if it ever closes.
+fn Field.last_moment(self, cell: Cell) -> Ticks? {
+  if @closing_times[cell] == never_closes { none } else { @closing_times[cell] - 1 }
+}
+
 // The deadline of a cell that the fire reaches, as it does every cell of a line.
 pub fn Field.deadline(self, cell: Cell) -> Ticks {
-  @deadlines[cell] else panic("the fire reaches this cell")
+  @last_moment(cell) else panic("the fire reaches this cell")
 }
 
 // When a crew has to be done digging a cell, to leave so much more than the safety margin, and to
@@ -60,9 +81,7 @@ pub fn Field.due(self, cell: Cell, spare: Ticks) -> Ticks {
   latest else panic("a line only has cells that some crew could dig")
 }
 
-fn Field.is_safe(self, cell: Cell, time: Ticks) -> Bool {
-  if @deadlines[cell] is some(deadline) { time <= deadline } else { true }
-}
+fn Field.is_safe(self, cell: Cell, time: Ticks) -> Bool { time < @closing_times[cell] }
 
 // The crew is in `from` for the first half of the walk.
 pub fn Field.is_safe_walk(self, from: Cell, to: Cell, sets_out: Ticks, arrives: Ticks) -> Bool {
@@ -71,7 +90,7 @@ pub fn Field.is_safe_walk(self, from: Cell, to: Cell, sets_out: Ticks, arrives: 
 
 // The last moment to set out from a cell on a step of so many ticks, and be done by `arrives_by`.
 pub fn Field.latest_start(self, from: Cell, ticks: Ticks, arrives_by: Ticks) -> Ticks {
-  deadline = @deadlines[from] else return arrives_by - ticks
+  deadline = @last_moment(from) else return arrives_by - ticks
   min(arrives_by - ticks, deadline - ticks.ceil_div(2))
 }
 
@@ -86,84 +105,144 @@ pub fn Field.dig_ticks(self, crew: Crew, cell: Cell) -> Ticks {
 }
 
 pub fn Field.walk_ticks(self, crew: Crew, from: Cell, to: Cell) -> Ticks {
-  is_on_road = @scenario.ground[from] is :road and @scenario.ground[to] is :road
-  @ticks_at(if is_on_road { crew.road_rate } else { crew.walk_rate })
+  @ticks_at(if @is_on_road(from, to) { crew.road_rate } else { crew.walk_rate })
+}
+
+fn Field.is_on_road(self, from: Cell, to: Cell) -> Bool {
+  @scenario.ground[from] is :road and @scenario.ground[to] is :road
 }
 
 // The quickest safe walks from where a crew stands. It only explores as far as it's asked about.
-pub type Routes { search: graph.Search, from: Cell, set_out: Ticks, is_settled: List<Bool> }
+//
+// Most of a run's time is spent here. It's Dijkstra's search, but a crew has only two paces, and
+// steps at one pace end in the order that they begin. So a queue for each does the work of a heap.
+pub type Routes {
+  from: Cell,
+  set_out: Ticks,
+  times: List<Ticks>,  // the earliest found so far for each cell, or else when it closes
+  on_road: Queue,
+  off_road: Queue,
+}
 
-pub fn Routes.new(field: Field, from: Cell, set_out: Ticks) -> Routes {
-  size = field.scenario.grid.size()
-  var search = graph.Search.new(size)
-  if field.is_safe(from, set_out) { search.start([graph.Step { to: from, cost: 0 }]) }
-  Routes { search, from, set_out, is_settled: List.filled(size, false) }
+// The cells that were reached by a step of so many ticks. Those from `next` on are unexplored.
+type Queue { ticks: Ticks, cells: List<u32> = [], next: Size = 0 }
+
+fn Queue.next_time(self, times: [Ticks]) -> Ticks {
+  if @cells.get(@next) is some(cell) { times[cell] } else { Int.max_value() }
+}
+
+fn Queue.pop(edit self) -> Cell {
+  @next += 1
+  @cells[@next - 1]
+}
+
+// Takes a step from a cell that `closes`, if it's safe and the quickest yet. A time that beats the
+// one in `times` is before the next cell closes too.
+inline fn Queue.try_step(edit self, edit times: [Ticks], to: u32, sets_out: Ticks, closes: Ticks) {
+  arrives = sets_out + @ticks
+  if arrives < times[to] and sets_out + @ticks.ceil_div(2) < closes {
+    times[to] = arrives
+    @cells.push(to)
+  }
+}
+
+pub fn Routes.new(field: Field, crew: Crew, from: Cell, set_out: Ticks) -> Routes {
+  var routes = Routes {
+    from,
+    set_out,
+    times: field.closing_times,
+    on_road: Queue { ticks: field.ticks_at(crew.road_rate) },
+    off_road: Queue { ticks: field.ticks_at(crew.walk_rate) },
+  }
+
+  if field.is_safe(from, set_out) {
+    routes.times[from] = set_out
+    routes.off_road.cells.push(u32(from))
+  }
+
+  routes
 }
 
 // The earliest that the crew can be in `goal`, or none if it can't get there safely by `latest`.
 // Cells only ever become unsafe, so waiting never helps, and the quickest walk is also the safest.
-pub fn Routes.arrival(edit self, field: Field, crew: Crew, goal: Cell, latest: Ticks) -> Ticks? {
+pub fn Routes.arrival(edit self, field: Field, goal: Cell, latest: Ticks) -> Ticks? {
   grid = field.scenario.grid
   fewest_steps = (grid.x(goal) - grid.x(@from)).abs() + (grid.y(goal) - grid.y(@from)).abs()
-  if @set_out + fewest_steps * field.ticks_at(max(crew.walk_rate, crew.road_rate)) > latest {
-    return none
-  }
+  if @set_out + fewest_steps * min(@on_road.ticks, @off_road.ticks) > latest { return none }
 
-  while not @is_settled[goal] {
-    if @set_out + @search.lower_bound > latest { return none }
-    _ = try @settle_next(field, crew)
-  }
-
-  time = @time_at(goal)
+  while @explore_before(field, min(@times[goal], latest)) is not none {}
+  time = try @time_at(field, goal)
   if time <= latest { time } else { none }
 }
 
 // The goal's cell that the crew can be in soonest, and on a tie, that of the zone listed first.
 // It doesn't apply the goal's limit, and has to be the first thing that these routes are asked.
-pub fn Routes.nearest_zone_cell(edit self, field: Field, crew: Crew, goal: Goal) -> Cell? {
+pub fn Routes.nearest_zone_cell(edit self, field: Field, goal: Goal) -> Cell? {
   var best: (Ticks, Size, Cell)? = none
-  while @settle_next(field, crew) is some(cell) {
-    time = @time_at(cell)
-    if best is some((soonest, _, _)) and time > soonest { break }
+  while @explore_before(field, Int.max_value()) is some(cell) {
+    if best is some((soonest, _, _)) and @times[cell] > soonest { break }
     zone = field.scenario.zone_at.get(cell) else continue
     if not field.scenario.is_in_goal(goal, cell) { continue }
-    if best is some((_, listed, _)) and listed <= zone { continue }
-    best = (time, zone, cell)
+    found = (@times[cell], zone, cell)
+    best = min(best else found, found)
   }
 
   (try best).2
 }
 
-// Explores from the nearest cell that's left, and returns it.
-fn Routes.settle_next(edit self, field: Field, crew: Crew) -> Cell? {
-  (cell, elapsed) = try @search.next()
-  @is_settled[cell] = true
-  for side in sides {
-    to = field.scenario.grid.neighbor(cell, side) else continue
-    if @is_settled[to] or field.scenario.ground[to] is :water { continue }
-    cost = field.walk_ticks(crew, cell, to)
-    if field.is_safe_walk(cell, to, @set_out + elapsed, @set_out + elapsed + cost) {
-      _ = @search.relax(graph.Step { to, cost: u32(cost) })
+// Explores from the nearest cell that's left and returns it, if the crew is there before `limit`.
+inline fn Routes.explore_before(edit self, field: Field, limit: Ticks) -> Cell? {
+  (by_road, on_foot) = (@on_road.next_time(@times), @off_road.next_time(@times))
+  time = min(by_road, on_foot)
+  if time >= limit { return none }
+
+  cell = if by_road < on_foot { @on_road.pop() } else { @off_road.pop() }
+  closes = field.closing_times[cell]
+  for to in field.beside[cell] {
+    if field.is_on_road(cell, to) {
+      @on_road.try_step(edit @times, to, time, closes)
+    } else {
+      @off_road.try_step(edit @times, to, time, closes)
     }
   }
 
   cell
 }
 
-fn Routes.time_at(self, cell: Cell) -> Ticks {
-  @set_out + (@search.paths.cost(cell) else panic("the cell was reached"))
+fn Routes.time_at(self, field: Field, cell: Cell) -> Ticks? {
+  if field.is_safe(cell, @times[cell]) { @times[cell] } else { none }
 }
 
 // The walk to a cell that has been reached.
-pub fn Routes.steps_to(self, goal: Cell) -> List<Step> {
-  path = @search.paths.path(goal) else panic("the cell was reached")
-  path.nodes[1..].map(cell => Step { action: :walk, cell, ends: @time_at(cell) })
+pub fn Routes.steps_to(self, field: Field, goal: Cell) -> List<Step> {
+  var steps = List<Step>(), cell = goal
+  while cell != @from {
+    steps.push(Step { action: :walk, cell, ends: @times[cell] })
+    cell = @cell_before(field, cell)
+  }
+
+  steps.reversed()
+}
+
+// Of the cells that a quickest walk could come from, the one that the crew can be in first.
+fn Routes.cell_before(self, field: Field, cell: Cell) -> Cell {
+  var best: (Ticks, Cell)? = none
+  for from in field.beside[cell] {
+    time = @time_at(field, from) else continue
+    arrives = time + if field.is_on_road(from, cell) { @on_road.ticks } else { @off_road.ticks }
+    if arrives == @times[cell] and field.is_safe_walk(from, cell, time, arrives) {
+      found = (time, Cell(from))
+      best = min(best else found, found)
+    }
+  }
+
+  (best else panic("the cell was reached")).1
 }
 
 // For each cell, the earliest that the crew can be there, or none if it can't get there safely.
 pub fn Field.earliest_times(self, crew: Crew) -> List<Ticks?> {
-  var routes = Routes(self, crew.start, crew.ready)
-  List.filled_by(@deadlines.size, cell => routes.arrival(self, crew, cell, Int.max_value()))
+  var routes = Routes(self, crew, crew.start, crew.ready)
+  List.filled_by(@closing_times.size, cell => routes.arrival(self, cell, Int.max_value()))
 }
 
 // For each cell, the most time that any crew would have to spare if it went straight there and dug
@@ -171,15 +250,15 @@ pub fn Field.earliest_times(self, crew: Crew) -> List<Ticks?> {
 // with a way out, it's protected, or the fire never gets there.
 pub fn Field.best_spare_times(self) -> List<Ticks?> {
   is_protected = @scenario.protected_cells()
-  var best = List<Ticks?>.filled(@deadlines.size, none)
+  var best = List<Ticks?>.filled(@closing_times.size, none)
   for number, crew in @scenario.crews {
-    var routes = Routes(self, crew.start, crew.ready)
-    for cell, limit in @deadlines {
+    var routes = Routes(self, crew, crew.start, crew.ready)
+    for cell in 0..best.size {
       if is_protected[cell] or not @scenario.can_burn(cell) { continue }
-      deadline = limit else continue
+      deadline = @last_moment(cell) else continue
       digging = @dig_ticks(crew, cell)
       latest = (@finish_by(number, cell, 0) else continue) - digging
-      spare = deadline - digging - (routes.arrival(self, crew, cell, latest) else continue)
+      spare = deadline - digging - (routes.arrival(self, cell, latest) else continue)
       best[cell] = max(best[cell] else spare, spare)
     }
   }
