@@ -760,3 +760,91 @@ const ledge_zones = `
 fn warnings(answer: CommandResult) -> List<Text> {
   answer.stdout.lines().filter(line => line.starts_with("Warning")).map(line => copy line)
 }
+
+// ## Short lines
+// A calm scenario with 30 m cells, and a fuel called g.
+fn one_fuel(meters_per_minute: Int, fields: Str, margin_minutes: Int = 10) -> Text {
+  """
+    \{
+      "cell_meters": 30,
+      "safety_margin_minutes": {margin_minutes},
+      "wind": \{"km_per_hour": 0, "from_degrees": 270},
+      "fuels": [\{"name": "g", "symbol": "g", "meters_per_minute": {meters_per_minute}}],
+      {fields}
+    }
+    """
+}
+
+test "two crews each close their own gap, though one could get to either first" with scenarios {
+  fields = `
+    "ignition": {"x": 4, "y": 0},
+    "places": [{"name": "Town", "at": {"x": 0, "y": 2}, "width": 9}],
+    "crews": [
+      {"name": "West", "at": {"x": 0, "y": 2}, "ready_minutes": 20,
+        "dig_meters_per_hour": {"g": 200}},
+      {"name": "East", "at": {"x": 8, "y": 2}, "ready_minutes": 10,
+        "dig_meters_per_hour": {"g": 200}}
+    ],
+    "map": ["ggggggggg", "g^^^^^^^g", "ggggggggg"]
+    `
+  stdout = """
+    Best line found: 60 m (2 cells), finished 0:29:36 after ignition.
+    Least margin: 0:14:32, where 0:10:00 is required.
+    Area given up: 0.81 ha (9 cells).
+    Warning: the fire reaches the map's edge, and nothing beyond it is counted.
+
+      0         5
+    0 : : : : * : : : :
+    1 A ^ ^ ^ ^ ^ ^ ^ B
+    2 # # # # # # # # #
+
+    * ignition   : given up   A-Z line   # protected   @ crew's start
+    . fuel kept   = road   ^ rock   ~ water
+
+       Crew  From   To     Length    Start   Finish  Tightest   Dug by  Fire at   Margin
+    A  West  (0,1)  (0,1)    30 m  0:20:36  0:29:36     (0,1)  0:29:36  0:44:08  0:14:32
+    B  East  (8,1)  (8,1)    30 m  0:10:36  0:19:36     (8,1)  0:19:36  0:44:08  0:24:32
+
+    """
+  expect_result("-", one_fuel(3, fields), CommandResult { stdout })
+}
+
+test "a crew digs both cells of a gap, and the slower one stays out of it" with scenarios {
+  fields = `
+    "ignition": {"x": 4, "y": 0},
+    "places": [{"name": "Town", "at": {"x": 0, "y": 2}, "width": 10}],
+    "crews": [
+      {"name": "Alpha", "at": {"x": 3, "y": 3}, "ready_minutes": 30,
+        "dig_meters_per_hour": {"g": 60}},
+      {"name": "Bravo", "at": {"x": 7, "y": 3}, "ready_minutes": 10,
+        "dig_meters_per_hour": {"g": 120}}
+    ],
+    "map": ["gggggggggg", "^^^^^^^^gg", "gggggggggg", "=========="],
+    "safety_zones": [{"name": "Base", "at": {"x": 5, "y": 3}}]
+    `
+  stdout = """
+    Best line found: 60 m (2 cells), finished 0:42:09 after ignition.
+    Least margin: 0:11:58, where 0:10:00 is required.
+    Area given up: 0.9 ha (10 cells).
+    Warning: the fire reaches the map's edge, and nothing beyond it is counted.
+
+      0         5
+    0 : : : : * : : : : :
+    1 ^ ^ ^ ^ ^ ^ ^ ^ A A
+    2 # # # # # # # # # #
+    3 = = = @ = + = @ = =
+
+    * ignition   : given up   A-Z line   # protected   @ crew's start
+    . fuel kept   = road   ^ rock   ~ water   + safety zone
+
+       Crew   From   To     Length    Start   Finish  Tightest   Dug by  Fire at   Margin
+    A  Bravo  (8,1)  (9,1)    60 m  0:11:33  0:42:09     (9,1)  0:42:09  0:54:08  0:11:58
+
+    Way out  Crew   From   Zone  Sets out     Walk  Route
+    A        Bravo  (9,1)  Base   0:42:09  0:03:21  1S 3W 1S 1W
+    End      Alpha  (3,3)  Base   0:30:00  0:00:43  2E
+    End      Bravo  (9,1)  Base   0:42:09  0:03:21  1S 3W 1S 1W
+
+    """
+  expect_result("-", one_fuel(3, fields), CommandResult { stdout })
+}
