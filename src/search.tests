@@ -1,3 +1,4 @@
+import random
 import ./grid { Cell }
 import ./scenario { Crew, ticks_per_hour }
 import ./samples
@@ -132,7 +133,8 @@ fn ticks_at(scenario: Scenario, meters_per_hour: Int) -> Int {
   (scenario.cell_meters * ticks_per_hour).ceil_div(meters_per_hour)
 }
 
-fn diggable_sets(scenario: Scenario, arrivals: [Ticks?], crew: Crew) -> Set<Int> {
+// Each bit stands for one of `cells`, and no others are dug.
+fn diggable_sets(scenario: Scenario, arrivals: [Ticks?], crew: Crew, cells: [Cell]) -> Set<Int> {
   var earliest = Map<(Int, Int), Int>(), pending = Deque<(Int, Int, Int)>()
   var sets = Set<Int>()
   sets.add(0)
@@ -143,10 +145,12 @@ fn diggable_sets(scenario: Scenario, arrivals: [Ticks?], crew: Crew) -> Set<Int>
     earliest[(dug, cell)] = time
     sets.add(dug)
 
-    if scenario.ground[cell] is :fuel(fuel) and not is_protected(scenario, cell) {
+    if cells.find(cell) is some(bit)
+        and scenario.ground[cell] is :fuel(fuel)
+        and not is_protected(scenario, cell) {
       finished = time + ticks_at(scenario, crew.dig_rates[fuel])
       if may_finish(scenario, arrivals, crew, cell, finished) {
-        pending.push_back((dug | (1 << cell), cell, finished))
+        pending.push_back((dug | (1 << bit), cell, finished))
       }
     }
 
@@ -231,14 +235,24 @@ fn burned_with(scenario: Scenario, dug: Int) -> Int? {
   if burned.any(cell => is_protected(scenario, cell)) { none } else { burned.size }
 }
 
-fn least_burned(scenario: Scenario) -> Int? {
+// The sets of those cells that the crews can dig between them.
+fn shared_sets(scenario: Scenario, cells: [Cell]) -> List<Int> {
   arrivals = samples.arrivals(scenario)
   var lines: List<Int> = [0]
   for crew in scenario.crews {
-    sets = diggable_sets(scenario, arrivals, crew).keys()
+    sets = diggable_sets(scenario, arrivals, crew, cells).keys()
     lines = Set.of(lines.flat_map(line => sets.map(set => line | set))).keys()
   }
 
+  lines
+}
+
+fn can_be_dug(scenario: Scenario, line: [Cell]) -> Bool {
+  shared_sets(scenario, line).has((1 << line.size) - 1)
+}
+
+fn least_burned(scenario: Scenario) -> Int? {
+  lines = shared_sets(scenario, List.filled_by(scenario.grid.size(), cell => Cell(cell)))
   lines.filter_map(line => burned_with(scenario, line)).min()
 }
 
@@ -327,4 +341,62 @@ test "with zones, answers are sound and mostly as good as the model's" {
     expect tally.solved * 100 >= tally.solvable * 99
     expect tally.matched * 100 >= tally.solvable * 95
   }
+}
+
+// ## Short lines
+// Whether an attempt finds that a line works, if it has no other to propose.
+fn is_taken(scenario: Scenario, line: [Cell]) -> Bool {
+  arrivals = samples.arrivals(scenario)
+  field = Field(scenario, arrivals)
+  spare_times = field.best_spare_times()
+  if line.any(cell => spare_times[cell] is none) { return false }
+
+  var outcome = Outcome.no_cut
+  is_diggable = List.filled_by(spare_times.size, cell => line.has(cell))
+  attempt.improve(edit outcome, field, is_diggable, Tactic {
+    leeway: scenario.grid.size(),
+    ban: :late_cells,
+  })
+
+  :workable(workable) = outcome else return false
+  expect plan.accept(scenario, arrivals, workable.shifts) is some(accepted)
+    and accepted.line.sorted() == line.sorted()
+  true
+}
+
+// A cut through a random two thirds of the cells that could be dug.
+fn any_line(scenario: Scenario, seed: u64) -> List<Cell>? {
+  var rng = random.new(seed)
+  spare_times = Field(scenario, samples.arrivals(scenario)).best_spare_times()
+  is_diggable = spare_times.map(spare => spare is not none and rng.below(3) > 0)
+  (try cuts.Cutter(scenario).propose(is_diggable, scenario.grid.size())).line
+}
+
+// Each line is compared with the model at the tick where a stricter margin gets it turned down.
+test "a line of up to six cells is only turned down if no sharing or order digs it in time" {
+  set_time_limit(120s)
+  var counts = [0; 7]
+  for seed in 0..8000 {
+    var scenario = samples.varied(u64(seed), 8)
+    if seed % 2 == 0 { scenario = samples.with_zones(scenario, u64(seed)) }
+    scenario.safety_margin = 0
+    line = any_line(scenario, u64(seed)) else continue
+    if not (2 <= line.size <= 6) { continue }
+
+    var taken = -1, turned_down = 1000 * ticks_per_hour
+    while turned_down - taken > 1 {
+      scenario.safety_margin = (taken + turned_down) / 2
+      if is_taken(scenario, line) {
+        taken = scenario.safety_margin
+      } else {
+        turned_down = scenario.safety_margin
+      }
+    }
+
+    scenario.safety_margin = turned_down
+    expect not can_be_dug(scenario, line)
+    if taken >= 0 { counts[line.size] += 1 }
+  }
+
+  expect counts[2..].all(count => count >= 10)
 }
