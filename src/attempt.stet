@@ -7,6 +7,7 @@ import ./grid { Cell, Direction }
 import ./plan { Shift }
 import ./scenario { Ticks }
 import ./schedule { Policy, Schedule }
+import ./sharing
 import ./travel { Field }
 
 // In trials, more rounds than this cost time and hardly ever found a better line.
@@ -89,7 +90,8 @@ fn reached_sooner_beside(field: Field, cell: Cell) -> List<Cell> {
     .filter(next => field.scenario.can_burn(next) and field.deadline(next) <= field.deadline(cell))
 }
 
-// Returns a schedule with no late cell if it finds one, and otherwise the one with long stretches.
+// Returns a schedule with no late cell if it finds one, as it does for a short line if there is
+// one. Otherwise it returns the one with long stretches.
 fn schedule_with_spare(field: Field, line: [Cell], spare: Ticks) -> Schedule {
   simple = schedule.assign(field, line, Policy { spare, longest_stretch: line.size })
   if simple.late.is_empty() { return simple }
@@ -100,5 +102,6 @@ fn schedule_with_spare(field: Field, line: [Cell], spare: Ticks) -> Schedule {
     if split_up.late.is_empty() { return split_up }
   }
 
-  simple
+  shifts = sharing.find(field, line, spare) else return simple
+  Schedule { shifts, late: [], longest_stretch: line.size }
 }

@@ -4,6 +4,7 @@ import ./chains { Chain }
 import ./grid { Cell }
 import ./plan { Shift, Step }
 import ./scenario { Ticks, ticks_per_second }
+import ./sharing
 import ./travel { Field, Routes }
 
 pub data Policy {
@@ -77,9 +78,10 @@ pub fn with_most_spare(field: Field, take shifts: List<Shift>) -> List<Shift> {
   while too_much - reached > ticks_per_second {
     spare = (reached + too_much) / 2
     tried = assign(field, line, Policy { spare, longest_stretch: line.size, stops_when_late: true })
-    if tried.late.is_empty() {
+    in_time = if tried.late.is_empty() { tried.shifts } else { sharing.find(field, line, spare) }
+    if in_time is some(wider) {
       reached = spare
-      shifts = tried.shifts
+      shifts = wider
     } else {
       too_much = spare
     }

@@ -41,6 +41,16 @@ test "an idle crew is brought in to widen the margin" {
   expect least_spare(field, wider) == 4200_00 - 300_00 - 60_00 - 1200_00
 }
 
+test "a short line ends up within a second of the widest margin that it could have" (seed: u64) {
+  scenario = samples.either_kind(seed, 7)
+  field = Field(scenario, samples.arrivals(scenario))
+  is_diggable = field.best_spare_times().map(time => time is not none)
+  proposal = Cutter(scenario).propose(is_diggable, 9) else return
+  first = sharing.find(field, proposal.line, 0) else return
+  spare = least_spare(field, with_most_spare(field, first)) else return
+  expect sharing.find(field, proposal.line, spare + ticks_per_second + 1) is none
+}
+
 test "every cell is dug or late, and the shifts are accepted if what they dig holds" (
   seed: u64,
   spare: u8,
