@@ -848,3 +848,58 @@ test "a crew digs both cells of a gap, and the slower one stays out of it" with 
     """
   expect_result("-", one_fuel(3, fields), CommandResult { stdout })
 }
+
+test "a crew closes the gap that the fire gets to first, and then walks back" with scenarios {
+  fields = `
+    "ignition": {"x": 7, "y": 0},
+    "places": [{"name": "Town", "at": {"x": 0, "y": 2}, "width": 10}],
+    "crews": [
+      {"name": "Alpha", "at": {"x": 0, "y": 3}, "ready_minutes": 10,
+        "dig_meters_per_hour": {"g": 120}}
+    ],
+    "map": ["gggggggggg", "gg^g^^^^^^", "gggggggggg", "=========="]
+    `
+  stdout = """
+    Best line found: 90 m (3 cells), finished 0:59:04 after ignition.
+    Least margin: 0:15:03, where 0:10:00 is required.
+    Area given up: 0.9 ha (10 cells).
+    Warning: the fire reaches the map's edge, and nothing beyond it is counted.
+
+      0         5
+    0 : : : : : : : * : :
+    1 B B ^ A ^ ^ ^ ^ ^ ^
+    2 # # # # # # # # # #
+    3 @ = = = = = = = = =
+
+    * ignition   : given up   A-Z line   # protected   @ crew's start
+    . fuel kept   = road   ^ rock   ~ water
+
+       Crew   From   To     Length    Start   Finish  Tightest   Dug by  Fire at   Margin
+    A  Alpha  (3,1)  (3,1)    30 m  0:12:16  0:27:16     (3,1)  0:27:16  0:44:08  0:16:51
+    B  Alpha  (1,1)  (0,1)    60 m  0:28:28  0:59:04     (0,1)  0:59:04  1:14:08  0:15:03
+
+    """
+  expect_result("-", one_fuel(3, fields), CommandResult { stdout })
+}
+
+test "a ridge's four gaps are closed at every margin that leaves time for it" with scenarios {
+  fields = `
+    "ignition": {"x": 22, "y": 0},
+    "places": [{"name": "Town", "at": {"x": 0, "y": 3}, "width": 27}],
+    "crews": [
+      {"name": "Alpha", "at": {"x": 9, "y": 4}, "ready_minutes": 10,
+        "dig_meters_per_hour": {"g": 60}}
+    ],
+    "map": [
+      "ggggggggggggggggggggggggggg",
+      "ggggggggggggggggggggggggggg",
+      "^^^^^^^^^^g^g^^^^^^^g^^^^^g",
+      "ggggggggggggggggggggggggggg",
+      "==========================="
+    ]
+    `
+  input = one_fuel(1, fields, margin_minutes: each(0, 5, 10, 15, 20, 25))
+  with_tool(() => {
+    expect run_command("-", input: input).stdout.starts_with("Best line found")
+  })
+}
