@@ -176,6 +176,27 @@ pub fn with_zones(take scenario: Scenario, seed: u64) -> Scenario {
   scenario
 }
 
+// A row of rock with two to six gaps. The fire is north of it, and to the south are a protected row
+// and a road, on which the crews start. Returns the gaps too.
+pub fn ridge(seed: u64) -> (Scenario, List<Size>) {
+  var rng = random.new(seed)
+  width = 8 + rng.below(20)
+  var scenario = drawn(["*", ".", "^", ".", "="].map(row => row.repeat(width)).map(row => row[..]))
+  var columns = List.filled_by(width, x => x)
+  rng.shuffle(edit columns)
+  gaps = columns[..2 + rng.below(5)].map(x => Size(2 * width + x))
+  for gap in gaps { scenario.ground[gap] = :fuel(0) }
+
+  scenario.ignition = rng.below(width)
+  scenario.places = [Place { name: "Town", cells: List.filled_by(width, x => Size(3 * width + x)) }]
+  scenario.crews = List.filled_by(1 + rng.below(2), _ => {
+    crew = crew_at("Crew", 4 * width + rng.below(width))
+    Crew { ..crew, ready: ticks_per_minute * rng.below(10), dig_rates: [200 + rng.below(800), 600] }
+  })
+
+  (scenario, gaps)
+}
+
 // Runs the test that calls it once with each kind of scenario.
 pub fn either_kind(seed: u64, longest_side: Int) -> Scenario {
   if each(false, true) { varied(seed, longest_side) } else { shuffled(seed, longest_side) }

@@ -1,6 +1,6 @@
 import random
 import ./grid { Cell }
-import ./scenario { Crew, ticks_per_hour }
+import ./scenario { Crew, ticks_per_hour, ticks_per_second }
 import ./samples
 
 fn answer_for(scenario: Scenario) -> Answer {
@@ -372,6 +372,18 @@ fn any_line(scenario: Scenario, seed: u64) -> List<Cell>? {
   (try cuts.Cutter(scenario).propose(is_diggable, scenario.grid.size())).line
 }
 
+// Sets the safety margin to one that doesn't pass, though one that's `step` less does, or to 0.
+fn raise_margin(edit scenario: Scenario, step: Ticks, passes: fn(Scenario) -> Bool) {
+  var passed = -1, failed = 1000 * ticks_per_hour / step
+  while failed - passed > 1 {
+    middle = (passed + failed) / 2
+    scenario.safety_margin = middle * step
+    if passes(scenario) { passed = middle } else { failed = middle }
+  }
+
+  scenario.safety_margin = failed * step
+}
+
 // Each line is compared with the model at the tick where a stricter margin gets it turned down.
 test "a line of up to six cells is only turned down if no sharing or order digs it in time" {
   set_time_limit(120s)
@@ -383,20 +395,43 @@ test "a line of up to six cells is only turned down if no sharing or order digs 
     line = any_line(scenario, u64(seed)) else continue
     if not (2 <= line.size <= 6) { continue }
 
-    var taken = -1, turned_down = 1000 * ticks_per_hour
-    while turned_down - taken > 1 {
-      scenario.safety_margin = (taken + turned_down) / 2
-      if is_taken(scenario, line) {
-        taken = scenario.safety_margin
-      } else {
-        turned_down = scenario.safety_margin
-      }
-    }
-
-    scenario.safety_margin = turned_down
+    raise_margin(edit scenario, 1, stricter => is_taken(stricter, line))
     expect not can_be_dug(scenario, line)
-    if taken >= 0 { counts[line.size] += 1 }
+    if scenario.safety_margin > 0 { counts[line.size] += 1 }
   }
 
   expect counts[2..].all(count => count >= 10)
+}
+
+test "when no line is found on a ridge, its gaps can't be dug in time" {
+  set_time_limit(120s)
+  var found_count = 0
+  for seed in 0..150 {
+    (drawn, gaps) = samples.ridge(u64(seed))
+    var scenario = drawn
+    raise_margin(edit scenario, ticks_per_minute, stricter => answer_for(stricter) is :found(_))
+    expect not can_be_dug(scenario, gaps)
+    if scenario.safety_margin > 0 { found_count += 1 }
+  }
+
+  expect found_count > 50
+}
+
+test "when no line is found on a small map, none of up to six cells can be dug in time" {
+  set_time_limit(120s)
+  var tried_count = 0
+  for seed in 0..3000 {
+    var scenario = samples.varied(u64(seed), 7)
+    if seed % 2 == 0 { scenario = samples.with_zones(scenario, u64(seed)) }
+    if unprotected_fuel_count(scenario) > 14 { continue }
+    raise_margin(edit scenario, ticks_per_second, stricter => answer_for(stricter) is :found(_))
+    if answer_for(scenario) is not :not_found(_) { continue }
+
+    tried_count += 1
+    for line in shared_sets(scenario, List.filled_by(scenario.grid.size(), cell => Cell(cell))) {
+      expect u64(line).count_ones() > 6 or burned_with(scenario, line) is none
+    }
+  }
+
+  expect tried_count > 100
 }
