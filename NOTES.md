@@ -4,6 +4,10 @@
 - What should a crew do if it has no safe walk to its `return_to` zone, because the fire or water is
   in the way? The ticket doesn't say. Rules 4 and 10 rule out walking there anyway and changing its
   work, so for now it leaves for the nearest zone, as rule 9 asks, and the answer warns.
+- Does "a line that it turned down" include one that the search never proposed? The ticket's case 2
+  is such a line, so when no line is found, it goes through all those of up to six cells. It stops
+  after 10,000 cuts, since a small map of long corridors would otherwise take hours. Past that, a
+  short line may go untried, but one that's tried is never turned down wrongly.
 
 ## Rules that must always hold
 1. With the line dug, the fire has no path to a protected place, not even across a corner.
@@ -18,11 +22,13 @@
    safety margin all the way.
 9. With zones, every crew ends in one, or I'm warned, and only when it truly has no way out.
 10. `return_to` never changes the line, who digs it, or when.
-11. A scenario without `return_to` gets the answer that it got before there was such a field.
+11. A line of six cells or fewer is never turned down if some sharing among the crews, in some order,
+    digs it in time.
 
 ## Other rules that a user would notice
 - Unless the edge is protected, a line may let the fire reach it, and the answer then warns.
-- When time is tight, the search can miss even a straight line that starts where a crew stands.
+- When time is tight, the search can miss a line of over six cells, even a straight one that starts
+  where a crew stands.
 - The area given up counts burned cells, and not dug ones.
 - If the barriers already protect every place, a line is still dug where it shields other fuel, and
   the answer says so.

@@ -24,6 +24,11 @@ pub fn Cutter.new(scenario: Scenario) -> Cutter {
   Cutter { scenario, is_protected: scenario.protected_cells(), efforts: efforts_by_fuel(scenario) }
 }
 
+// One whose lines have the fewest cells, whatever their fuel.
+pub fn Cutter.by_cell_count(scenario: Scenario) -> Cutter {
+  Cutter { ..Cutter(scenario), efforts: List.filled(scenario.fuels.size, u32(1)) }
+}
+
 // How long a cell of each fuel takes all the crews together, next to the slowest.
 fn efforts_by_fuel(scenario: Scenario) -> List<u32> {
   rates =

@@ -1,5 +1,5 @@
 // Looks for the accepted line that gives up the least ground. It makes attempts at every distance
-// from the fire, and then tightens the best line that they found.
+// from the fire, tries the short lines if those all fail, and then tightens the best line found.
 import parallel
 import ./attempt { Ban, Miss, Outcome, Tactic, Workable }
 import ./containment
@@ -9,6 +9,7 @@ import ./impossibility
 import ./plan { Plan, Step }
 import ./scenario { Scenario, Ticks, ticks_per_minute }
 import ./schedule
+import ./short_lines
 import ./travel { Field }
 
 // Distances in cells, for cuts that stay near the fire and for taking ground back.
@@ -65,6 +66,7 @@ pub fn solve(field: Field, arrivals: [Ticks?]) -> Answer {
       best_of(parallel.map(tactics(leeways), tactic => sweep(field, spare_times, tactic, best)))
   }
 
+  if best is :missed(_) { best = short_lines.best_or(best, field, is_diggable) }
   match best {
     :no_cut => panic("there's a cut unless a place is lost")
     :missed(miss) => :not_found(miss)
