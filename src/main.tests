@@ -903,3 +903,65 @@ test "a ridge's four gaps are closed at every margin that leaves time for it" wi
     expect run_command("-", input: input).stdout.starts_with("Best line found")
   })
 }
+
+// ## Crews with no work
+test "an idle crew on a rock beside ground that's given up gets a warning" with scenarios {
+  fields = `
+    "ignition": {"x": 1, "y": 1},
+    "places": [{"name": "Farm", "at": {"x": 5, "y": 1}}],
+    "crews": [
+      {"name": "Alpha", "at": {"x": 5, "y": 1}, "ready_minutes": 30,
+        "dig_meters_per_hour": {"g": 200}},
+      {"name": "Lookout", "at": {"x": 0, "y": 0}, "ready_minutes": 600,
+        "dig_meters_per_hour": {"g": 200}},
+      {"name": "Bravo", "at": {"x": 2, "y": 1}, "ready_minutes": 600,
+        "dig_meters_per_hour": {"g": 200}},
+      {"name": "Engine", "at": {"x": 4, "y": 2}, "ready_minutes": 600,
+        "dig_meters_per_hour": {"g": 200}}
+    ],
+    "map": ["^~~~~~", "~ggggg", "~~~~=~"]
+    `
+  stdout = """
+    Best line found: 30 m (1 cell), finished 0:40:12 after ignition.
+    Least margin: 0:19:48, where 0:10:00 is required.
+    Area given up: 0.18 ha (2 cells).
+    Warning: Lookout has no work, and is left beside ground that's given up.
+    Warning: Bravo has no work, and is left on ground that's given up.
+
+      0         5
+    0 @ ~ ~ ~ ~ ~
+    1 ~ * @ A . #
+    2 ~ ~ ~ ~ @ ~
+
+    * ignition   : given up   A-Z line   # protected   @ crew's start
+    . fuel kept   = road   ^ rock   ~ water
+
+       Crew   From   To     Length    Start   Finish  Tightest   Dug by  Fire at   Margin
+    A  Alpha  (3,1)  (3,1)    30 m  0:31:12  0:40:12     (3,1)  0:40:12  1:00:00  0:19:48
+
+    """
+  expect_result("-", one_fuel(1, fields), CommandResult { stdout })
+}
+
+test "idle crews get no warning when no line qualifies" with scenarios {
+  fields = `
+    "ignition": {"x": 1, "y": 1},
+    "places": [{"name": "Farm", "at": {"x": 5, "y": 1}}],
+    "crews": [
+      {"name": "Lookout", "at": {"x": 0, "y": 0}, "ready_minutes": 600,
+        "dig_meters_per_hour": {"g": 200}},
+      {"name": "Bravo", "at": {"x": 2, "y": 1}, "ready_minutes": 600,
+        "dig_meters_per_hour": {"g": 200}},
+      {"name": "Engine", "at": {"x": 4, "y": 2}, "ready_minutes": 600,
+        "dig_meters_per_hour": {"g": 200}}
+    ],
+    "map": ["^~~~~~", "~ggggg", "~~~~=~"]
+    `
+  stdout = """
+    No line qualifies, and none is possible.
+    The fire has a path to Farm on which every cell is either protected or can't be dug in time.
+    That goes by the fire's arrival if nobody digs, with no credit for delaying it.
+
+    """
+  expect_result("-", one_fuel(1, fields), CommandResult { exit_code: 1, stdout })
+}
