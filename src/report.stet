@@ -1,7 +1,8 @@
 // Puts answers into words, tables and maps.
 import unicode { Align }
+import ./crew_rules
 import ./drawing
-import ./grid { Grid, sides }
+import ./grid { Cell, Grid, sides }
 import ./plan { Plan, Step }
 import ./retreat { WayOut }
 import ./scenario { Scenario, Ticks, ticks_per_minute, ticks_per_second }
@@ -101,13 +102,23 @@ fn crew_warnings(solution: Solution) -> Text {
         )
       }
     } else if solution.answer is :found(plan) {
-      if plan.shifts[number].is_empty() and plan.is_burned[crew.start] {
+      if plan.shifts[number].is_empty() and is_threatened(solution.scenario, plan, crew.start) {
         text.add("Warning: {crew.name} has no work, and is left on ground that's given up.\n")
       }
     }
   }
 
   text
+}
+
+// Whether the fire comes to a cell in spite of the line, by the rule that working crews keep.
+fn is_threatened(scenario: Scenario, plan: Plan, cell: Cell) -> Bool {
+  require not scenario.has_zones(), cell < scenario.grid.size()
+  claim result == any burning: Cell {
+    plan.is_burned.get(burning) == true and crew_rules.threatens(scenario, burning, cell)
+  }
+
+  plan.is_burned[cell]
 }
 
 fn stretch_table(scenario: Scenario, line: [Stretch]) -> Text {

@@ -109,8 +109,10 @@ class Landscape:
     def is_safe(self, cell, time):
         if cell in self.zone_cells:
             return True
-        threats = [cell] if cell in self.fuel else around(cell)
-        return all(time + self.margin <= self.arrivals.get(other, math.inf) for other in threats)
+        return all(time + self.margin <= self.arrivals.get(c, math.inf) for c in self.threats(cell))
+
+    def threats(self, cell):
+        return [cell] if cell in self.fuel else around(cell)
 
     def can_step(self, before, began, cell, time):
         return self.is_safe(before, (began + time) / 2) and self.is_safe(cell, time)
@@ -330,9 +332,10 @@ def crew_warnings(land, stretches=(), burned=()):
         return list(zone_warnings(land, stretches, has_plan=bool(burned)))
     working = {name for name, _, _ in stretches}
     return [
-        f"Warning: {crew['name']} has no work, and is left on ground that's given up."
-        for crew in land.scenario["crews"]
-        if crew["name"] not in working and point(crew["at"]) in burned
+        f"Warning: {name} has no work, and is left {'on' if start in burned else 'beside'} "
+        "ground that's given up."
+        for name, start in ((name, point(crew["at"])) for name, crew in land.crews.items())
+        if name not in working and any(cell in burned for cell in land.threats(start))
     ]
 
 
