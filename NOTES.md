@@ -43,8 +43,8 @@
 - A `return_to` of `null` is the same as none. Anything else that isn't a zone's name is refused.
 - Ways out are compared, with each other and with the limit, in hundredths of a second. So two that
   print alike may not tie.
-- Without zones, an idle crew on a road or a rock gets no warning, since only fuel is given up. Nor
-  does any crew when no line qualifies.
+- Without zones, no crew gets a warning when no line qualifies. Nor does an idle one whose starting
+  cell is dug by another, though that's beside ground that's given up.
 - The road pace applies from one road cell to the next. Slope doesn't slow a crew, and crews don't
   tire.
 - The fire's time over half a cell is rounded down to a hundredth of a second, and a crew's time for

@@ -98,7 +98,8 @@ listed first. It goes by the fire's arrival if nobody digs, since a line may fai
 only digs a cell if it has a way out as it finishes, within any limit, and it leaves after its last
 cell. One with no work leaves when it's ready, however long the walk. One with no way out from its
 start gets no work, and a warning, even if no line qualifies. Without zones nobody leaves, and
-there's a warning for a crew with no work whose starting cell is given up.
+when a line qualifies, there's a warning for a crew with no work whose starting cell is given up, or
+is a road or a rock with any of its eight neighbors given up.
 
 **A crew with a `return_to`** leaves for that zone instead of the nearest, by the quickest safe walk
 to any of its cells. That walk may pass through other zones, and has no limit. If there's no safe

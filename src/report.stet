@@ -2,7 +2,7 @@
 import unicode { Align }
 import ./crew_rules
 import ./drawing
-import ./grid { Cell, Grid, sides }
+import ./grid { Cell, Direction, Grid, sides }
 import ./plan { Plan, Step }
 import ./retreat { WayOut }
 import ./scenario { Scenario, Ticks, ticks_per_minute, ticks_per_second }
@@ -103,7 +103,10 @@ fn crew_warnings(solution: Solution) -> Text {
       }
     } else if solution.answer is :found(plan) {
       if plan.shifts[number].is_empty() and is_threatened(solution.scenario, plan, crew.start) {
-        text.add("Warning: {crew.name} has no work, and is left on ground that's given up.\n")
+        position = if plan.is_burned[crew.start] { "on" } else { "beside" }
+        text.add(
+          "Warning: {crew.name} has no work, and is left {position} ground that's given up.\n"
+        )
       }
     }
   }
@@ -119,6 +122,9 @@ fn is_threatened(scenario: Scenario, plan: Plan, cell: Cell) -> Bool {
   }
 
   plan.is_burned[cell]
+    or not scenario.can_burn(cell) and Direction.all.any(direction => {
+      scenario.grid.neighbor(cell, direction) is some(beside) and plan.is_burned[beside]
+    })
 }
 
 fn stretch_table(scenario: Scenario, line: [Stretch]) -> Text {
