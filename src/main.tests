@@ -965,3 +965,42 @@ test "idle crews get no warning when no line qualifies" with scenarios {
     """
   expect_result("-", one_fuel(1, fields), CommandResult { exit_code: 1, stdout })
 }
+
+// ## Many stretches
+// Strips of timber cross a lake. Each has its own crew, on a pad of road that may be a zone.
+fn lake_crossings(count: Int, has_zones: Bool) -> Text {
+  width = 2 * count - 1
+  (timber, pads) = ("t~".repeat(count)[..width], "=~".repeat(count)[..width])
+  at = List.filled_by(count, n => "{n + 1}\", \"at\": \{\"x\": {2 * n}, \"y\": 3}")
+  work = `"ready_minutes": 20, "dig_meters_per_hour": {"g": 200, "t": 200}`
+  zones = if has_zones { at.map(pad => "\{\"name\": \"Pad {pad}}").join(", ") } else { "" }
+  """
+    \{
+      "cell_meters": 30,
+      "safety_margin_minutes": 10,
+      "wind": \{"km_per_hour": 0, "from_degrees": 270},
+      "ignition": \{"x": {count - 1}, "y": 0},
+      "places": [\{"name": "Town", "at": \{"x": 0, "y": 2}, "width": {width}}],
+      "fuels": [
+        \{"name": "g", "symbol": "g", "meters_per_minute": 100},
+        \{"name": "t", "symbol": "t", "meters_per_minute": 0.2}
+      ],
+      "crews": [{at.map(pad => "\{\"name\": \"Crew {pad}, {work}}").join(", ")}],
+      "map": ["{"g".repeat(width)}", "{timber}", "{timber}", "{pads}"],
+      "safety_zones": [{zones}]
+    }
+    """
+}
+
+const answer_with_26: [u8] = embed "golden/26_stretches.txt"
+const answer_with_28: [u8] = embed "golden/28_stretches.txt"
+
+test "up to 26 stretches each have one letter" with scenarios {
+  stdout = answer_with_26.utf8_lossy()
+  expect_result("-", lake_crossings(26, has_zones: false), CommandResult { stdout })
+}
+
+test "after Z come AA and AB, on a wider map and in both tables" with scenarios {
+  stdout = answer_with_28.utf8_lossy()
+  expect_result("-", lake_crossings(28, has_zones: true), CommandResult { stdout })
+}
