@@ -15,6 +15,11 @@ pub fn legend(scenario: Scenario) -> Text {
 // After Z the letters start again.
 pub fn letter_of(stretch_number: Size) -> Char { Char(u8('A' + stretch_number % 26)) }
 
+// No two stretches share a name.
+pub proof fn names_differ(a: Size, b: Size) {
+  claim if letter_of(a) == letter_of(b) { a == b }
+}
+
 // Each cell is two columns wide, so that the map looks about square.
 pub fn draw(scenario: Scenario, plan: Plan, stretches: [Stretch]) -> Text {
   var symbols = List.filled_by(scenario.grid.size(), cell => ground_symbol(scenario, plan, cell))

@@ -4,10 +4,12 @@ It works from the scenario's JSON, so it also covers reading the file, the sprea
 report, which the proofs leave out.
 """
 import heapq
+import itertools
 import json
 import math
 import os
 import re
+import string
 import subprocess
 from decimal import Decimal
 
@@ -280,7 +282,7 @@ def check_ways_out(land, tables, stretches, leaves):
         assert land.way_out(crew, *start_of(crew)), f"{name} has work, and no way out from its start"
         assert all(land.may_finish(crew, *dig) for dig in digs.items()), f"{name} is cut off"
         longest = max(digs.items(), key=lambda dig: land.way_out(crew, *dig)[0])
-        expected.append((letter(number), name, *longest))
+        expected.append((NAMES[number], name, *longest))
     for name, crew in land.crews.items():
         if land.zones and land.way_out(crew, *ends[name]):
             expected.append(("End", name, *ends[name]))
@@ -339,8 +341,11 @@ def crew_warnings(land, stretches=(), burned=()):
     ]
 
 
-def letter(number):
-    return chr(ord("A") + number % 26)
+NAMES = [
+    "".join(letters)
+    for length in (1, 2, 3)
+    for letters in itertools.product(string.ascii_uppercase, repeat=length)
+]
 
 
 def expected_picture(land, stretches, burned):
@@ -348,9 +353,14 @@ def expected_picture(land, stretches, burned):
     symbols |= dict.fromkeys(land.zone_cells, "+")
     symbols |= {point(crew["at"]): "@" for crew in land.scenario["crews"]}
     symbols |= {cell: "#" for cell in land.protected if cell in land.fuel}
-    symbols |= {cell: letter(n) for n, (_, _, digs) in enumerate(stretches) for cell in digs}
+    symbols |= {cell: NAMES[n] for n, (_, _, digs) in enumerate(stretches) for cell in digs}
     symbols[land.ignition] = "*"
-    return [[str(y)] + [symbols[x, y] for x in range(land.width)] for y in range(land.height)]
+    widest, gutter = max(map(len, symbols.values())), len(str(land.height - 1))
+    rows = [[" " * gutter] + [str(x).ljust(5 * widest + 4) for x in range(0, land.width, 5)]] + [
+        [str(y).rjust(gutter)] + [symbols[x, y].ljust(widest) for x in range(land.width)]
+        for y in range(land.height)
+    ]
+    return [" ".join(row).rstrip() for row in rows]
 
 
 def expected_row(land, number, name, start, digs):
@@ -358,7 +368,7 @@ def expected_row(land, number, name, start, digs):
     tightest = min(digs, key=lambda cell: land.arrivals[cell] - digs[cell])
     dug, fire = digs[tightest], land.arrivals[tightest]
     return [
-        letter(number), name, label(first), label(last), f"{len(digs) * land.meters:,}", "m",
+        NAMES[number], name, label(first), label(last), f"{len(digs) * land.meters:,}", "m",
         clock(start), clock(digs[last]), label(tightest), clock(dug), clock(fire), clock(fire - dug),
     ]
 
@@ -374,8 +384,7 @@ def check_plan(land, summary, picture, legend, *tables):
 
     warnings = crew_warnings(land, stretches, burned)
     assert summary.splitlines() == expected_summary(land, dug_at, burned) + warnings, summary
-    drawn = [row.split() for row in picture.splitlines()[1:]]
-    assert drawn == expected_picture(land, stretches, burned), picture
+    assert picture.splitlines() == expected_picture(land, stretches, burned), picture
     assert legend.endswith("~ water   + safety zone" if land.zones else "~ water"), legend
     rows = [row.split() for row in tables[0].splitlines()[1:]] if stretches else []
     assert rows == [expected_row(land, n, *stretch) for n, stretch in enumerate(stretches)], rows
