@@ -24,6 +24,7 @@
 10. `return_to` never changes the line, who digs it, or when.
 11. A line of six cells or fewer is never turned down if some sharing among the crews, in some order,
     digs it in time.
+12. No two stretches share a name.
 
 ## Other rules that a user would notice
 - Unless the edge is protected, a line may let the fire reach it, and the answer then warns.
@@ -51,9 +52,9 @@
   a step up. Either is out by less than a second in 50 cells.
 - A scenario is refused if it has an unknown field, nothing to protect, an ignition or a whole place
   that isn't on fuel, a crew in water, or two crews or fuels with one name.
-- A zone that's refused is named. A zone may have a place's name.
+- A zone that's refused is named, or given by its position if a number is out of range. A zone may
+  have a place's name.
 - Numbers have to be in range: cells 1 to 1,000 m, spread 0.01 to 1,000 m a minute, wind up to
   300 km/h, slopes up to 1,000%, crews' rates 1 to 1,000,000 m an hour, and times up to 1,000,000
   minutes. Only spread and wind may have fractions. The map's size has no limit of its own.
-- After Z, the stretches' letters start again at A.
 - The same scenario always gets the same answer.

@@ -31,6 +31,8 @@ A  Alpha  (5,3)  (5,1)    90 m  0:17:02  0:58:44     (5,1)  0:58:44  1:13:27  0:
 Times are h:mm:ss from the ignition. A cell is (x,y), counted from 0 at the northwest corner. A
 stretch's margin is that of its tightest cell: when the fire would get there, less when it's dug.
 Fractions of a second aren't printed, so a margin may be a second less than those two suggest.
+Stretches are named like a spreadsheet's columns, so after Z come AA, AB and so on, and each cell of
+the map is then as wide as the longest name.
 
 `--steps` also lists each step of each crew, and `--arrivals` prints the fire's arrival time at every
 cell. examples/pine-ranch.json is a fuller exercise, with slopes, two crews and safety zones:

@@ -12,50 +12,73 @@ pub fn legend(scenario: Scenario) -> Text {
   if scenario.has_zones() { "{usual_legend}   + safety zone" } else { usual_legend }
 }
 
-// After Z the letters start again.
-pub fn letter_of(stretch_number: Size) -> Char { Char(u8('A' + stretch_number % 26)) }
+// After Z come AA, AB and so on, like a spreadsheet's columns.
+pub fn name_of(stretch_number: Size) -> Text {
+  claim column_of(result.bytes) == stretch_number + 1
+
+  var name = if stretch_number < 26 { "" } else { name_of(stretch_number / 26 - 1) }
+  name.push(u8('A' + stretch_number % 26))
+  name
+}
+
+test name_of {
+  0   => "A"
+  25  => "Z"
+  26  => "AA"
+  52  => "BA"
+  701 => "ZZ"
+  702 => "AAA"
+}
+
+// Which of a spreadsheet's columns has this name, counting from 1.
+spec fn column_of(name: [u8]) -> Int {
+  last = name.last() else return 0
+  26 * column_of(name[..name.size - 1]) + (Int(last) - 'A' + 1)
+}
 
 // No two stretches share a name.
 pub proof fn names_differ(a: Size, b: Size) {
-  claim if letter_of(a) == letter_of(b) { a == b }
+  claim if name_of(a) == name_of(b) { a == b }
 }
 
-// Each cell is two columns wide, so that the map looks about square.
+// Each cell is as wide as the longest name. A space between them makes the map look about square.
 pub fn draw(scenario: Scenario, plan: Plan, stretches: [Stretch]) -> Text {
   var symbols = List.filled_by(scenario.grid.size(), cell => ground_symbol(scenario, plan, cell))
-  for cell, _ in scenario.zone_at { symbols[cell] = '+' }
-  for crew in scenario.crews { symbols[crew.start] = '@' }
+  for cell, _ in scenario.zone_at { symbols[cell] = "+" }
+  for crew in scenario.crews { symbols[crew.start] = "@" }
   for place in scenario.places {
     for cell in place.cells {
-      if scenario.can_burn(cell) { symbols[cell] = '#' }
+      if scenario.can_burn(cell) { symbols[cell] = "#" }
     }
   }
 
+  names = List.filled_by(stretches.size, number => name_of(number))
   for number, stretch in stretches {
-    for dig in stretch.digs { symbols[dig.cell] = letter_of(number) }
+    for dig in stretch.digs { symbols[dig.cell] = names[number] }
   }
 
-  symbols[scenario.ignition] = '*'
+  symbols[scenario.ignition] = "*"
 
+  cell_width = names.last()?.size else 1
   gutter = "{scenario.grid.height - 1}".size
   var ruler = " ".repeat(gutter + 1)
-  for x in 0..scenario.grid.width by 5 { ruler.add("{x}".pad_end(10)) }
+  for x in 0..scenario.grid.width by 5 { ruler.add("{x}".pad_end(5 * (cell_width + 1))) }
 
   var picture = "{ruler.trim_end()}\n"
   for y, row in symbols.chunks(scenario.grid.width).list() {
-    picture.add("{y}".pad_start(gutter))
-    for symbol in row { picture.add(" {symbol}") }
-    picture.add("\n")
+    var line = "{y}".pad_start(gutter)
+    for symbol in row { line.add(" {symbol.pad_end(cell_width)}") }
+    picture.add("{line.trim_end()}\n")
   }
 
   picture
 }
 
-fn ground_symbol(scenario: Scenario, plan: Plan, cell: Size) -> Char {
+fn ground_symbol(scenario: Scenario, plan: Plan, cell: Size) -> Str {
   match scenario.ground[cell] {
-    :fuel(_) => if plan.is_burned[cell] { ':' } else { '.' }
-    :road => '='
-    :rock => '^'
-    :water => '~'
+    :fuel(_) => if plan.is_burned[cell] { ":" } else { "." }
+    :road => "="
+    :rock => "^"
+    :water => "~"
   }
 }

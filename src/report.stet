@@ -138,7 +138,7 @@ fn stretch_table(scenario: Scenario, line: [Stretch]) -> Text {
   for number, stretch in line {
     tightest = stretch.tightest()
     rows.push([
-      "{drawing.letter_of(number)}",
+      drawing.name_of(number),
       scenario.crews[stretch.crew].name,
       grid.label(stretch.digs[0].cell),
       grid.label(stretch.last().cell),
@@ -164,7 +164,7 @@ fn way_out_table(solution: Solution, line: [Stretch]) -> Text? {
   var rows = List<List<Text>>()
   for number, stretch in line {
     longest = solution.retreats[stretch.crew].longest_from(stretch)
-    title = "{drawing.letter_of(number)}"
+    title = drawing.name_of(number)
     rows.push(way_out_row(scenario, title, stretch.crew, zone_reached(scenario, longest), longest))
   }
 

@@ -15,7 +15,7 @@ for count in (26, 27, 702, 703):
             {"name": "t", "symbol": "t", "meters_per_minute": 0.2},
         ],
         "map": ["g" * width] + ["~".join(symbol * count) for symbol in "tt="],
-        "ignition": {"x": 0, "y": 0},
+        "ignition": {"x": count - 1, "y": 0},
         "places": [{"name": "Town", "at": {"x": 0, "y": 2}, "width": width}],
         "crews": [
             {"name": f"Crew{n}", "at": pad, "ready_minutes": 20,
