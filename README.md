@@ -58,9 +58,23 @@ If a pipe's reader has gone, as with `| head`, the program ends quietly, and a s
 When none qualifies, the answer says whether a line is impossible or just wasn't found. The search
 doesn't try every line, so a better one may exist.
 
-On four cores, a 40 by 40 map takes under a second, and a 100 by 100 map usually a few seconds, with
-or without zones. If the fire outruns the crews, that can take 25 seconds, and a 200 by 200 map over a
-minute.
+A line of up to six cells is only turned down if no sharing among the crews, in any order, digs it
+in time. Before saying that it found no line, the search goes through all the lines that short,
+unless that takes over 10,000 cuts, as it can with long corridors side by side. It can still miss a
+longer line. Of 2,054 drawn maps of up to 32 by 32 that had a line at a margin of 10 to 30 minutes, it
+found none at 10 on one. On one in six, it gave up more ground at 10 than at a stricter margin. It
+found a line on each of 5,120 ridges whose two to four gaps could be dug in time.
+
+The slowest maps are open ones on which the crews can only just keep up with the fire. These times
+are for nine or ten such maps of each size, with 3 to 20 crews, on four cores. Eight of each are those
+of slow/hard_maps.py. Nothing is printed until the search ends.
+
+| Map | Time |
+|-|-|
+| 40 by 40 | about a second or less |
+| 100 by 100 | 1 to 13 seconds |
+| 200 by 200 | 8 to 45 seconds |
+| 300 by 300 | 47 to 210 seconds |
 
 ## The scenario
 It's a JSON file, or `-` for standard input. [examples/valley.json](examples/valley.json) is one to
@@ -138,9 +152,12 @@ burning, and a walk behind a finished line may count as unsafe.
   It digs the fuel that it's in, or walks to a cell that shares a side and isn't water, and never
   beats its rates.
 - A crew with work is safe at every moment from when it's ready until its last cell is dug. Without
-  zones, nothing is proved of it after that, or of a crew with no work.
+  zones, it isn't proved safe after that, and nor is a crew with no work.
 - Every dug cell is in a stretch, with the time that it's finished and the fire's arrival there. A
   stretch's margin is the least among its cells.
+- No two stretches get the same name. Putting the names on the map and in the tables is only tested.
+- Without zones, a starting cell is judged to need a warning just when it's given up, or is a road or
+  a rock that touches a cell that is. That each idle crew on such a cell is warned is only tested.
 
 **With zones**
 - As a crew finishes each cell, it has a walk to a zone that's safe at every moment, keeps to the
@@ -174,14 +191,15 @@ only tested:
   claim, that no cell is dug twice.
 - That a cut is a minimum, that every dug cell shields some fuel, where one stretch ends and the next
   begins, and a stretch's `Start` time.
+- That no line of up to six cells is turned down or missed wrongly. On small maps and on ridges, the
+  tests raise the margin until there's no line, and have an exhaustive search confirm it.
 - That the search finds a line, and a good one. It's compared with an exhaustive search over the
   lines in which every cell shields some fuel. On the test's maps of up to 12 cells with one small
   place, it has to find a line whenever one exists, and the best one 95% of the time. A second test
   has maps of up to 7 by 7 with at most 10 cells of unprotected fuel, with several places, wide ones
   or a protected edge, and crews of different paces. There it has to find the best line 95% of the
-  time. When last measured, it found no line at all on 1 of the 614 that had one. On larger maps it
-  misses the best more often: on maps of up to 22 by 18, about one answer in eleven gave up more
-  ground than it did with a stricter safety margin.
+  time. When last measured, it found a line on all 614 that had one. On larger maps it misses the
+  best more often, as measured above.
 - That it does so with zones. On the second test's kind of map, it has to find a line 99% of the time
   that one exists, and the best one 95% of the time. On maps of up to 24 by 24, where the plan without
   zones already had its ways out, adding them gave up more ground about one time in twenty.

@@ -1,5 +1,8 @@
 #!/usr/bin/env python3
-"""Times the program on hard maps, for README.md: PROGRAM=out/fireline slow/hard_maps.py [SIDE]"""
+"""Times the program on hard maps, for README.md: PROGRAM=out/fireline slow/hard_maps.py [SIDE]
+
+On a side of over 100, checking an answer takes far longer than finding it.
+"""
 import pathlib
 import random
 import sys
