@@ -1,5 +1,4 @@
 // How soon crews can get to a cell and dig it, while keeping the safety margin from the fire.
-import arrays
 import parallel
 import ./escape_times
 import ./grid { Cell, Direction, sides }
@@ -11,7 +10,7 @@ import ./scenario { Crew, Goal, MetersPerHour, Scenario, Ticks, ticks_per_hour }
 pub type Field {
   pub scenario: read Scenario,
   closing_times: List<Ticks>,
-  beside: List<[u32; 4]>,
+  beside: List<[u32; 4]>,                 // for each cell, where its four steps lead
   last_chances: List<List<Ticks?>> = [],  // with zones, until when each crew can leave each cell
 }
 
@@ -47,10 +46,13 @@ fn threat_to(scenario: Scenario, arrivals: [Ticks?], cell: Cell) -> Ticks? {
 
 // Where a step to each side leads. One into water or off the map stays in the cell.
 fn dry_beside(scenario: Scenario, cell: Cell) -> [u32; 4] {
-  arrays.map(sides, side => {
-    to = scenario.grid.neighbor(cell, side) else cell
-    u32(if scenario.ground[to] is :water { cell } else { to })
-  })
+  var beside = [u32(cell); 4]
+  for at, side in sides {
+    to = scenario.grid.neighbor(cell, side) else continue
+    if scenario.ground[to] is not :water { beside[at] = u32(to) }
+  }
+
+  beside
 }
 
 // The last moment at which a crew may be in a cell, if it ever closes.
