@@ -61,7 +61,8 @@ doesn't try every line, so a better one may exist.
 A line of up to six cells is only turned down if no sharing among the crews, in any order, digs it
 in time. Before saying that it found no line, the search goes through all the lines that short,
 unless that takes over 10,000 cuts, as it can with long corridors side by side. It can still miss a
-longer line. Of 2,054 drawn maps of up to 32 by 32 that had a line at a margin of 10 to 30 minutes, it
+longer line when time is tight, even a straight one that starts where a crew stands.
+Of 2,054 drawn maps of up to 32 by 32 that had a line at a margin of 10 to 30 minutes, it
 found none at 10 on one. On one in six, it gave up more ground at 10 than at a stricter margin. It
 found a line on each of 5,120 ridges whose two to four gaps could be dug in time.
 
@@ -115,7 +116,8 @@ only digs a cell if it has a way out as it finishes, within any limit, and it le
 cell. One with no work leaves when it's ready, however long the walk. One with no way out from its
 start gets no work, and a warning, even if no line qualifies. Without zones nobody leaves, and
 when a line qualifies, there's a warning for a crew with no work whose starting cell is given up, or
-is a road or a rock with any of its eight neighbors given up.
+is a road or a rock with any of its eight neighbors given up. There's none if that cell is dug by
+another crew.
 
 **A crew with a `return_to`** leaves for that zone instead of the nearest, by the quickest safe walk
 to any of its cells. That walk may pass through other zones, and has no limit. If there's no safe

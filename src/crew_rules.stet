@@ -1,4 +1,4 @@
-// What a crew can safely do, as NOTES.md's rules 2 to 4, 8 and 9 give it. These definitions are for
+// What a crew can safely do, as NOTES.md's rules 3 to 5 give it. These definitions are for
 // claims, and share nothing with the code that checks a shift or with the code that plans one.
 import ./grid { Cell }
 import ./plan { Shift, Step }
