@@ -1,5 +1,13 @@
 // These tests run the real main on a simulated machine.
 import server/scenarios { CommandResult, run_command }
+import ./exercises { Crew, Exercise, at, brush, digs, farm, grass, west_wind }
+
+// Gives the command an exercise on standard input.
+pub fn run(exercise: Exercise, options: Str = "") -> CommandResult {
+  var answer = CommandResult {}
+  with_tool(() => { answer = run_command("- {options}", input: exercise.json()) })
+  answer
+}
 
 // Fire crosses a cell in 10 minutes. The crew walks one in a minute, and digs one in 6.
 const valley = `
@@ -96,6 +104,67 @@ test "arrival times are printed on request" with scenarios {
     expect run_command("valley --arrivals")
       == CommandResult { stdout: "{valley_answer}\n{expected}" }
   })
+}
+
+test "wind and slopes are read from a named file, and show in the arrival times" with scenarios {
+  canyon = Exercise {
+    map: ["gggbgg^", "^^gg^^^", "======="],
+    slopes: ["0 0 20E 20E 0 0 0", "0 0 10NE 30S 0 0 0", "0 0 0 0 0 0 0"],
+    fuels: [grass(1.0), brush(0.5)],
+    wind: west_wind(5),
+    ignition: at(0, 0),
+    places: [farm(5, 0)],
+    crews: [
+      Crew {
+        name: "Alpha",
+        at: at(5, 2),
+        ready_minutes: 25,
+        dig_meters_per_hour: digs(grass: 200, brush: 80),
+      },
+    ],
+  }
+
+  stdout = """
+    Best line found: 30 m (1 cell), finished 0:35:48 after ignition.
+    Least margin: 0:13:22, where 0:10:00 is required.
+    Area given up: 0.54 ha (6 cells).
+    Warning: the fire reaches the map's edge, and nothing beyond it is counted.
+
+      0         5
+    0 * : : : A # ^
+    1 ^ ^ : : ^ ^ ^
+    2 = = = = = @ =
+
+    * ignition   : given up   A-Z line   # protected   @ crew's start
+    . fuel kept   = road   ^ rock   ~ water
+
+       Crew   From   To     Length    Start   Finish  Tightest   Dug by  Fire at   Margin
+    A  Alpha  (4,0)  (4,0)    30 m  0:26:48  0:35:48     (4,0)  0:35:48  0:49:10  0:13:22
+
+    Minutes until the fire arrives, if nobody digs (- is never):
+    y\\x  0   1   2   3   4   5  6
+      0  0  13  23  35  49  62  -
+      1  -   -  35  37   -   -  -
+      2  -   -   -   -   -   -  -
+
+    """
+  with_tool(() => {
+    scenarios.write_file("canyon.json", canyon.json())
+    expect run_command("canyon.json --arrivals") == CommandResult { stdout }
+  })
+}
+
+test "a crew with no digging rate for a fuel is refused" with scenarios {
+  exercise = Exercise {
+    map: ["gbg"],
+    fuels: [grass(1.0), brush(0.5)],
+    ignition: at(0, 0),
+    places: [farm(2, 0)],
+    crews: [Crew { name: "Alpha", at: at(2, 0), ready_minutes: 0 }],
+  }
+
+  expect run(exercise)
+    == CommandResult { exit_code: 2, stderr: "fireline: Alpha has no digging rate for brush\n" }
 }
 
 test "input that can't be used exits with 2" with scenarios {
