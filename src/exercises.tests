@@ -60,3 +60,53 @@ pub fn brush(meters_per_minute: F64) -> Fuel {
 pub data Wind is Json { km_per_hour: Int, from_degrees: Int }
 
 pub fn west_wind(km_per_hour: Int) -> Wind { Wind { km_per_hour, from_degrees: 270 } }
+
+// ## Exercises that several files start from
+// Fire crosses a cell in 10 minutes. The crew walks one in a minute, and digs one in 6.
+pub const valley = Exercise {
+  map: ["ggggggg", "ggggggg", "^^^^^^^"],
+  cell_meters: 60,
+  safety_margin_minutes: 5,
+  fuels: [grass(6.0)],
+  ignition: at(0, 0),
+  places: [farm(6, 0)],
+  crews: [
+    Crew {
+      name: "Alpha",
+      at: at(5, 0),
+      walk_meters_per_hour: 3600,
+      dig_meters_per_hour: digs(grass: 600),
+    },
+  ],
+}
+
+pub const alpha_at_trailhead = Crew {
+  name: "Alpha",
+  at: at(9, 3),
+  ready_minutes: 20,
+  return_to: "Trailhead",
+}
+
+pub const trailhead = Area { name: "Trailhead", at: at(8, 3), width: 2 }
+
+// A road runs east from the only gap in the water. Fire crosses a cell of grass in an hour.
+pub const lakeside = Exercise {
+  map: ["^^^^^^~~~~", "^ggggg~~~~", "~~~=~~~~~~", "~~~======="],
+  fuels: [grass(0.5)],
+  ignition: at(1, 1),
+  places: [farm(5, 1)],
+  crews: [alpha_at_trailhead],
+  safety_zones: [Area { name: "Helispot", at: at(4, 3) }, trailhead],
+}
+
+// The fire comes through brush to the road that leads to the only zone.
+pub fn quarry(crews: List<Crew>) -> Exercise {
+  Exercise {
+    map: ["^^^^^^^^^", "^gbbgggg^", "^b~~=~~~^", "~~===~~~~", "~~=~~~~~~"],
+    fuels: [grass(1.0), brush(0.5)],
+    ignition: at(1, 1),
+    places: [farm(7, 1)],
+    crews: crews.map(crew => Crew { ..crew, dig_meters_per_hour: digs(grass: 200, brush: 80) }),
+    safety_zones: [Area { name: "Quarry", at: at(2, 4) }],
+  }
+}

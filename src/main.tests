@@ -263,39 +263,6 @@ fn expect_answer(args: Str, fields: Str, expected: CommandResult) {
   })
 }
 
-test "without zones, an idle crew on ground that's given up gets a warning" with scenarios {
-  fields = `
-    "ignition": {"x": 2, "y": 1},
-    "places": [{"name": "Farm", "at": {"x": 5, "y": 1}}],
-    "crews": [
-      {"name": "Alpha", "at": {"x": 6, "y": 1}, "ready_minutes": 20,
-        "dig_meters_per_hour": {"grass": 200, "brush": 80}},
-      {"name": "Bravo", "at": {"x": 1, "y": 1}, "ready_minutes": 25,
-        "dig_meters_per_hour": {"grass": 200, "brush": 80}}
-    ],
-    "map": ["^^^^^^^", "^ggggg^", "^^^^^^^"]
-    `
-  stdout = """
-    Best line found: 30 m (1 cell), finished 0:30:12 after ignition.
-    Least margin: 0:29:48, where 0:10:00 is required.
-    Area given up: 0.27 ha (3 cells).
-    Warning: Bravo has no work, and is left on ground that's given up.
-
-      0         5
-    0 ^ ^ ^ ^ ^ ^ ^
-    1 ^ @ * : A # @
-    2 ^ ^ ^ ^ ^ ^ ^
-
-    * ignition   : given up   A-Z line   # protected   @ crew's start
-    . fuel kept   = road   ^ rock   ~ water
-
-       Crew   From   To     Length    Start   Finish  Tightest   Dug by  Fire at   Margin
-    A  Alpha  (4,1)  (4,1)    30 m  0:21:12  0:30:12     (4,1)  0:30:12  1:00:00  0:29:48
-
-    """
-  expect_answer("-", fields, CommandResult { stdout })
-}
-
 test "a zone with a cell of fuel is refused" with scenarios {
   fields = `
     "ignition": {"x": 1, "y": 1},
@@ -332,29 +299,6 @@ test "zones are drawn, unless a crew starts there" with scenarios {
     expect answer.contains("\n2 ^ ^ ^ ^ + @ +\n")
     expect answer.contains("\n. fuel kept   = road   ^ rock   ~ water   + safety zone\n")
   })
-}
-
-test "a crew with no way out gets a warning, even when no line qualifies" with scenarios {
-  fields = `
-    "ignition": {"x": 1, "y": 1},
-    "places": [{"name": "Farm", "at": {"x": 7, "y": 1}}],
-    "crews": [
-      {"name": "Alpha", "at": {"x": 2, "y": 4}, "ready_minutes": 28,
-        "dig_meters_per_hour": {"grass": 200, "brush": 80}},
-      {"name": "Bravo", "at": {"x": 3, "y": 3}, "ready_minutes": 40,
-        "dig_meters_per_hour": {"grass": 200, "brush": 80}}
-    ],
-    "map": ["^^^^^^^^^", "^gbbgggg^", "^b~~=~~~^", "~~===~~~~", "~~=~~~~~~"],
-    "safety_zones": [{"name": "Quarry", "at": {"x": 2, "y": 4}}]
-    `
-  stdout = """
-    No line qualifies, and none is possible.
-    The fire has a path to Farm on which every cell is either protected or can't be dug in time with a way out.
-    That goes by the fire's arrival if nobody digs, with no credit for delaying it.
-    Warning: Bravo has no way out from its start.
-
-    """
-  expect_answer("-", fields, CommandResult { exit_code: 1, stdout })
 }
 
 test "each stretch's longest way out is printed, and the steps by which a crew leaves"
@@ -474,52 +418,6 @@ test "a way out may take just as long as the limit" with scenarios {
     Way out  Crew   From   Zone  Sets out     Walk  Route
     A        Alpha  (5,0)  Yard   0:12:00  0:03:00  5E
     End      Alpha  (5,0)  Yard   0:12:00  0:03:00  5E
-
-    """
-  expect_answer("-", fields, CommandResult { stdout })
-}
-
-test "a crew that's in a zone stays there, and one that's cut off doesn't spoil the line"
-    with scenarios {
-  fields = `
-    "ignition": {"x": 1, "y": 0},
-    "places": [{"name": "Farm", "at": {"x": 4, "y": 0}}],
-    "crews": [
-      {"name": "Alpha", "at": {"x": 5, "y": 0}, "ready_minutes": 0,
-        "dig_meters_per_hour": {"grass": 200, "brush": 80}},
-      {"name": "Bravo", "at": {"x": 0, "y": 0}, "ready_minutes": 60,
-        "dig_meters_per_hour": {"grass": 200, "brush": 80}},
-      {"name": "Delta", "at": {"x": 5, "y": 0}, "ready_minutes": 200,
-        "dig_meters_per_hour": {"grass": 200, "brush": 80}}
-    ],
-    "map": ["=gggg===", "~~~~~~~=", "~~~~~~~="],
-    "safety_zones": [
-      {"name": "Ridge", "at": {"x": 0, "y": 0}},
-      {"name": "Camp", "at": {"x": 7, "y": 2}}
-    ]
-    `
-  stdout = """
-    Best line found: 30 m (1 cell), finished 0:10:48 after ignition.
-    Least margin: 0:19:12, where 0:10:00 is required.
-    Area given up: 0.09 ha (1 cell).
-    Warning: the fire reaches the map's edge, and nothing beyond it is counted.
-    Warning: Delta has no way out from its start.
-
-      0         5
-    0 @ * A . # @ = =
-    1 ~ ~ ~ ~ ~ ~ ~ =
-    2 ~ ~ ~ ~ ~ ~ ~ +
-
-    * ignition   : given up   A-Z line   # protected   @ crew's start
-    . fuel kept   = road   ^ rock   ~ water   + safety zone
-
-       Crew   From   To     Length    Start   Finish  Tightest   Dug by  Fire at   Margin
-    A  Alpha  (2,0)  (2,0)    30 m  0:01:48  0:10:48     (2,0)  0:10:48  0:30:00  0:19:12
-
-    Way out  Crew   From   Zone   Sets out     Walk  Route
-    A        Alpha  (2,0)  Camp    0:10:48  0:03:14  5E 2S
-    End      Alpha  (2,0)  Camp    0:10:48  0:03:14  5E 2S
-    End      Bravo  (0,0)  Ridge   1:00:00  0:00:00  -
 
     """
   expect_answer("-", fields, CommandResult { stdout })
@@ -795,41 +693,6 @@ test "return_to doesn't change an answer in which no line qualifies" with scenar
   expect_result("-", lakeside([crew]), CommandResult { exit_code: 1, stdout })
 }
 
-// The only way to the ledge is through (3,1), which has burned by the time that Bravo is ready.
-test "a crew that can't get back safely ends in the nearest zone, with a warning" with scenarios {
-  bravo = `"name": "Bravo", "at": {"x": 6, "y": 3}, "ready_minutes": 200, "return_to": "Ledge"`
-  with_tool(() => {
-    answer = run_command("-", input: lakeside([alpha_at_trailhead, bravo], ledge_zones))
-    expect answer.exit_code == 0
-    expect warnings(answer)
-      == ["Warning: Bravo can't get back to Ledge safely, and ends in Trailhead."]
-    expect answer.stdout.ends_with("\nEnd      Bravo  (6,3)  Trailhead   3:20:00  0:00:43  2E\n")
-  })
-}
-
-test "there's no warning about the walk back if no line qualifies, or a crew has no way out"
-    with scenarios {
-  bravo = `"name": "Bravo", "at": {"x": 6, "y": 3}, "ready_minutes": 200, "return_to": "Ledge"`
-  stranded = bravo.replace(`"x": 6, "y": 3`, `"x": 2, "y": 1`)
-  with_tool(() => {
-    no_line = run_command("-", input: lakeside([bravo], ledge_zones))
-    expect no_line.exit_code == 1 and warnings(no_line).is_empty()
-    expect warnings(run_command("-", input: lakeside([alpha_at_trailhead, stranded], ledge_zones)))
-      == ["Warning: Bravo has no way out from its start."]
-  })
-}
-
-const ledge_zones = `
-  "safety_zones": [
-    {"name": "Ledge", "at": {"x": 3, "y": 0}},
-    {"name": "Trailhead", "at": {"x": 8, "y": 3}, "width": 2}
-  ]
-  `
-
-fn warnings(answer: CommandResult) -> List<Text> {
-  answer.stdout.lines().filter(line => line.starts_with("Warning")).map(line => copy line)
-}
-
 // ## Short lines
 // A calm scenario with 30 m cells, and a fuel called g.
 fn one_fuel(meters_per_minute: Int, fields: Str, margin_minutes: Int = 10) -> Text {
@@ -971,68 +834,6 @@ test "a ridge's four gaps are closed at every margin that leaves time for it" wi
   with_tool(() => {
     expect run_command("-", input: input).stdout.starts_with("Best line found")
   })
-}
-
-// ## Crews with no work
-test "an idle crew on a rock beside ground that's given up gets a warning" with scenarios {
-  fields = `
-    "ignition": {"x": 1, "y": 1},
-    "places": [{"name": "Farm", "at": {"x": 5, "y": 1}}],
-    "crews": [
-      {"name": "Alpha", "at": {"x": 5, "y": 1}, "ready_minutes": 30,
-        "dig_meters_per_hour": {"g": 200}},
-      {"name": "Lookout", "at": {"x": 0, "y": 0}, "ready_minutes": 600,
-        "dig_meters_per_hour": {"g": 200}},
-      {"name": "Bravo", "at": {"x": 2, "y": 1}, "ready_minutes": 600,
-        "dig_meters_per_hour": {"g": 200}},
-      {"name": "Engine", "at": {"x": 4, "y": 2}, "ready_minutes": 600,
-        "dig_meters_per_hour": {"g": 200}}
-    ],
-    "map": ["^~~~~~", "~ggggg", "~~~~=~"]
-    `
-  stdout = """
-    Best line found: 30 m (1 cell), finished 0:40:12 after ignition.
-    Least margin: 0:19:48, where 0:10:00 is required.
-    Area given up: 0.18 ha (2 cells).
-    Warning: Lookout has no work, and is left beside ground that's given up.
-    Warning: Bravo has no work, and is left on ground that's given up.
-
-      0         5
-    0 @ ~ ~ ~ ~ ~
-    1 ~ * @ A . #
-    2 ~ ~ ~ ~ @ ~
-
-    * ignition   : given up   A-Z line   # protected   @ crew's start
-    . fuel kept   = road   ^ rock   ~ water
-
-       Crew   From   To     Length    Start   Finish  Tightest   Dug by  Fire at   Margin
-    A  Alpha  (3,1)  (3,1)    30 m  0:31:12  0:40:12     (3,1)  0:40:12  1:00:00  0:19:48
-
-    """
-  expect_result("-", one_fuel(1, fields), CommandResult { stdout })
-}
-
-test "idle crews get no warning when no line qualifies" with scenarios {
-  fields = `
-    "ignition": {"x": 1, "y": 1},
-    "places": [{"name": "Farm", "at": {"x": 5, "y": 1}}],
-    "crews": [
-      {"name": "Lookout", "at": {"x": 0, "y": 0}, "ready_minutes": 600,
-        "dig_meters_per_hour": {"g": 200}},
-      {"name": "Bravo", "at": {"x": 2, "y": 1}, "ready_minutes": 600,
-        "dig_meters_per_hour": {"g": 200}},
-      {"name": "Engine", "at": {"x": 4, "y": 2}, "ready_minutes": 600,
-        "dig_meters_per_hour": {"g": 200}}
-    ],
-    "map": ["^~~~~~", "~ggggg", "~~~~=~"]
-    `
-  stdout = """
-    No line qualifies, and none is possible.
-    The fire has a path to Farm on which every cell is either protected or can't be dug in time.
-    That goes by the fire's arrival if nobody digs, with no credit for delaying it.
-
-    """
-  expect_result("-", one_fuel(1, fields), CommandResult { exit_code: 1, stdout })
 }
 
 // ## Many stretches
