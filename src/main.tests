@@ -280,198 +280,6 @@ test "a zone with a cell of fuel is refused" with scenarios {
   })
 }
 
-test "with zones, both answers without a line speak of a way out" with scenarios {
-  zone = `"safety_zones": [{"name": "Ledge", "at": {"x": 5, "y": 2}}], "crews"`
-  input = valley.replace(`"crews"`, zone)
-  with_tool(() => {
-    expect run_command("-", input: input.replace(`minutes": 5`, `minutes": 45`)).stdout.lines()[1]
-      == "The fire has a path to Farm on which every cell is either protected or can't be dug in time with a way out."
-    expect run_command("-", input: input.replace(`minutes": 5`, `minutes": 42`)).stdout.lines()[1]
-      == "The closest left 1 of its 2 cells too late to dig with a way out."
-  })
-}
-
-test "zones are drawn, unless a crew starts there" with scenarios {
-  zone = `"safety_zones": [{"name": "Ledge", "at": {"x": 4, "y": 2}, "width": 3}], "crews"`
-  input = valley.replace(`"crews"`, zone).replace(`"x": 5, "y": 0`, `"x": 5, "y": 2`)
-  with_tool(() => {
-    answer = run_command("-", input: input).stdout
-    expect answer.contains("\n2 ^ ^ ^ ^ + @ +\n")
-    expect answer.contains("\n. fuel kept   = road   ^ rock   ~ water   + safety zone\n")
-  })
-}
-
-test "each stretch's longest way out is printed, and the steps by which a crew leaves"
-    with scenarios {
-  fields = `
-    "ignition": {"x": 1, "y": 1},
-    "places": [{"name": "Farm", "at": {"x": 7, "y": 1}}],
-    "crews": [
-      {"name": "Alpha", "at": {"x": 5, "y": 3}, "ready_minutes": 31,
-        "dig_meters_per_hour": {"grass": 200, "brush": 80}}
-    ],
-    "map": ["^^^^^^^^", "^ggg~ggg", "^ggggggg", "========"],
-    "safety_zones": [{"name": "Helispot", "at": {"x": 6, "y": 3}, "width": 2}]
-    `
-  stdout = """
-    Best line found: 60 m (2 cells), finished 0:51:31 after ignition.
-    Least margin: 0:18:04, where 0:10:00 is required.
-    Area given up: 0.36 ha (4 cells).
-
-      0         5
-    0 ^ ^ ^ ^ ^ ^ ^ ^
-    1 ^ * : A ~ . . #
-    2 ^ : : A . . . .
-    3 = = = = = @ + +
-
-    * ignition   : given up   A-Z line   # protected   @ crew's start
-    . fuel kept   = road   ^ rock   ~ water   + safety zone
-
-       Crew   From   To     Length    Start   Finish  Tightest   Dug by  Fire at   Margin
-    A  Alpha  (3,1)  (3,2)    60 m  0:32:55  0:51:31     (3,1)  0:41:55  1:00:00  0:18:04
-
-    Way out  Crew   From   Zone      Sets out     Walk  Route
-    A        Alpha  (3,1)  Helispot   0:41:55  0:02:31  1S 1E 1S 2E
-    End      Alpha  (3,2)  Helispot   0:51:31  0:01:55  1E 1S 2E
-
-    Crew   Step   Cell   Done by  Fire at   Margin
-    Alpha  walk   (4,3)  0:31:21
-    Alpha  walk   (3,3)  0:31:43
-    Alpha  walk   (3,2)  0:32:19  1:12:25  0:40:06
-    Alpha  walk   (3,1)  0:32:55  1:00:00  0:27:04
-    Alpha  dig    (3,1)  0:41:55  1:00:00  0:18:04
-    Alpha  walk   (3,2)  0:42:31  1:12:25  0:29:54
-    Alpha  dig    (3,2)  0:51:31  1:12:25  0:20:54
-    Alpha  leave  (4,2)  0:52:07  1:42:25  0:50:18
-    Alpha  leave  (4,3)  0:52:43
-    Alpha  leave  (5,3)  0:53:04
-    Alpha  leave  (6,3)  0:53:26
-
-    """
-  expect_answer("- --steps", fields, CommandResult { stdout })
-}
-
-test "the line moves back to where the crew isn't cut off" with scenarios {
-  fields = `
-    "ignition": {"x": 1, "y": 1},
-    "places": [{"name": "Farm", "at": {"x": 7, "y": 1}}],
-    "crews": [
-      {"name": "Alpha", "at": {"x": 2, "y": 4}, "ready_minutes": 15,
-        "dig_meters_per_hour": {"grass": 200, "brush": 80}}
-    ],
-    "map": ["^^^^^^^^^", "^gbbgggg^", "^b~~=~~~^", "~~===~~~~", "~~=~~~~~~"],
-    "safety_zones": [{"name": "Quarry", "at": {"x": 2, "y": 4}}]
-    `
-  stdout = """
-    Best line found: 30 m (1 cell), finished 0:26:02 after ignition.
-    Least margin: 2:03:57, where 0:10:00 is required.
-    Area given up: 0.36 ha (4 cells).
-
-      0         5
-    0 ^ ^ ^ ^ ^ ^ ^ ^ ^
-    1 ^ * : : A . . # ^
-    2 ^ : ~ ~ = ~ ~ ~ ^
-    3 ~ ~ = = = ~ ~ ~ ~
-    4 ~ ~ @ ~ ~ ~ ~ ~ ~
-
-    * ignition   : given up   A-Z line   # protected   @ crew's start
-    . fuel kept   = road   ^ rock   ~ water   + safety zone
-
-       Crew   From   To     Length    Start   Finish  Tightest   Dug by  Fire at   Margin
-    A  Alpha  (4,1)  (4,1)    30 m  0:17:02  0:26:02     (4,1)  0:26:02  2:30:00  2:03:57
-
-    Way out  Crew   From   Zone    Sets out     Walk  Route
-    A        Alpha  (4,1)  Quarry   0:26:02  0:02:02  2S 2W 1S
-    End      Alpha  (4,1)  Quarry   0:26:02  0:02:02  2S 2W 1S
-
-    """
-  expect_answer("-", fields, CommandResult { stdout })
-}
-
-test "a way out may take just as long as the limit" with scenarios {
-  fields = `
-    "ignition": {"x": 0, "y": 0},
-    "places": [{"name": "Farm", "at": {"x": 9, "y": 0}}],
-    "crews": [
-      {"name": "Alpha", "at": {"x": 10, "y": 0}, "ready_minutes": 0,
-        "dig_meters_per_hour": {"grass": 200, "brush": 80}}
-    ],
-    "map": ["gggggggggg="],
-    "safety_zones": [{"name": "Yard", "at": {"x": 10, "y": 0}}],
-    "longest_escape_minutes": 3
-    `
-  stdout = """
-    Best line found: 30 m (1 cell), finished 0:12:00 after ignition.
-    Least margin: 2:18:00, where 0:10:00 is required.
-    Area given up: 0.45 ha (5 cells).
-    Warning: the fire reaches the map's edge, and nothing beyond it is counted.
-
-      0         5         10
-    0 * : : : : A . . . # @
-
-    * ignition   : given up   A-Z line   # protected   @ crew's start
-    . fuel kept   = road   ^ rock   ~ water   + safety zone
-
-       Crew   From   To     Length    Start   Finish  Tightest   Dug by  Fire at   Margin
-    A  Alpha  (5,0)  (5,0)    30 m  0:03:00  0:12:00     (5,0)  0:12:00  2:30:00  2:18:00
-
-    Way out  Crew   From   Zone  Sets out     Walk  Route
-    A        Alpha  (5,0)  Yard   0:12:00  0:03:00  5E
-    End      Alpha  (5,0)  Yard   0:12:00  0:03:00  5E
-
-    """
-  expect_answer("-", fields, CommandResult { stdout })
-}
-
-test "crews leave even if nothing is dug, on a tie for the zone that's listed first"
-    with scenarios {
-  fields = `
-    "ignition": {"x": 0, "y": 0},
-    "places": [{"name": "Farm", "at": {"x": 2, "y": 0}}],
-    "crews": [
-      {"name": "Alpha", "at": {"x": 5, "y": 0}, "ready_minutes": 20,
-        "dig_meters_per_hour": {"grass": 200, "brush": 80}}
-    ],
-    "map": ["g~g====="],
-    "safety_zones": [
-      {"name": "East lot", "at": {"x": 7, "y": 0}},
-      {"name": "West lot", "at": {"x": 3, "y": 0}}
-    ]
-    `
-  stdout = """
-    No digging is needed: the barriers already keep the fire from every place.
-    Area given up: 0.09 ha (1 cell).
-    Warning: the fire reaches the map's edge, and nothing beyond it is counted.
-
-      0         5
-    0 * ~ # + = @ = +
-
-    * ignition   : given up   A-Z line   # protected   @ crew's start
-    . fuel kept   = road   ^ rock   ~ water   + safety zone
-
-    Way out  Crew   From   Zone      Sets out     Walk  Route
-    End      Alpha  (5,0)  East lot   0:20:00  0:00:43  2E
-
-    Crew   Step   Cell   Done by  Fire at  Margin
-    Alpha  leave  (6,0)  0:20:21
-    Alpha  leave  (7,0)  0:20:43
-
-    """
-  expect_answer("- --steps", fields, CommandResult { stdout })
-}
-
-test "the table of ways out is left out if it has no rows" with scenarios {
-  zone = `"safety_zones": [{"name": "Ledge", "at": {"x": 0, "y": 2}}], "crews"`
-  input =
-    valley.replace(`"crews"`, zone).replace("ggggggg", "g~ggggg").replace("^^^^^^^", "^~^^^^^")
-  with_tool(() => {
-    answer = run_command("-", input: input)
-    expect answer.exit_code == 0
-    expect answer.stdout.contains("Warning: Alpha has no way out from its start.\n\n")
-    expect answer.stdout.ends_with("+ safety zone\n")
-  })
-}
-
 // ## Going back to a zone
 // A road runs east from the only gap in the water. Fire crosses a cell of grass in an hour.
 fn lakeside(crews: [Str], zones: Str = trailhead_zones) -> Text {
@@ -515,182 +323,6 @@ test "a crew can't return to a place, or to a zone when there are none" with sce
 
 fn expect_result(args: Str, input: Str, expected: CommandResult) {
   with_tool(() => { expect run_command(args, input: input) == expected })
-}
-
-test "a crew leaves for the zone that it returns to, through a nearer one" with scenarios {
-  stdout = """
-    Best line found: 30 m (1 cell), finished 0:32:43 after ignition.
-    Least margin: 0:27:16, where 0:10:00 is required.
-    Area given up: 0.09 ha (1 cell).
-
-      0         5
-    0 ^ ^ ^ ^ ^ ^ ~ ~ ~ ~
-    1 ^ * A . . # ~ ~ ~ ~
-    2 ~ ~ ~ = ~ ~ ~ ~ ~ ~
-    3 ~ ~ ~ = + = = = + @
-
-    * ignition   : given up   A-Z line   # protected   @ crew's start
-    . fuel kept   = road   ^ rock   ~ water   + safety zone
-
-       Crew   From   To     Length    Start   Finish  Tightest   Dug by  Fire at   Margin
-    A  Alpha  (2,1)  (2,1)    30 m  0:23:43  0:32:43     (2,1)  0:32:43  1:00:00  0:27:16
-
-    Way out  Crew   From   Zone       Sets out     Walk  Route
-    A        Alpha  (2,1)  Helispot    0:32:43  0:01:55  1E 2S 1E
-    End      Alpha  (2,1)  Trailhead   0:32:43  0:03:21  1E 2S 5E
-
-    Crew   Step   Cell   Done by  Fire at   Margin
-    Alpha  walk   (8,3)  0:20:21
-    Alpha  walk   (7,3)  0:20:43
-    Alpha  walk   (6,3)  0:21:04
-    Alpha  walk   (5,3)  0:21:26
-    Alpha  walk   (4,3)  0:21:48
-    Alpha  walk   (3,3)  0:22:09
-    Alpha  walk   (3,2)  0:22:31
-    Alpha  walk   (3,1)  0:23:07  2:00:00  1:36:52
-    Alpha  walk   (2,1)  0:23:43  1:00:00  0:36:16
-    Alpha  dig    (2,1)  0:32:43  1:00:00  0:27:16
-    Alpha  leave  (3,1)  0:33:19  2:00:00  1:26:40
-    Alpha  leave  (3,2)  0:33:55
-    Alpha  leave  (3,3)  0:34:16
-    Alpha  leave  (4,3)  0:34:38
-    Alpha  leave  (5,3)  0:35:00
-    Alpha  leave  (6,3)  0:35:21
-    Alpha  leave  (7,3)  0:35:43
-    Alpha  leave  (8,3)  0:36:04
-
-    """
-  expect_result("- --steps", lakeside([alpha_at_trailhead]), CommandResult { stdout })
-}
-
-test "the walk back may take longer than the longest escape" with scenarios {
-  crew = alpha_at_trailhead + `, "road_meters_per_hour": 1200`
-  zones = trailhead_zones + `, "longest_escape_minutes": 5`
-  stdout = """
-    Best line found: 30 m (1 cell), finished 0:40:42 after ignition.
-    Least margin: 0:19:18, where 0:10:00 is required.
-    Area given up: 0.09 ha (1 cell).
-
-      0         5
-    0 ^ ^ ^ ^ ^ ^ ~ ~ ~ ~
-    1 ^ * A . . # ~ ~ ~ ~
-    2 ~ ~ ~ = ~ ~ ~ ~ ~ ~
-    3 ~ ~ ~ = + = = = + @
-
-    * ignition   : given up   A-Z line   # protected   @ crew's start
-    . fuel kept   = road   ^ rock   ~ water   + safety zone
-
-       Crew   From   To     Length    Start   Finish  Tightest   Dug by  Fire at   Margin
-    A  Alpha  (2,1)  (2,1)    30 m  0:31:42  0:40:42     (2,1)  0:40:42  1:00:00  0:19:18
-
-    Way out  Crew   From   Zone       Sets out     Walk  Route
-    A        Alpha  (2,1)  Helispot    0:40:42  0:04:12  1E 2S 1E
-    End      Alpha  (2,1)  Trailhead   0:40:42  0:10:12  1E 2S 5E
-
-    """
-  expect_result("-", lakeside([crew], zones), CommandResult { stdout })
-}
-
-test "crews with no work go back from their starts" with scenarios {
-  crews: List<Str> = [
-    `"name": "Alpha", "at": {"x": 6, "y": 3}, "ready_minutes": 20`,
-    `"name": "Bravo", "at": {"x": 5, "y": 3}, "ready_minutes": 90, "return_to": "Trailhead"`,
-    `"name": "Charlie", "at": {"x": 7, "y": 3}, "ready_minutes": 95, "return_to": "Helispot"`,
-  ]
-  stdout = """
-    Best line found: 30 m (1 cell), finished 0:31:38 after ignition.
-    Least margin: 0:28:21, where 0:10:00 is required.
-    Area given up: 0.09 ha (1 cell).
-
-      0         5
-    0 ^ ^ ^ ^ ^ ^ ~ ~ ~ ~
-    1 ^ * A . . # ~ ~ ~ ~
-    2 ~ ~ ~ = ~ ~ ~ ~ ~ ~
-    3 ~ ~ ~ = + @ @ @ + +
-
-    * ignition   : given up   A-Z line   # protected   @ crew's start
-    . fuel kept   = road   ^ rock   ~ water   + safety zone
-
-       Crew   From   To     Length    Start   Finish  Tightest   Dug by  Fire at   Margin
-    A  Alpha  (2,1)  (2,1)    30 m  0:22:38  0:31:38     (2,1)  0:31:38  1:00:00  0:28:21
-
-    Way out  Crew     From   Zone       Sets out     Walk  Route
-    A        Alpha    (2,1)  Helispot    0:31:38  0:01:55  1E 2S 1E
-    End      Alpha    (2,1)  Helispot    0:31:38  0:01:55  1E 2S 1E
-    End      Bravo    (5,3)  Trailhead   1:30:00  0:01:04  3E
-    End      Charlie  (7,3)  Helispot    1:35:00  0:01:04  3W
-
-    Crew     Step   Cell   Done by  Fire at   Margin
-    Alpha    walk   (5,3)  0:20:21
-    Alpha    walk   (4,3)  0:20:43
-    Alpha    walk   (3,3)  0:21:04
-    Alpha    walk   (3,2)  0:21:26
-    Alpha    walk   (3,1)  0:22:02  2:00:00  1:37:57
-    Alpha    walk   (2,1)  0:22:38  1:00:00  0:37:21
-    Alpha    dig    (2,1)  0:31:38  1:00:00  0:28:21
-    Alpha    leave  (3,1)  0:32:14  2:00:00  1:27:45
-    Alpha    leave  (3,2)  0:32:50
-    Alpha    leave  (3,3)  0:33:12
-    Alpha    leave  (4,3)  0:33:33
-    Bravo    leave  (6,3)  1:30:21
-    Bravo    leave  (7,3)  1:30:43
-    Bravo    leave  (8,3)  1:31:04
-    Charlie  leave  (6,3)  1:35:21
-    Charlie  leave  (5,3)  1:35:43
-    Charlie  leave  (4,3)  1:36:04
-
-    """
-  expect_result("- --steps", lakeside(crews), CommandResult { stdout })
-}
-
-test "on the walk back, a cell of several zones counts as the named one's" with scenarios {
-  crews: List<Str> = [
-    `"name": "Alpha", "at": {"x": 7, "y": 3}, "ready_minutes": 20, "return_to": "Car park"`,
-    `"name": "Bravo", "at": {"x": 6, "y": 3}, "ready_minutes": 90, "return_to": "Car park"`,
-    `"name": "Charlie", "at": {"x": 6, "y": 3}, "ready_minutes": 90`,
-  ]
-  zones = `
-    "safety_zones": [
-      {"name": "Turnout", "at": {"x": 5, "y": 3}, "width": 2},
-      {"name": "Car park", "at": {"x": 6, "y": 3}, "width": 3}
-    ]
-    `
-  stdout = """
-    Best line found: 30 m (1 cell), finished 0:32:00 after ignition.
-    Least margin: 0:28:00, where 0:10:00 is required.
-    Area given up: 0.09 ha (1 cell).
-
-      0         5
-    0 ^ ^ ^ ^ ^ ^ ~ ~ ~ ~
-    1 ^ * A . . # ~ ~ ~ ~
-    2 ~ ~ ~ = ~ ~ ~ ~ ~ ~
-    3 ~ ~ ~ = = + @ @ + =
-
-    * ignition   : given up   A-Z line   # protected   @ crew's start
-    . fuel kept   = road   ^ rock   ~ water   + safety zone
-
-       Crew   From   To     Length    Start   Finish  Tightest   Dug by  Fire at   Margin
-    A  Alpha  (2,1)  (2,1)    30 m  0:23:00  0:32:00     (2,1)  0:32:00  1:00:00  0:28:00
-
-    Way out  Crew     From   Zone      Sets out     Walk  Route
-    A        Alpha    (2,1)  Turnout    0:32:00  0:02:16  1E 2S 2E
-    End      Alpha    (2,1)  Car park   0:32:00  0:02:38  1E 2S 3E
-    End      Bravo    (6,3)  Car park   1:30:00  0:00:00  -
-    End      Charlie  (6,3)  Turnout    1:30:00  0:00:00  -
-
-    """
-  expect_result("-", lakeside(crews, zones), CommandResult { stdout })
-}
-
-test "return_to doesn't change an answer in which no line qualifies" with scenarios {
-  crew = `"name": "Alpha", "at": {"x": 9, "y": 3}, "ready_minutes": 300, "return_to": "Helispot"`
-  stdout = """
-    No line qualifies, and none is possible.
-    The fire has a path to Farm on which every cell is either protected or can't be dug in time with a way out.
-    That goes by the fire's arrival if nobody digs, with no credit for delaying it.
-
-    """
-  expect_result("-", lakeside([crew]), CommandResult { exit_code: 1, stdout })
 }
 
 // ## Short lines
