@@ -1,6 +1,7 @@
 import random
+import ./exhaustive
 import ./grid { Cell }
-import ./scenario { Crew, ticks_per_hour, ticks_per_second }
+import ./scenario { ticks_per_hour, ticks_per_second }
 import ./samples
 
 fn answer_for(scenario: Scenario) -> Answer {
@@ -13,6 +14,66 @@ fn line_in(rows: [Str]) -> List<Cell> {
   plan.line_of(found.shifts).sorted()
 }
 
+// How the search did on many scenarios, next to the exhaustive model.
+data Tally { impossible: Int = 0, solvable: Int = 0, solved: Int = 0, matched: Int = 0 }
+
+fn Tally.compare_with_model(edit self, scenario: Scenario) {
+  answer = answer_for(scenario)
+  least = exhaustive.least_burned(scenario) else {
+    expect answer is not :found(_)
+    if answer is :impossible(_) { @impossible += 1 }
+    return
+  }
+
+  @solvable += 1
+  expect answer is not :impossible(_)
+  :found(found) = answer else return
+  expect found.burned_count() >= least
+  @solved += 1
+  if found.burned_count() == least { @matched += 1 }
+}
+
+// Whether an attempt finds that a line works, if it has no other to propose.
+fn is_taken(scenario: Scenario, line: [Cell]) -> Bool {
+  arrivals = samples.arrivals(scenario)
+  field = Field(scenario, arrivals)
+  spare_times = field.best_spare_times()
+  if line.any(cell => spare_times[cell] is none) { return false }
+
+  var outcome = Outcome.no_cut
+  is_diggable = List.filled_by(spare_times.size, cell => line.has(cell))
+  attempt.improve(edit outcome, field, is_diggable, Tactic {
+    leeway: scenario.grid.size(),
+    ban: :late_cells,
+  })
+
+  :workable(workable) = outcome else return false
+  expect plan.accept(scenario, arrivals, workable.shifts) is some(accepted)
+    and accepted.line.sorted() == line.sorted()
+  true
+}
+
+// A cut through a random two thirds of the cells that could be dug.
+fn any_line(scenario: Scenario, seed: u64) -> List<Cell>? {
+  var rng = random.new(seed)
+  spare_times = Field(scenario, samples.arrivals(scenario)).best_spare_times()
+  is_diggable = spare_times.map(spare => spare is not none and rng.below(3) > 0)
+  (try cuts.Cutter(scenario).propose(is_diggable, scenario.grid.size())).line
+}
+
+// Sets the safety margin to one that doesn't pass, though one that's `step` less does, or to 0.
+fn raise_margin(edit scenario: Scenario, step: Ticks, passes: fn(Scenario) -> Bool) {
+  var passed = -1, failed = 1000 * ticks_per_hour / step
+  while failed - passed > 1 {
+    middle = (passed + failed) / 2
+    scenario.safety_margin = middle * step
+    if passes(scenario) { passed = middle } else { failed = middle }
+  }
+
+  scenario.safety_margin = failed * step
+}
+
+// ## Drawn maps
 test "the line is as close to the fire as the crew can manage" {
   expect line_in(["*..CP"]) == [1]
   expect line_in(["*...CP"]) == [1]
@@ -51,7 +112,7 @@ test "every dug cell shields some fuel" (seed: u64) {
     if ground is :fuel(_) and not found.is_burned[cell] and not line.has(cell) { kept.push(cell) }
   }
 
-  expect line.all(cell => kept.any(other => are_touching(scenario, cell, other)))
+  expect line.all(cell => kept.any(other => exhaustive.are_touching(scenario, cell, other)))
 }
 
 test "a line is impossible if nobody can get ahead of the fire" {
@@ -107,173 +168,7 @@ test "tightening pulls a loose line in, over several passes" {
   expect tighten(field, field.best_spare_times(), loose).line == [1]
 }
 
-// ## An exhaustive model
-// It tries every order in which each crew could dig every set of cells. A set is a bit mask.
-fn are_touching(scenario: Scenario, a: Int, b: Int) -> Bool {
-  width = scenario.grid.width
-  (a % width - b % width).abs() <= 1 and (a / width - b / width).abs() <= 1
-}
-
-fn is_safe(scenario: Scenario, arrivals: [Ticks?], cell: Int, time: Int) -> Bool {
-  if scenario.zone_at.has(cell) { return true }
-  for other, arrival in arrivals {
-    is_threat = other == cell
-      or (scenario.ground[cell] is not :fuel(_) and are_touching(scenario, cell, other))
-    if is_threat and arrival is some(at) and time > at - scenario.safety_margin { return false }
-  }
-
-  true
-}
-
-fn is_protected(scenario: Scenario, cell: Int) -> Bool {
-  scenario.places.any(place => place.cells.has(cell))
-}
-
-fn ticks_at(scenario: Scenario, meters_per_hour: Int) -> Int {
-  (scenario.cell_meters * ticks_per_hour).ceil_div(meters_per_hour)
-}
-
-// Each bit stands for one of `cells`, and no others are dug.
-fn diggable_sets(scenario: Scenario, arrivals: [Ticks?], crew: Crew, cells: [Cell]) -> Set<Int> {
-  var earliest = Map<(Int, Int), Int>(), pending = Deque<(Int, Int, Int)>()
-  var sets = Set<Int>()
-  sets.add(0)
-  pending.push_back((0, crew.start, crew.ready))
-  while pending.pop_front() is some((dug, cell, time)) {
-    if earliest.get((dug, cell)) is some(known) and known <= time { continue }
-    if not is_safe(scenario, arrivals, cell, time) { continue }
-    earliest[(dug, cell)] = time
-    sets.add(dug)
-
-    if cells.find(cell) is some(bit)
-        and scenario.ground[cell] is :fuel(fuel)
-        and not is_protected(scenario, cell) {
-      finished = time + ticks_at(scenario, crew.dig_rates[fuel])
-      if may_finish(scenario, arrivals, crew, cell, finished) {
-        pending.push_back((dug | (1 << bit), cell, finished))
-      }
-    }
-
-    for (next, arrives) in walks_from(scenario, arrivals, crew, cell, time) {
-      pending.push_back((dug, next, arrives))
-    }
-  }
-
-  sets
-}
-
-// Each cell that the crew can step into before it has to be out of this one, and when it's there.
-fn walks_from(
-  scenario: Scenario,
-  arrivals: [Ticks?],
-  crew: Crew,
-  cell: Int,
-  time: Int,
-) -> List<(Int, Int)> {
-  var walks = List<(Int, Int)>()
-  for next, kind in scenario.ground {
-    is_beside = are_touching(scenario, cell, next)
-      and ((next - cell).abs() == 1 or (next - cell).abs() == scenario.grid.width)
-    if is_beside and kind is not :water {
-      is_on_road = scenario.ground[cell] is :road and kind is :road
-      walk = ticks_at(scenario, if is_on_road { crew.road_rate } else { crew.walk_rate })
-      if is_safe(scenario, arrivals, cell, time + walk.ceil_div(2)) {
-        walks.push((next, time + walk))
-      }
-    }
-  }
-
-  walks
-}
-
-// With zones, the crew needs a safe walk to one from the cell that it has dug, within any limit.
-fn may_finish(scenario: Scenario, arrivals: [Ticks?], crew: Crew, dug: Int, finished: Int) -> Bool {
-  if scenario.zone_names.is_empty() { return true }
-  var earliest = Map<Int, Int>(), pending = Deque<(Int, Int)>()
-  pending.push_back((dug, finished))
-  while pending.pop_front() is some((cell, time)) {
-    if earliest.get(cell) is some(known) and known <= time { continue }
-    if scenario.longest_escape is some(limit) and time - finished > limit { continue }
-    if not is_safe(scenario, arrivals, cell, time) { continue }
-    if scenario.zone_at.has(cell) { return true }
-    earliest[cell] = time
-    for walk in walks_from(scenario, arrivals, crew, cell, time) { pending.push_back(walk) }
-  }
-
-  false
-}
-
-// How many cells burn. It's none if a place does, or if a dug cell shields no fuel and so isn't
-// part of any line.
-fn burned_with(scenario: Scenario, dug: Int) -> Int? {
-  var burned: List<Int> = [scenario.ignition], at = 0
-  while at < burned.size {
-    for cell, ground in scenario.ground {
-      if ground is :fuel(_)
-          and (dug & (1 << cell)) == 0
-          and are_touching(scenario, burned[at], cell) {
-        burned.push_unique(cell)
-      }
-    }
-
-    at += 1
-  }
-
-  var dug_cells = List<Int>(), kept = List<Int>()
-  for cell, ground in scenario.ground {
-    if (dug & (1 << cell)) != 0 {
-      dug_cells.push(cell)
-    } else if ground is :fuel(_) and not burned.has(cell) {
-      kept.push(cell)
-    }
-  }
-
-  if not dug_cells.all(cell => kept.any(other => are_touching(scenario, cell, other))) {
-    return none
-  }
-
-  if burned.any(cell => is_protected(scenario, cell)) { none } else { burned.size }
-}
-
-// The sets of those cells that the crews can dig between them.
-fn shared_sets(scenario: Scenario, cells: [Cell]) -> List<Int> {
-  arrivals = samples.arrivals(scenario)
-  var lines: List<Int> = [0]
-  for crew in scenario.crews {
-    sets = diggable_sets(scenario, arrivals, crew, cells).keys()
-    lines = Set.of(lines.flat_map(line => sets.map(set => line | set))).keys()
-  }
-
-  lines
-}
-
-fn can_be_dug(scenario: Scenario, line: [Cell]) -> Bool {
-  shared_sets(scenario, line).has((1 << line.size) - 1)
-}
-
-fn least_burned(scenario: Scenario) -> Int? {
-  lines = shared_sets(scenario, List.filled_by(scenario.grid.size(), cell => Cell(cell)))
-  lines.filter_map(line => burned_with(scenario, line)).min()
-}
-
-data Tally { impossible: Int = 0, solvable: Int = 0, solved: Int = 0, matched: Int = 0 }
-
-fn Tally.compare_with_model(edit self, scenario: Scenario) {
-  answer = answer_for(scenario)
-  least = least_burned(scenario) else {
-    expect answer is not :found(_)
-    if answer is :impossible(_) { @impossible += 1 }
-    return
-  }
-
-  @solvable += 1
-  expect answer is not :impossible(_)
-  :found(found) = answer else return
-  expect found.burned_count() >= least
-  @solved += 1
-  if found.burned_count() == least { @matched += 1 }
-}
-
+// ## Against the exhaustive model
 // The search needn't find the best line, so this also notices if it gets worse at that.
 test "on small maps, answers are sound and mostly as good as the model's" {
   set_time_limit(120s)
@@ -289,15 +184,6 @@ test "on small maps, answers are sound and mostly as good as the model's" {
   expect tally.matched * 100 >= tally.solvable * 95
 }
 
-fn unprotected_fuel_count(scenario: Scenario) -> Int {
-  var count = 0
-  for cell, ground in scenario.ground {
-    if ground is :fuel(_) and not is_protected(scenario, cell) { count += 1 }
-  }
-
-  count
-}
-
 // Here the search misses a line now and then, since it gives each crew the most urgent cell
 // first and bans what's then late. It has to say that it found none, and never that there is none.
 test "answers are sound with several places, wide ones or a protected edge, at any pace" {
@@ -305,7 +191,7 @@ test "answers are sound with several places, wide ones or a protected edge, at a
   var edge = Tally {}, several = Tally {}, wide = Tally {}, single = Tally {}
   for seed in 0..5000 {
     scenario = samples.varied(u64(seed), 7)
-    if unprotected_fuel_count(scenario) > 10 { continue }
+    if exhaustive.unprotected_fuel_count(scenario) > 10 { continue }
     if scenario.places[0].name == samples.edge_name {
       edge.compare_with_model(scenario)
     } else if scenario.places.size > 1 {
@@ -328,7 +214,7 @@ test "with zones, answers are sound and mostly as good as the model's" {
   var limited = Tally {}, unlimited = Tally {}
   for seed in 0..4000 {
     scenario = samples.with_zones(samples.varied(u64(seed), 7), u64(seed))
-    if unprotected_fuel_count(scenario) > 10 { continue }
+    if exhaustive.unprotected_fuel_count(scenario) > 10 { continue }
     if scenario.longest_escape is none {
       unlimited.compare_with_model(scenario)
     } else {
@@ -344,46 +230,6 @@ test "with zones, answers are sound and mostly as good as the model's" {
 }
 
 // ## Short lines
-// Whether an attempt finds that a line works, if it has no other to propose.
-fn is_taken(scenario: Scenario, line: [Cell]) -> Bool {
-  arrivals = samples.arrivals(scenario)
-  field = Field(scenario, arrivals)
-  spare_times = field.best_spare_times()
-  if line.any(cell => spare_times[cell] is none) { return false }
-
-  var outcome = Outcome.no_cut
-  is_diggable = List.filled_by(spare_times.size, cell => line.has(cell))
-  attempt.improve(edit outcome, field, is_diggable, Tactic {
-    leeway: scenario.grid.size(),
-    ban: :late_cells,
-  })
-
-  :workable(workable) = outcome else return false
-  expect plan.accept(scenario, arrivals, workable.shifts) is some(accepted)
-    and accepted.line.sorted() == line.sorted()
-  true
-}
-
-// A cut through a random two thirds of the cells that could be dug.
-fn any_line(scenario: Scenario, seed: u64) -> List<Cell>? {
-  var rng = random.new(seed)
-  spare_times = Field(scenario, samples.arrivals(scenario)).best_spare_times()
-  is_diggable = spare_times.map(spare => spare is not none and rng.below(3) > 0)
-  (try cuts.Cutter(scenario).propose(is_diggable, scenario.grid.size())).line
-}
-
-// Sets the safety margin to one that doesn't pass, though one that's `step` less does, or to 0.
-fn raise_margin(edit scenario: Scenario, step: Ticks, passes: fn(Scenario) -> Bool) {
-  var passed = -1, failed = 1000 * ticks_per_hour / step
-  while failed - passed > 1 {
-    middle = (passed + failed) / 2
-    scenario.safety_margin = middle * step
-    if passes(scenario) { passed = middle } else { failed = middle }
-  }
-
-  scenario.safety_margin = failed * step
-}
-
 // Each line is compared with the model at the tick where a stricter margin gets it turned down.
 test "a line of up to six cells is only turned down if no sharing or order digs it in time" {
   set_time_limit(120s)
@@ -396,7 +242,7 @@ test "a line of up to six cells is only turned down if no sharing or order digs 
     if not (2 <= line.size <= 6) { continue }
 
     raise_margin(edit scenario, 1, stricter => is_taken(stricter, line))
-    expect not can_be_dug(scenario, line)
+    expect not exhaustive.can_be_dug(scenario, line)
     if scenario.safety_margin > 0 { counts[line.size] += 1 }
   }
 
@@ -410,7 +256,7 @@ test "when no line is found on a ridge, its gaps can't be dug in time" {
     (drawn, gaps) = samples.ridge(u64(seed))
     var scenario = drawn
     raise_margin(edit scenario, ticks_per_minute, stricter => answer_for(stricter) is :found(_))
-    expect not can_be_dug(scenario, gaps)
+    expect not exhaustive.can_be_dug(scenario, gaps)
     if scenario.safety_margin > 0 { found_count += 1 }
   }
 
@@ -423,13 +269,16 @@ test "when no line is found on a small map, none of up to six cells can be dug i
   for seed in 0..3000 {
     var scenario = samples.varied(u64(seed), 7)
     if seed % 2 == 0 { scenario = samples.with_zones(scenario, u64(seed)) }
-    if unprotected_fuel_count(scenario) > 14 { continue }
+    if exhaustive.unprotected_fuel_count(scenario) > 14 { continue }
     raise_margin(edit scenario, ticks_per_second, stricter => answer_for(stricter) is :found(_))
     if answer_for(scenario) is not :not_found(_) { continue }
 
     tried_count += 1
-    for line in shared_sets(scenario, List.filled_by(scenario.grid.size(), cell => Cell(cell))) {
-      expect u64(line).count_ones() > 6 or burned_with(scenario, line) is none
+    for line in exhaustive.shared_sets(
+      scenario,
+      List.filled_by(scenario.grid.size(), cell => Cell(cell)),
+    ) {
+      expect u64(line).count_ones() > 6 or exhaustive.burned_with(scenario, line) is none
     }
   }
 
