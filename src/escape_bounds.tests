@@ -1,5 +1,4 @@
 import ./samples
-import ./travel { Field }
 
 // Runs the test that calls it with the goal of a dug cell, and with that of just one zone.
 fn either_goal(scenario: Scenario) -> Goal {
@@ -7,7 +6,7 @@ fn either_goal(scenario: Scenario) -> Goal {
 }
 
 fn table_for(scenario: Scenario, goal: Goal) -> escape_times.Table {
-  field = Field(scenario, samples.arrivals(scenario))
+  field = samples.field(scenario)
   escape_times.search(field, scenario.crews[0], goal)
 }
 

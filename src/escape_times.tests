@@ -5,7 +5,7 @@ import ./travel { Routes }
 const far_future = 1 << 50
 
 fn chances_in(scenario: Scenario) -> List<Ticks?> {
-  last_chances(Field(scenario, samples.arrivals(scenario)), scenario.crews[0])
+  last_chances(samples.field(scenario), scenario.crews[0])
 }
 
 // The crew has to be out of cell 2 by minute 15, and out of cell 3 by minute 25.
@@ -41,7 +41,7 @@ fn can_escape(field: Field, crew: Crew, from: Cell, time: Ticks) -> Bool {
 
 test "a search forward finds a way out at the last chance, and none a tick later" (seed: u64) {
   scenario = samples.with_zones(samples.either_kind(seed, 8), seed)
-  field = Field(scenario, samples.arrivals(scenario))
+  field = samples.field(scenario)
   for crew in scenario.crews {
     for cell, chance in last_chances(field, crew) {
       if chance is none {
@@ -58,7 +58,7 @@ test "a search forward finds a way out at the last chance, and none a tick later
 // The crew has to be out of (2,0) by minute 15, and the way east leads through it.
 test "the way to one zone closes, even for a crew that's safe in another" {
   scenario = samples.drawn(["++C+", "~~.~", "~~*~"])
-  field = Field(scenario, samples.arrivals(scenario))
+  field = samples.field(scenario)
   escapes = search(field, scenario.crews[0], Goal { zone: samples.zone_at(3) })
   expect escapes[..4].map(ways => ways[0].latest) == [750_00, 810_00, 870_00, Int.max_value()]
 }

@@ -6,6 +6,7 @@ import ./scenario {
   Crew, Fuel, Ground, Place, Scenario, Slope, Ticks, Wind, Zone, ticks_per_minute, ticks_per_second,
 }
 import ./spread { Spread }
+import ./travel { Field }
 
 // Builds a flat, calm scenario with 60 m cells from a picture. Fire crosses a cell of grass (.) in
 // 10 minutes, and one of timber (t) in an hour. The ignition (*), the places (P) and the crews (C)
@@ -205,3 +206,5 @@ pub fn either_kind(seed: u64, longest_side: Int) -> Scenario {
 pub fn arrivals(scenario: Scenario) -> List<Ticks?> {
   fire.arrival_times(scenario, Spread(scenario))
 }
+
+pub fn field(scenario: Scenario) -> Field { Field(scenario, arrivals(scenario)) }

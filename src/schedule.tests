@@ -6,7 +6,7 @@ import ./scenario { Scenario }
 const relaxed = Policy { spare: 0, longest_stretch: 99 }
 
 fn schedule_for(scenario: Scenario, line: [Cell], policy: Policy) -> Schedule {
-  assign(Field(scenario, samples.arrivals(scenario)), line, policy)
+  assign(samples.field(scenario), line, policy)
 }
 
 test "a crew walks to the line and digs along it" {
@@ -31,7 +31,7 @@ test "two crews finish what one can't" {
 test "an idle crew is brought in to widen the margin" {
   var scenario = samples.drawn(["*t.CP", "tt.C^"])
   for edit crew in scenario.crews { crew.dig_rates[0] = 180 }  // 20 minutes a cell
-  field = Field(scenario, samples.arrivals(scenario))
+  field = samples.field(scenario)
   first = assign(field, [2, 7], relaxed).shifts
   expect first.count(shift => shift.is_empty()) == 1
 
@@ -43,7 +43,7 @@ test "an idle crew is brought in to widen the margin" {
 
 test "a short line ends up within a second of the widest margin that it could have" (seed: u64) {
   scenario = samples.either_kind(seed, 7)
-  field = Field(scenario, samples.arrivals(scenario))
+  field = samples.field(scenario)
   is_diggable = field.best_spare_times().map(time => time is not none)
   proposal = Cutter(scenario).propose(is_diggable, 9) else return
   first = sharing.find(field, proposal.line, 0) else return
@@ -76,7 +76,7 @@ test "every cell is dug or late, and the shifts are accepted if what they dig ho
 
 test "a limit that every stretch is within changes nothing" (seed: u64) {
   scenario = samples.either_kind(seed, 10)
-  field = Field(scenario, samples.arrivals(scenario))
+  field = samples.field(scenario)
   is_diggable = field.best_spare_times().map(time => time is not none)
   proposal = Cutter(scenario).propose(is_diggable, 2) else return
   free = assign(field, proposal.line, relaxed)

@@ -56,7 +56,7 @@ fn is_taken(scenario: Scenario, line: [Cell]) -> Bool {
 // A cut through a random two thirds of the cells that could be dug.
 fn any_line(scenario: Scenario, seed: u64) -> List<Cell>? {
   var rng = random.new(seed)
-  spare_times = Field(scenario, samples.arrivals(scenario)).best_spare_times()
+  spare_times = samples.field(scenario).best_spare_times()
   is_diggable = spare_times.map(spare => spare is not none and rng.below(3) > 0)
   (try cuts.Cutter(scenario).propose(is_diggable, scenario.grid.size())).line
 }
@@ -163,7 +163,7 @@ test "a line is impossible if the crew is cut off from every zone" {
 
 test "tightening pulls a loose line in, over several passes" {
   scenario = samples.drawn(["*ttttttttttttttttttCP"])
-  field = Field(scenario, samples.arrivals(scenario))
+  field = samples.field(scenario)
   loose = Workable { burned_count: 19, line: [19], shifts: [] }
   expect tighten(field, field.best_spare_times(), loose).line == [1]
 }

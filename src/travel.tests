@@ -5,7 +5,7 @@ import ./samples
 // The first crew's walk to a cell, as the cells that it enters and when.
 fn walk_to(rows: [Str], goal: Cell) -> List<(Cell, Ticks)>? {
   scenario = samples.drawn(rows)
-  field = Field(scenario, samples.arrivals(scenario))
+  field = samples.field(scenario)
   crew = scenario.crews[0]
   var routes = Routes(field, crew, crew.start, crew.ready)
   _ = try routes.arrival(field, goal, 3600_00)
@@ -54,7 +54,7 @@ fn plain_walks(field: Field, crew: Crew) -> graph.ShortestPaths {
 
 test "routes are those of a plain search, in whatever order they're asked for" (seed: u64) {
   scenario = samples.either_kind(seed, 12)
-  field = Field(scenario, samples.arrivals(scenario))
+  field = samples.field(scenario)
   var rng = random.new(seed), goals = List.filled_by(scenario.grid.size(), cell => Cell(cell))
   for crew in scenario.crews {
     plain = plain_walks(field, crew)
@@ -77,7 +77,7 @@ test "routes are those of a plain search, in whatever order they're asked for" (
 
 test "a cell can be part of a line only if somebody could dig it in time" {
   scenario = samples.drawn(["*...CP=."])
-  expect Field(scenario, samples.arrivals(scenario)).best_spare_times()
+  expect samples.field(scenario).best_spare_times()
     == [none, 0, 660_00, 1320_00, 1980_00, none, none, none]
 }
 
@@ -85,6 +85,6 @@ test "a cell can be part of a line only if somebody could dig it in time" {
 test "with zones a cell needs a way out, but its time to spare still goes by the fire" {
   var scenario = samples.drawn(["*.C....P", "~~+~~~~~"])
   scenario.crews[0].ready = 330_00
-  expect Field(scenario, samples.arrivals(scenario)).best_spare_times()[..7]
+  expect samples.field(scenario).best_spare_times()[..7]
     == [none, none, 450_00, 990_00, 1530_00, 2070_00, none]
 }
