@@ -124,7 +124,7 @@ pub spec fn is_way_out(
   walk: [Step],
 ) -> Bool {
   scenario.has_zone_at(end_of(from, walk).cell)
-    and (if goal.zone is some(zone) { zone.covers(end_of(from, walk).cell) })
+    and (if goal.zone is some(zone) { scenario.zones.covers(zone, end_of(from, walk).cell) })
     and is_within(goal.limit, end_of(from, walk).ends - from.ends)
     and every at, step in walk {
       is_safe_walk(scenario, arrivals, crew, walk.get(at - 1) else from, step)

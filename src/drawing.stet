@@ -44,7 +44,7 @@ pub proof fn names_differ(a: Size, b: Size) {
 // Each cell is as wide as the longest name. A space between them makes the map look about square.
 pub fn draw(scenario: Scenario, plan: Plan, stretches: [Stretch]) -> Text {
   var symbols = List.filled_by(scenario.grid.size(), cell => ground_symbol(scenario, plan, cell))
-  for cell, _ in scenario.zone_at { symbols[cell] = "+" }
+  for cell, _ in scenario.zones.by_cell { symbols[cell] = "+" }
   for crew in scenario.crews { symbols[crew.start] = "@" }
   for place in scenario.places {
     for cell in place.cells {

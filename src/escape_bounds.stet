@@ -16,12 +16,12 @@ pub fn is_complete(
 ) -> Bool {
   claim if result { covers_every_way(scenario, arrivals, crew, goal, escapes) }
 
-  for cell, _ in scenario.zone_at {
+  for cell, _ in scenario.zones.by_cell {
     if not scenario.is_in_goal(goal, cell) { continue }
     if not escapes[cell].has(Escape { latest: Int.max_value(), takes: 0 }) { return false }
   }
 
-  prove every cell, _ in scenario.zone_at {
+  prove every cell, _ in scenario.zones.by_cell {
     if scenario.is_in_goal(goal, cell) {
       escapes.get(cell) is some(ways) and ways.has(Escape { latest: Int.max_value(), takes: 0 })
     }
@@ -169,7 +169,7 @@ proof fn allows_rest(
 ) {
   require crew_rules.is_way_out(scenario, arrivals, crew, goal, from, walk), 0 <= at <= walk.size
   require from.ends <= crew_rules.end_of(from, walk[..at]).ends
-  require every cell, _ in scenario.zone_at {
+  require every cell, _ in scenario.zones.by_cell {
     if scenario.is_in_goal(goal, cell) {
       escapes.get(cell) is some(ways) and ways.has(Escape { latest: Int.max_value(), takes: 0 })
     }

@@ -1,9 +1,7 @@
 import ./samples
 
 // Runs the test that calls it with the goal of a dug cell, and with that of just one zone.
-fn either_goal(scenario: Scenario) -> Goal {
-  each(scenario.escape_goal(), Goal { zone: samples.zone_at(scenario.zone_at.keys()[0]) })
-}
+fn either_goal(scenario: Scenario) -> Goal { each(scenario.escape_goal(), Goal { zone: 0 }) }
 
 fn table_for(scenario: Scenario, goal: Goal) -> escape_times.Table {
   field = samples.field(scenario)

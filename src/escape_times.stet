@@ -19,7 +19,7 @@ pub fn search(field: Field, crew: Crew, goal: Goal) -> Table {
   scenario = field.scenario
   var escapes = List.filled(scenario.grid.size(), List<Escape>())
   var pending = Heap<(Cell, Escape)>()
-  for cell, _ in scenario.zone_at {
+  for cell, _ in scenario.zones.by_cell {
     if not scenario.is_in_goal(goal, cell) { continue }
     pending.push((cell, Escape { latest: Int.max_value(), takes: 0 }), is_better)
   }

@@ -36,7 +36,7 @@ test "a detour only counts where the limit leaves time for it" {
 fn can_escape(field: Field, crew: Crew, from: Cell, time: Ticks) -> Bool {
   var routes = Routes(field, crew, from, time)
   latest = field.scenario.longest_escape.map(limit => time + limit) else Int.max_value()
-  field.scenario.zone_at.keys().any(cell => routes.arrival(field, cell, latest) is not none)
+  field.scenario.zones.by_cell.keys().any(cell => routes.arrival(field, cell, latest) is not none)
 }
 
 test "a search forward finds a way out at the last chance, and none a tick later" (seed: u64) {
@@ -59,6 +59,6 @@ test "a search forward finds a way out at the last chance, and none a tick later
 test "the way to one zone closes, even for a crew that's safe in another" {
   scenario = samples.drawn(["++C+", "~~.~", "~~*~"])
   field = samples.field(scenario)
-  escapes = search(field, scenario.crews[0], Goal { zone: samples.zone_at(3) })
+  escapes = search(field, scenario.crews[0], Goal { zone: scenario.zones.first_at(3) })
   expect escapes[..4].map(ways => ways[0].latest) == [750_00, 810_00, 870_00, Int.max_value()]
 }

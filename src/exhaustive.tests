@@ -10,7 +10,7 @@ pub fn are_touching(scenario: Scenario, a: Int, b: Int) -> Bool {
 }
 
 fn is_safe(scenario: Scenario, arrivals: [Ticks?], cell: Int, time: Int) -> Bool {
-  if scenario.zone_at.has(cell) { return true }
+  if scenario.zones.by_cell.has(cell) { return true }
   for other, arrival in arrivals {
     is_threat = other == cell
       or (scenario.ground[cell] is not :fuel(_) and are_touching(scenario, cell, other))
@@ -83,14 +83,14 @@ fn walks_from(
 
 // With zones, the crew needs a safe walk to one from the cell that it has dug, within any limit.
 fn may_finish(scenario: Scenario, arrivals: [Ticks?], crew: Crew, dug: Int, finished: Int) -> Bool {
-  if scenario.zone_names.is_empty() { return true }
+  if scenario.zones.names.is_empty() { return true }
   var earliest = Map<Int, Int>(), pending = Deque<(Int, Int)>()
   pending.push_back((dug, finished))
   while pending.pop_front() is some((cell, time)) {
     if earliest.get(cell) is some(known) and known <= time { continue }
     if scenario.longest_escape is some(limit) and time - finished > limit { continue }
     if not is_safe(scenario, arrivals, cell, time) { continue }
-    if scenario.zone_at.has(cell) { return true }
+    if scenario.zones.by_cell.has(cell) { return true }
     earliest[cell] = time
     for walk in walks_from(scenario, arrivals, crew, cell, time) { pending.push_back(walk) }
   }

@@ -182,7 +182,7 @@ pub fn is_clear(scenario: Scenario, arrivals: [Ticks?], step: Step) -> Bool {
 
   if is_too_soon(scenario, arrivals[step.cell], step) { return false }
   scenario.can_burn(step.cell)
-    or scenario.zone_at.has(step.cell)
+    or scenario.zones.any_has(step.cell)
     or Direction.all.all(direction => {
       beside = scenario.grid.neighbor(step.cell, direction) else return true
       not is_too_soon(scenario, arrivals[beside], step)

@@ -95,10 +95,12 @@ fn crew_warnings(solution: Solution) -> Text {
         continue
       }
 
-      if solution.answer is :found(_) and crew.return_to is some(zone) and not way.ends_in(zone) {
+      if solution.answer is :found(_)
+          and crew.return_to is some(zone)
+          and not way.ends_in(solution.scenario.zones, zone) {
         instead = zone_reached(solution.scenario, way)
         text.add(
-          "Warning: {crew.name} can't get back to {zone.name} safely, and ends in {instead}.\n"
+          "Warning: {crew.name} can't get back to {solution.scenario.zones.names[zone]} safely, and ends in {instead}.\n"
         )
       }
     } else if solution.answer is :found(plan) {
@@ -179,12 +181,17 @@ fn way_out_table(solution: Solution, line: [Stretch]) -> Text? {
 }
 
 fn zone_reached(scenario: Scenario, way: WayOut) -> Text {
-  scenario.zone_names[scenario.zone_at.get(way.end().cell) else panic("a way out ends in a zone")]
+  scenario.zones.names[
+    scenario.zones.first_at(way.end().cell) else panic("a way out ends in a zone")
+  ]
 }
 
 // For the walk that a crew leaves by, a cell of several zones counts as the one that it returns to.
 fn final_zone(scenario: Scenario, crew: Size, way: WayOut) -> Text {
-  if scenario.crews[crew].return_to is some(zone) and way.ends_in(zone) { return zone.name }
+  if scenario.crews[crew].return_to is some(zone) and way.ends_in(scenario.zones, zone) {
+    return scenario.zones.names[zone]
+  }
+
   zone_reached(scenario, way)
 }
 

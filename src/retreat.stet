@@ -5,9 +5,10 @@ import ./crew_rules
 import ./escape_bounds
 import ./escape_times
 import ./plan { Step }
-import ./scenario { Crew, Goal, Scenario, Ticks, Zone }
+import ./scenario { Crew, Goal, Scenario, Ticks }
 import ./stretches { Stretch }
 import ./travel { Field, Routes }
+import ./zones { ZoneNumber, Zones }
 
 // The crew sets out as the step `from` ends. It takes no steps if it's in a zone already.
 pub data WayOut { from: Step, steps: List<Step> }
@@ -15,10 +16,10 @@ pub data WayOut { from: Step, steps: List<Step> }
 pub fn WayOut.end(self) -> Step { @steps.last() else @from }
 pub fn WayOut.takes(self) -> Ticks { @end().ends - @from.ends }
 
-pub fn WayOut.ends_in(self, zone: Zone) -> Bool {
-  claim result == zone.covers(crew_rules.end_of(@from, @steps).cell)
+pub fn WayOut.ends_in(self, zones: Zones, zone: ZoneNumber) -> Bool {
+  claim result == zones.covers(zone, crew_rules.end_of(@from, @steps).cell)
 
-  zone.cells.has(@end().cell)
+  zones.has(zone, @end().cell)
 }
 
 pub data Retreat {
@@ -140,7 +141,8 @@ pub spec fn is_sound(
     }
     and if crew.return_to is some(zone) {
       if crew_rules.has_way_out(scenario, arrivals, crew, Goal { zone }, end) {
-        retreat.last is some(way) and zone.covers(crew_rules.end_of(end, way.steps).cell)
+        retreat.last is some(way)
+          and scenario.zones.covers(zone, crew_rules.end_of(end, way.steps).cell)
       }
     }
 }

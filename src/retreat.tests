@@ -31,7 +31,9 @@ test "a crew goes to the nearest zone, and on a tie to the one that's listed fir
   expect idle_walk(samples.drawn(["*~+.C+"])) == [walk(5, 60_00)]
   var scenario = samples.drawn(["*~+C+"])
   expect idle_walk(scenario) == [walk(2, 60_00)]
-  scenario.zone_at = Map.of_pairs([(2, 1), (4, 0)])
+  scenario.zones = Zones()
+  scenario.zones.add("East", [4])
+  scenario.zones.add("West", [2])
   expect idle_walk(scenario) == [walk(4, 60_00)]
 }
 
@@ -52,7 +54,8 @@ test "a crew is cut off if it's a tick too late to get out of its cell, unless t
 
 fn returning(rows: [Str], zone_cell: Size, ready: Ticks = 0) -> Scenario {
   var scenario = samples.drawn(rows)
-  scenario.crews[0].return_to = samples.zone_at(zone_cell)
+  scenario.crews[0].return_to =
+    scenario.zones.first_at(zone_cell) else panic("a zone is drawn there")
   scenario.crews[0].ready = ready
   scenario
 }
@@ -102,6 +105,6 @@ test "a walk is refused if it ends in another zone than the goal's" {
   scenario = samples.drawn(["*C++"])
   arrivals = samples.arrivals(scenario)
   way = WayOut { from: walk(1, 0), steps: [walk(2, 60_00)] }
-  expect is_safe(scenario, arrivals, scenario.crews[0], Goal { zone: samples.zone_at(2) }, way)
-  expect not is_safe(scenario, arrivals, scenario.crews[0], Goal { zone: samples.zone_at(3) }, way)
+  expect is_safe(scenario, arrivals, scenario.crews[0], Goal { zone: 0 }, way)
+  expect not is_safe(scenario, arrivals, scenario.crews[0], Goal { zone: 1 }, way)
 }

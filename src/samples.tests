@@ -3,7 +3,7 @@ import random
 import ./fire
 import ./grid { Direction, Grid }
 import ./scenario {
-  Crew, Fuel, Ground, Place, Scenario, Slope, Ticks, Wind, Zone, ticks_per_minute, ticks_per_second,
+  Crew, Fuel, Ground, Place, Scenario, Slope, Ticks, Wind, ticks_per_minute, ticks_per_second,
 }
 import ./spread { Spread }
 import ./travel { Field }
@@ -41,19 +41,11 @@ pub fn drawn(rows: [Str]) -> Scenario {
   }
 
   for cell, symbol in symbols {
-    if symbol == '+' { add_zone(edit scenario, cell) }
+    if symbol == '+' { scenario.zones.add("Zone at {cell}", [cell]) }
   }
 
   scenario
 }
-
-fn add_zone(edit scenario: Scenario, cell: Size) {
-  scenario.zone_at[cell] = scenario.zone_names.size
-  scenario.zone_names.push("Zone at {cell}")
-}
-
-// The zone that `drawn` or `with_zones` made of a cell.
-pub fn zone_at(cell: Size) -> Zone { Zone { name: "Zone at {cell}", cells: Set.of([cell]) } }
 
 fn crew_at(name: Str, start: Size) -> Crew {
   Crew { name, start, ready: 0, walk_rate: 3600, road_rate: 7200, dig_rates: [1800, 600] }
@@ -165,9 +157,9 @@ pub fn with_zones(take scenario: Scenario, seed: u64) -> Scenario {
   var rng = random.new(~seed)
   for _ in 0..1 + rng.below(3) {
     cell = any_cell(edit rng, scenario, cell => cell != scenario.ignition)
-    if scenario.zone_at.has(cell) { continue }
+    if scenario.zones.any_has(cell) { continue }
     scenario.ground[cell] = if rng.below(2) == 0 { :road } else { :rock }
-    add_zone(edit scenario, cell)
+    scenario.zones.add("Zone at {cell}", [cell])
   }
 
   if rng.below(2) == 0 {

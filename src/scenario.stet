@@ -1,6 +1,7 @@
 // The exercise that an instructor sets, once it has been read and checked.
 import json { Json }
 import ./grid { Cell, Direction, Grid }
+import ./zones { ZoneNumber, Zones }
 
 // These ranges are far wider than any real fire's, and keep the time for one cell within 32 bits.
 pub type CellMeters = Int where 1 <= it <= 1000
@@ -30,9 +31,6 @@ pub data Fuel { name: Text, symbol: u8, meters_per_minute: SpreadRate }
 
 pub data Place { name: Text, cells: List<Cell> }
 
-// One safety zone, including the cells that it shares with others.
-pub data Zone { name: Text, cells: Set<Cell> }
-
 pub data Crew {
   name: Text,
   start: Cell,
@@ -40,7 +38,7 @@ pub data Crew {
   walk_rate: MetersPerHour,
   road_rate: MetersPerHour,
   dig_rates: List<MetersPerHour>,  // one for each fuel
-  return_to: Zone? = none,
+  return_to: ZoneNumber? = none,
 }
 
 pub data Scenario {
@@ -54,21 +52,20 @@ pub data Scenario {
   places: List<Place>,
   crews: List<Crew>,
   safety_margin: Ticks,
-  zone_names: List<Text> = [],
-  zone_at: Map<Cell, Size> = Map(),  // for each cell of a safety zone, the first zone that has it
+  zones: Zones = Zones(),
   longest_escape: Ticks? = none,
 } where ground.size == grid.width * grid.height
 
-pub fn Scenario.has_zones(self) -> Bool { not @zone_at.is_empty() }
+pub fn Scenario.has_zones(self) -> Bool { not @zones.by_cell.is_empty() }
 
 // What a walk to safety has to do: end in this zone, or else in any, and take at most the limit.
-pub data Goal { zone: Zone? = none, limit: Ticks? = none }
+pub data Goal { zone: ZoneNumber? = none, limit: Ticks? = none }
 
 // The goal of a way out from a cell that's dug.
 pub fn Scenario.escape_goal(self) -> Goal { Goal { limit: @longest_escape } }
 
 pub fn Scenario.is_in_goal(self, goal: Goal, cell: Cell) -> Bool {
-  @zone_at.has(cell) and if goal.zone is some(zone) { zone.cells.has(cell) } else { true }
+  if goal.zone is some(zone) { @zones.has(zone, cell) } else { @zones.any_has(cell) }
 }
 
 pub fn Scenario.can_burn(self, cell: Cell) -> Bool { @ground[cell] is :fuel(_) }
@@ -89,11 +86,7 @@ pub fn Scenario.protected_cells(self) -> List<Bool> {
 pub spec fn Scenario.has_fuel_at(self, cell: Int) -> Bool { @ground.get(cell) is some(:fuel(_)) }
 
 pub spec fn Scenario.has_zone_at(self, cell: Int) -> Bool {
-  Cell.of(cell) is some(known) and @zone_at.has(known)
-}
-
-pub spec fn Zone.covers(self, cell: Int) -> Bool {
-  Cell.of(cell) is some(known) and @cells.has(known)
+  Cell.of(cell) is some(known) and @zones.by_cell.has(known)
 }
 
 pub spec fn Scenario.protects(self, cell: Int) -> Bool {

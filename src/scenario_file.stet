@@ -2,7 +2,8 @@
 import json { Json }
 import ./grid { Cell, Direction, Grid }
 import ./scenario { CellMeters, Crew, Fuel, Ground, MetersPerHour, Minutes, Percent, Place }
-import ./scenario { Scenario, Slope, SpreadRate, Wind, Zone, ticks_per_minute }
+import ./scenario { Scenario, Slope, SpreadRate, Wind, ticks_per_minute }
+import ./zones { ZoneNumber, Zones }
 
 pub data Invalid { message: Text }
 
@@ -17,7 +18,9 @@ fn is_printable(name: Str) -> Bool {
 
 data Point is Json { x: Int, y: Int }
 data FuelEntry is Json { name: Name, symbol: Text, meters_per_minute: SpreadRate }
-data PlaceEntry is Json { name: Name, at: Point, width: Extent = 1, height: Extent = 1 }
+
+// A rectangle of cells, which is a place or a safety zone.
+data AreaEntry is Json { name: Name, at: Point, width: Extent = 1, height: Extent = 1 }
 
 data CrewEntry is Json {
   name: Name,
@@ -36,11 +39,11 @@ data Document is Json {
   slopes: List<Text>?,
   wind: Wind,
   ignition: Point,
-  places: List<PlaceEntry>,
+  places: List<AreaEntry>,
   protect_edge: Bool = false,
   crews: List<CrewEntry>,
   safety_margin_minutes: Minutes,
-  safety_zones: List<PlaceEntry> = [],
+  safety_zones: List<AreaEntry> = [],
   longest_escape_minutes: EscapeMinutes?,
 }
 
@@ -59,9 +62,8 @@ pub fn parse(source: [u8]) -> Scenario fails Invalid {
 
   refuse_repeats(document.crews.map(crew => copy crew.name), "crews have the name")
 
-  zone_names = document.safety_zones.map(zone => copy zone.name)
-  refuse_repeats(zone_names, "safety zones have the name")
-  if zone_names.is_empty() and document.longest_escape_minutes is not none {
+  refuse_repeats(document.safety_zones.map(zone => copy zone.name), "safety zones have the name")
+  if document.safety_zones.is_empty() and document.longest_escape_minutes is not none {
     fail Invalid { message: "longest_escape_minutes needs a safety zone" }
   }
 
@@ -80,8 +82,7 @@ pub fn parse(source: [u8]) -> Scenario fails Invalid {
       entry => read_crew(entry, grid, ground, fuels, document.safety_zones)
     ),
     safety_margin: document.safety_margin_minutes * ticks_per_minute,
-    zone_names,
-    zone_at: read_zones(document.safety_zones, grid, ground),
+    zones: read_zones(document.safety_zones, grid, ground),
     longest_escape: document.longest_escape_minutes.map(minutes => minutes * ticks_per_minute),
     fuels,
     ground,
@@ -176,12 +177,18 @@ fn locate(grid: Grid, point: Point, what: Str) -> Cell {
   grid.cell_at(point.x, point.y) else fail Invalid { message: "{what} is off the map" }
 }
 
-fn cells_of(entry: PlaceEntry, grid: Grid) -> List<Cell> {
+// Returns an area's northwest cell, and fails unless all of it is on the map.
+fn locate_area(grid: Grid, entry: AreaEntry) -> Cell {
   corner = locate(grid, entry.at, entry.name)
   if entry.width > grid.width - entry.at.x or entry.height > grid.height - entry.at.y {
     fail Invalid { message: "{entry.name} runs off the map" }
   }
 
+  corner
+}
+
+fn cells_of(entry: AreaEntry, grid: Grid) -> List<Cell> {
+  corner = locate_area(grid, entry)
   var cells = List<Cell>()
   for y in 0..entry.height {
     for x in 0..entry.width { cells.push(corner + y * grid.width + x) }
@@ -190,7 +197,7 @@ fn cells_of(entry: PlaceEntry, grid: Grid) -> List<Cell> {
   cells
 }
 
-fn read_place(entry: PlaceEntry, grid: Grid, ground: [Ground]) -> Place {
+fn read_place(entry: AreaEntry, grid: Grid, ground: [Ground]) -> Place {
   cells = cells_of(entry, grid)
 
   // Such a place would count as safe with the fire all around it.
@@ -201,21 +208,20 @@ fn read_place(entry: PlaceEntry, grid: Grid, ground: [Ground]) -> Place {
   Place { name: entry.name, cells }
 }
 
-fn read_zones(entries: [PlaceEntry], grid: Grid, ground: [Ground]) -> Map<Cell, Size> {
-  var zone_at = Map<Cell, Size>()
-  for number, entry in entries {
-    for cell in cells_of(entry, grid) {
-      if ground[cell] is not (:road | :rock) {
-        fail Invalid {
-          message: "{entry.name} has a cell at {grid.label(cell)} that isn't road or rock",
-        }
+fn read_zones(entries: [AreaEntry], grid: Grid, ground: [Ground]) -> Zones {
+  var zones = Zones()
+  for entry in entries {
+    cells = cells_of(entry, grid)
+    if cells.first_where(cell => ground[cell] is not (:road | :rock)) is some(cell) {
+      fail Invalid {
+        message: "{entry.name} has a cell at {grid.label(cell)} that isn't road or rock",
       }
-
-      if not zone_at.has(cell) { zone_at[cell] = number }
     }
+
+    zones.add(entry.name, cells)
   }
 
-  zone_at
+  zones
 }
 
 fn edge_of(grid: Grid) -> Place {
@@ -232,7 +238,7 @@ fn read_crew(
   grid: Grid,
   ground: [Ground],
   fuels: [Fuel],
-  zones: [PlaceEntry],
+  zones: [AreaEntry],
 ) -> Crew {
   start = locate(grid, entry.at, entry.name)
   if ground[start] is :water { fail Invalid { message: "{entry.name} starts in water" } }
@@ -256,13 +262,16 @@ fn read_crew(
   }
 }
 
-fn read_return_zone(crew: CrewEntry, grid: Grid, zones: [PlaceEntry]) -> Zone? {
+fn read_return_zone(crew: CrewEntry, grid: Grid, zones: [AreaEntry]) -> ZoneNumber? {
   value = try crew.return_to
   refusal = Invalid {
     message: "{crew.name} is to return to {value.text()}, which isn't the name of a safety zone",
   }
 
   name = try (value.decode<Text?>() catch _ { fail refusal })
-  zone = zones.first_where(zone => zone.name == name) else fail refusal
-  Zone { name, cells: Set.of(cells_of(zone, grid)) }
+  number = zones.find_where(zone => zone.name == name) else fail refusal
+
+  // If this zone is off the map, that's reported before any mistake in a later crew or other zone.
+  _ = locate_area(grid, zones[number])
+  number
 }

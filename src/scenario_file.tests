@@ -71,7 +71,7 @@ test "each mistake is named" {
   expect complaint("ready_minutes", "ready_minute").contains("ready_minute")
 }
 
-const zones = `
+const two_zones = `
   "safety_zones": [
     {"name": "Bend", "at": {"x": 2, "y": 1}},
     {"name": "Farm", "at": {"x": 2, "y": 0}, "height": 2}
@@ -89,40 +89,50 @@ fn complaint_with(fields: Str) -> Text {
 }
 
 test "zones may overlap, and a cell counts as the first one's" {
-  found = parse(sample_with(zones))
-  expect found.zone_names == ["Bend", "Farm"]
-  expect found.zone_at == Map.of_pairs([(5, 0), (2, 1)])
+  found = parse(sample_with(two_zones))
+  expect found.zones.names == ["Bend", "Farm"]
+  expect found.zones.by_cell == Map.of_pairs([(5, [0, 1]), (2, [1])])
+  expect found.zones.first_at(5) == 0 and found.zones.first_at(2) == 1
   expect found.longest_escape is none
   expect not parse(sample_with(`"safety_zones": []`)).has_zones()
 }
 
 test "a zone that's refused is named" {
-  expect complaint_with(zones.replace(`"y": 1`, `"y": 3`)) == "Bend is off the map"
-  expect complaint_with(zones.replace("height", "width")) == "Farm runs off the map"
-  expect complaint_with(zones.replace("Farm", "Bend")) == "two safety zones have the name Bend"
-  expect complaint_with(zones.replace(`"height": 2`, `"height": 3`))
+  expect complaint_with(two_zones.replace(`"y": 1`, `"y": 3`)) == "Bend is off the map"
+  expect complaint_with(two_zones.replace("height", "width")) == "Farm runs off the map"
+  expect complaint_with(two_zones.replace("Farm", "Bend")) == "two safety zones have the name Bend"
+  expect complaint_with(two_zones.replace(`"height": 2`, `"height": 3`))
     == "Farm has a cell at (2,2) that isn't road or rock"
-  expect complaint_with(zones.replace(`"x": 2`, `"x": 1`))
+  expect complaint_with(two_zones.replace(`"x": 2`, `"x": 1`))
     == "Bend has a cell at (1,1) that isn't road or rock"
 }
 
 test "the longest escape is 1 to 1,000,000 whole minutes, and needs a zone" {
   field = `"longest_escape_minutes"`
-  expect parse(sample_with("{zones}, {field}: 1")).longest_escape == 60_00
-  expect complaint_with("{zones}, {field}: 1000000") == "accepted"
-  expect complaint_with("{zones}, {field}: {each("0", "1000001", "1.5")}").contains(field)
+  expect parse(sample_with("{two_zones}, {field}: 1")).longest_escape == 60_00
+  expect complaint_with("{two_zones}, {field}: 1000000") == "accepted"
+  expect complaint_with("{two_zones}, {field}: {each("0", "1000001", "1.5")}").contains(field)
   expect complaint_with("{each("", `"safety_zones": [], `)}{field}: 5")
     == "longest_escape_minutes needs a safety zone"
 }
 
-fn returning_to(value: Str, fields: Str = zones) -> Text {
+fn returning_to(value: Str, fields: Str = two_zones) -> Text {
   sample_with(fields).replace(`"ready_minutes"`, "\"return_to\": {value}, \"ready_minutes\"")
 }
 
 test "the zone that a crew returns to has all its cells, even those that it shares" {
-  expect parse(returning_to(each(`"Farm"`, `"F\u0061rm"`))).crews[0].return_to
-    == Zone { name: "Farm", cells: Set.of([2, 5]) }
+  found = parse(returning_to(each(`"Farm"`, `"F\u0061rm"`)))
+  zone = found.crews[0].return_to else panic("the crew returns to a zone")
+  expect found.zones.names[zone] == "Farm"
+  expect found.zones.by_cell.keys().filter(cell => found.zones.has(zone, cell)).sorted() == [2, 5]
   expect parse(returning_to("null")).crews[0].return_to is none
+}
+
+test "a crew's own zone is named first, if it's off the map and another is wrong too" {
+  both_wrong = two_zones.replace(`"y": 1`, `"y": 3`).replace("height", "width")
+  expect parse(returning_to(`"Farm"`, both_wrong)) fails Invalid {
+    message: "Farm runs off the map",
+  }
 }
 
 test "a return_to that isn't exactly a zone's name is refused, and the crew is named" {
@@ -140,7 +150,7 @@ test "without zones, any return_to is refused, even a place's name" {
 }
 
 test "damaged input is read or refused, and never panics" (position: u16, new_byte: u8?) {
-  source: Text = each(sample, sample_with(zones), returning_to(`"Bend"`))
+  source: Text = each(sample, sample_with(two_zones), returning_to(`"Bend"`))
   var input = copy source.bytes
   index = Int(position) % input.size
   if new_byte is some(byte) { input[index] = byte } else { input.truncate(index) }

@@ -159,8 +159,9 @@ pub proof fn no_crew_is_kept_from_its_zone(solution: Solution, number: Size, wal
     last_work = if solution.answer is :found(found) { found.shifts[number].last() } else { none }
     from = last_work else start
     if crew_rules.is_way_out(solution.scenario, solution.arrivals, crew, Goal {}, from, walk)
-        and zone.covers((walk.last() else from).cell) {
-      solution.retreats[number].last is some(way) and zone.covers((way.steps.last() else from).cell)
+        and solution.scenario.zones.covers(zone, (walk.last() else from).cell) {
+      solution.retreats[number].last is some(way)
+        and solution.scenario.zones.covers(zone, (way.steps.last() else from).cell)
     }
   }
 }

@@ -40,7 +40,7 @@ pub fn Field.new(scenario: Scenario, arrivals: [Ticks?]) -> Field {
 // When the fire gets to a cell, or beside it if it's a barrier.
 fn threat_to(scenario: Scenario, arrivals: [Ticks?], cell: Cell) -> Ticks? {
   if scenario.can_burn(cell) { return arrivals[cell] }
-  if scenario.zone_at.has(cell) { return none }
+  if scenario.zones.any_has(cell) { return none }
   Direction.all.filter_map(way => arrivals[try scenario.grid.neighbor(cell, way)]).min()
 }
 
@@ -183,7 +183,7 @@ pub fn Routes.nearest_zone_cell(edit self, field: Field, goal: Goal) -> Cell? {
   var best: (Ticks, Size, Cell)? = none
   while @explore_before(field, Int.max_value()) is some(cell) {
     if best is some((soonest, _, _)) and @times[cell] > soonest { break }
-    zone = field.scenario.zone_at.get(cell) else continue
+    zone = field.scenario.zones.first_at(cell) else continue
     if not field.scenario.is_in_goal(goal, cell) { continue }
     found = (@times[cell], zone, cell)
     best = min(best else found, found)
