@@ -85,7 +85,7 @@ fn Cutter.minimum_cut(self, band: Band, is_diggable: [Bool]) -> List<Bool> {
     for direction in Direction.all {
       next = @scenario.grid.neighbor(cell, direction) else continue
       if not @scenario.can_burn(next) { continue }
-      edges.push(match band.zones[next] {
+      edges.push(match band.regions[next] {
         :lost => (source, entry(position))
         :band(other) => (exit(position), entry(other))
         :beyond => (exit(position), sink)
@@ -100,15 +100,15 @@ fn Cutter.minimum_cut(self, band: Band, is_diggable: [Bool]) -> List<Bool> {
   network.max_flow(source, sink, capacities).is_source_side
 }
 
-// A cell in the band holds its position in the band's list.
-type Zone = lost | band(Int) | beyond
+// Where a cell lies. One in the band holds its position in the band's list.
+type Region = lost | band(Int) | beyond
 
 // The fuel within some steps of the lost ground. Only this is in the network, which keeps it small.
-type Band { cells: List<Cell>, zones: List<Zone> }
+type Band { cells: List<Cell>, regions: List<Region> }
 
 fn Band.new(scenario: Scenario, lost: [Cell], leeway: Int) -> Band {
-  var cells = List<Cell>(), zones = List.filled(scenario.grid.size(), Zone.beyond)
-  for cell in lost { zones[cell] = :lost }
+  var cells = List<Cell>(), regions = List.filled(scenario.grid.size(), Region.beyond)
+  for cell in lost { regions[cell] = :lost }
 
   var rim = copy lost
   for _ in 0..leeway {
@@ -116,8 +116,8 @@ fn Band.new(scenario: Scenario, lost: [Cell], leeway: Int) -> Band {
     for cell in rim {
       for direction in Direction.all {
         next = scenario.grid.neighbor(cell, direction) else continue
-        if scenario.can_burn(next) and zones[next] is :beyond {
-          zones[next] = :band(cells.size)
+        if scenario.can_burn(next) and regions[next] is :beyond {
+          regions[next] = :band(cells.size)
           cells.push(next)
         }
       }
@@ -127,7 +127,7 @@ fn Band.new(scenario: Scenario, lost: [Cell], leeway: Int) -> Band {
     if rim.is_empty() { break }
   }
 
-  Band { cells, zones }
+  Band { cells, regions }
 }
 
 // The fuel that's from 1 to `steps` steps away from the given cells.
