@@ -5,17 +5,11 @@
 import ./cuts { Cutter, Proposal }
 import ./grid { Cell, Direction }
 import ./plan { Shift }
-import ./scenario { Ticks }
-import ./schedule { Policy, Schedule }
-import ./sharing
+import ./schedule { Schedule, Verdict }
 import ./travel { Field }
 
 // In trials, more rounds than this cost time and hardly ever found a better line.
 const max_rounds = 24
-
-// If long stretches fail, they're limited to a sixth of the line, and then to a twelfth. Shorter
-// ones can save a little more ground, but make a plan that nobody could brief.
-const stretch_divisors: [Int; 2] = [6, 12]
 
 // Which cells to ban. Each of these finds lines that the others miss.
 pub type Ban =
@@ -51,23 +45,20 @@ pub fn improve(edit best: Outcome, field: Field, take is_diggable: List<Bool>, t
     proposal = cutter.propose(is_diggable, tactic.leeway) else return
     if best.burns_less_than(proposal.burned_count) { return }
 
-    tried = schedule_with_spare(field, proposal.line, 0)
-    outcome = outcome_of(proposal, tried)
+    verdict = schedule.try_line(field, proposal.line)
+    outcome = outcome_of(proposal, verdict)
     if outcome.rank() < best.rank() { best = outcome }
-    if tried.late.is_empty() { return }
+    :too_late(tried) = verdict else return
     for cell in cells_to_ban(field, proposal.line, tried, tactic.ban) { is_diggable[cell] = false }
   }
 }
 
-fn outcome_of(proposal: Proposal, tried: Schedule) -> Outcome {
-  if tried.late.is_empty() {
-    :workable(Workable {
-      burned_count: proposal.burned_count,
-      line: proposal.line,
-      shifts: tried.shifts,
-    })
-  } else {
-    :missed(Miss { late_count: tried.late.size, cell_count: proposal.line.size })
+fn outcome_of(proposal: Proposal, verdict: Verdict) -> Outcome {
+  match verdict {
+    :in_time(shifts) =>
+      :workable(Workable { burned_count: proposal.burned_count, line: proposal.line, shifts })
+    :too_late(tried) =>
+      :missed(Miss { late_count: tried.late.size, cell_count: proposal.line.size })
   }
 }
 
@@ -76,11 +67,7 @@ fn cells_to_ban(field: Field, line: [Cell], tried: Schedule, ban: Ban) -> List<C
     :late_cells => copy tried.late
     :late_cells_and_sooner =>
       tried.late.flat_map(cell => [cell] + reached_sooner_beside(field, cell))
-    :late_in_short_stretches => {
-      longest_stretch = line.size.ceil_div(stretch_divisors[0])
-      if tried.longest_stretch <= longest_stretch { return copy tried.late }
-      schedule.assign(field, line, Policy { spare: 0, longest_stretch }).late
-    }
+    :late_in_short_stretches => schedule.late_in_short_stretches(field, line, tried)
   }
 }
 
@@ -88,20 +75,4 @@ fn reached_sooner_beside(field: Field, cell: Cell) -> List<Cell> {
   Direction.all
     .filter_map(direction => field.scenario.grid.neighbor(cell, direction))
     .filter(next => field.scenario.can_burn(next) and field.deadline(next) <= field.deadline(cell))
-}
-
-// Returns a schedule with no late cell if it finds one, as it does for a short line if there is
-// one. Otherwise it returns the one with long stretches.
-fn schedule_with_spare(field: Field, line: [Cell], spare: Ticks) -> Schedule {
-  simple = schedule.assign(field, line, Policy { spare, longest_stretch: line.size })
-  if simple.late.is_empty() { return simple }
-  for divisor in stretch_divisors {
-    policy = Policy { spare, longest_stretch: line.size.ceil_div(divisor), stops_when_late: true }
-    if simple.longest_stretch <= policy.longest_stretch { continue }  // It would be the same.
-    split_up = schedule.assign(field, line, policy)
-    if split_up.late.is_empty() { return split_up }
-  }
-
-  shifts = sharing.find(field, line, spare) else return simple
-  Schedule { shifts, late: [], longest_stretch: line.size }
 }

@@ -1,5 +1,6 @@
-// Shares a line out among the crews. It takes the cell that's due first, gives it to the
-// crew that can dig the longest stretch through it in time, and repeats with what's left.
+// Shares a line out among the crews. A rule of thumb goes first: it takes the most urgent cell,
+// gives it to the crew that can dig the longest stretch through it in time, and repeats with what's
+// left. If that leaves a cell late, sharing.stet tries every way, so long as the line is short.
 import ./chains { Chain }
 import ./grid { Cell }
 import ./plan { Shift, Step }
@@ -7,16 +8,83 @@ import ./scenario { Ticks, ticks_per_second }
 import ./sharing
 import ./travel { Field, Routes }
 
-pub data Policy {
-  spare: Ticks,                   // how much more than the safety margin to leave at each cell
-  longest_stretch: Int,           // in cells. Short stretches free a crew for more urgent work.
+// If long stretches fail, they're limited to a sixth of the line, and then to a twelfth. Shorter
+// ones can save a little more ground, but make a plan that nobody could brief.
+const stretch_divisors: [Int; 2] = [6, 12]
+
+data Policy {
+  spare: Ticks = 0,               // how much more than the safety margin to leave at each cell
+  stretch_limit: Int,             // in cells. Short stretches free a crew for more urgent work.
   stops_when_late: Bool = false,  // saves time if it doesn't matter which cells are late
 }
 
-// The shifts dig the whole line, apart from the late cells, unless they stopped at the first. A
-// policy that only differs in its limit gives the same schedule, if this longest stretch fits that.
-pub data Schedule { shifts: List<Shift>, late: List<Cell>, longest_stretch: Int }
+// What the rule of thumb makes of a line. The shifts dig all of it, apart from the late cells,
+// unless they stopped at the first.
+pub type Schedule { shifts: List<Shift>, pub late: List<Cell>, longest_stretch: Int }
 
+// Shifts that dig a whole line in time, or else the rule of thumb's first try.
+pub type Verdict = in_time(List<Shift>) | too_late(Schedule)
+
+// Looks for shifts that dig a line with the safety margin. For a short line, it finds some if there
+// are any.
+pub fn try_line(field: Field, line: [Cell]) -> Verdict {
+  share_out(field, line, Policy { stretch_limit: line.size }, stretch_divisors)
+}
+
+// The cells that are late in short stretches, of a line that `try_line` turned down.
+pub fn late_in_short_stretches(field: Field, line: [Cell], first_try: Schedule) -> List<Cell> {
+  policy = Policy { stretch_limit: line.size.ceil_div(stretch_divisors[0]) }
+  shorter = reassign(field, line, first_try, policy) else return copy first_try.late
+  shorter.late
+}
+
+// Shares out again what these shifts dig, so that the tightest cell has more time to spare. This
+// brings in crews that were idle. It returns the same shifts if it can't do better.
+pub fn with_most_spare(field: Field, take shifts: List<Shift>) -> List<Shift> {
+  line = plan.line_of(shifts)
+  var reached = least_spare(field, shifts) else return shifts
+  var too_much = line.map(cell => field.deadline(cell)).min() else panic("a cell is dug")
+  while too_much - reached > ticks_per_second {
+    spare = (reached + too_much) / 2
+    policy = Policy { spare, stretch_limit: line.size, stops_when_late: true }
+    if share_out(field, line, policy, divisors: []) is :in_time(wider) {
+      reached = spare
+      shifts = wider
+    } else {
+      too_much = spare
+    }
+  }
+
+  shifts
+}
+
+fn least_spare(field: Field, shifts: [Shift]) -> Ticks? {
+  digs = shifts.flat_map(shift => shift.filter(step => step.action == :dig))
+  digs.map(step => field.deadline(step.cell) - step.ends).min()
+}
+
+// Tries the rule of thumb, then again with stretches of the line's length over each divisor, and
+// then every sharing and order.
+fn share_out(field: Field, line: [Cell], policy: Policy, divisors: [Int]) -> Verdict {
+  first_try = assign(field, line, policy)
+  if first_try.late.is_empty() { return :in_time(first_try.shifts) }
+  for divisor in divisors {
+    limited = Policy { ..policy, stretch_limit: line.size.ceil_div(divisor), stops_when_late: true }
+    shorter = reassign(field, line, first_try, limited) else continue
+    if shorter.late.is_empty() { return :in_time(shorter.shifts) }
+  }
+
+  :in_time(sharing.find(field, line, policy.spare) else return :too_late(first_try))
+}
+
+// Assigns a line again under a lower limit on its stretches. It returns none if the first try is
+// within that limit already, since the same schedule would come out.
+fn reassign(field: Field, line: [Cell], first_try: Schedule, limited: Policy) -> Schedule? {
+  if first_try.longest_stretch <= limited.stretch_limit { return none }
+  assign(field, line, limited)
+}
+
+// ## The rule of thumb
 // A way along a chain, through the urgent cell at `position`. `heading` is 1 or -1.
 data Course { chain: read Chain, position: Int, heading: Int }
 
@@ -31,7 +99,7 @@ type Scheduler {
   shifts: List<Shift>,
 }
 
-pub fn assign(field: Field, line: [Cell], policy: Policy) -> Schedule {
+fn assign(field: Field, line: [Cell], policy: Policy) -> Schedule {
   scenario = field.scenario
   var scheduler = Scheduler {
     field,
@@ -69,38 +137,12 @@ pub fn assign(field: Field, line: [Cell], policy: Policy) -> Schedule {
   Schedule { shifts: take scheduler.shifts, late, longest_stretch }
 }
 
-// Shares out again what these shifts dig, so that the tightest cell has more time to spare. This
-// brings in crews that were idle. It returns the same shifts if it can't do better.
-pub fn with_most_spare(field: Field, take shifts: List<Shift>) -> List<Shift> {
-  line = plan.line_of(shifts)
-  var reached = least_spare(field, shifts) else return shifts
-  var too_much = line.map(cell => field.deadline(cell)).min() else panic("a cell is dug")
-  while too_much - reached > ticks_per_second {
-    spare = (reached + too_much) / 2
-    tried = assign(field, line, Policy { spare, longest_stretch: line.size, stops_when_late: true })
-    in_time = if tried.late.is_empty() { tried.shifts } else { sharing.find(field, line, spare) }
-    if in_time is some(wider) {
-      reached = spare
-      shifts = wider
-    } else {
-      too_much = spare
-    }
-  }
-
-  shifts
-}
-
-fn least_spare(field: Field, shifts: [Shift]) -> Ticks? {
-  digs = shifts.flat_map(shift => shift.filter(step => step.action == :dig))
-  digs.map(step => field.deadline(step.cell) - step.ends).min()
-}
-
 // The longest stretch through a cell that any crew can dig, and of those, the first to be done.
 fn Scheduler.best_offer(edit self, chain: Chain, position: Int) -> Offer? {
   var best: Offer? = none
   for crew in 0..@shifts.size {
     for heading in [1, -1] {
-      for lead_in in 0..min(chain.cells.size, @policy.longest_stretch) {
+      for lead_in in 0..min(chain.cells.size, @policy.stretch_limit) {
         // If this start is too far back to get to the cell in time, so is any before it.
         offer = @offer(crew, Course { chain, position, heading }, lead_in) else break
         if best is some(other) and not offer.beats(other) { continue }
@@ -129,7 +171,7 @@ fn Scheduler.offer(edit self, number: Size, course: Course, lead_in: Int) -> Off
 
   var time = try @routes[number].arrival(@field, first, latest)
   var steps = List<Step>(), previous = first, cell_count = 0
-  while cell_count < min(course.chain.cells.size, @policy.longest_stretch) {
+  while cell_count < min(course.chain.cells.size, @policy.stretch_limit) {
     cell = course.cell(cell_count - lead_in) else break
     arrives = if cell == first { time } else { time + @field.walk_ticks(crew, previous, cell) }
     finishes = arrives + @field.dig_ticks(crew, cell)

@@ -3,7 +3,7 @@ import ./cuts { Cutter }
 import ./samples
 import ./scenario { Scenario }
 
-const relaxed = Policy { spare: 0, longest_stretch: 99 }
+const relaxed = Policy { spare: 0, stretch_limit: 99 }
 
 fn schedule_for(scenario: Scenario, line: [Cell], policy: Policy) -> Schedule {
   assign(samples.field(scenario), line, policy)
@@ -63,7 +63,7 @@ test "every cell is dug or late, and the shifts are accepted if what they dig ho
   proposal = Cutter(scenario).propose(is_diggable, 2) else return
   found = assign(field, proposal.line, Policy {
     spare: Int(spare) * ticks_per_second,
-    longest_stretch: Int(longest) + 1,
+    stretch_limit: Int(longest) + 1,
   })
 
   expect (plan.line_of(found.shifts) + found.late).sorted() == proposal.line.sorted()
@@ -80,7 +80,7 @@ test "a limit that every stretch is within changes nothing" (seed: u64) {
   is_diggable = field.best_spare_times().map(time => time is not none)
   proposal = Cutter(scenario).propose(is_diggable, 2) else return
   free = assign(field, proposal.line, relaxed)
-  limited = Policy { ..relaxed, longest_stretch: free.longest_stretch }
+  limited = Policy { ..relaxed, stretch_limit: free.longest_stretch }
   expect assign(field, proposal.line, limited) == free
 }
 
