@@ -16,15 +16,17 @@ type Search { field: read Field, best: Outcome, cuts_left: Int = most_cuts }
 
 // Returns the best of those lines if any is workable, and otherwise `missed`.
 pub fn best_or(take missed: Outcome, field: Field, is_diggable: [Bool]) -> Outcome {
-  var search = Search { field, best: missed }
-  search.complete([], is_diggable)
+  var search = Search { field, best: missed }, scenario = copy field.scenario
+  search.complete(edit scenario, [], is_diggable)
   take search.best
 }
 
 // Tries the lines that have all of `dug`, which the crews can dig in time.
-fn Search.complete(edit self, dug: [Cell], was_diggable: [Bool]) {
-  var scenario = copy @field.scenario, is_diggable = copy was_diggable, banned = List<Cell>()
-  for cell in dug { scenario.ground[cell] = :rock }
+//
+// In `scenario`, those cells are rock. To the fire a dug cell is one more barrier, so a cut then
+// gives just the rest of the line. The crews go by `@field`, where they're still fuel to be dug.
+fn Search.complete(edit self, edit scenario: Scenario, dug: [Cell], was_diggable: [Bool]) {
+  var is_diggable = copy was_diggable, banned = List<Cell>()
 
   // Banning goes first, since the lines that are furthest from the fire are likeliest to work.
   cutter = Cutter.by_cell_count(scenario)
@@ -40,7 +42,11 @@ fn Search.complete(edit self, dug: [Cell], was_diggable: [Bool]) {
   for cell in reverse banned {
     is_diggable[cell] = true
     more = dug + [cell]
-    if @cuts_left > 0 and sharing.find(@field, more, 0) is not none { @complete(more, is_diggable) }
+    if @cuts_left == 0 or sharing.find(@field, more, 0) is none { continue }
+
+    fuel = replace(edit scenario.ground[cell], :rock)
+    @complete(edit scenario, more, is_diggable)
+    scenario.ground[cell] = fuel
   }
 }
 
