@@ -3,10 +3,10 @@
 // A cut knows nothing of how many cells a crew has to dig before it gets to the next. So each
 // proposal is scheduled, the cells that turn out late are banned, and the cut is made again.
 import ./cuts { Cutter, Proposal }
+import ./field { Field }
 import ./grid { Cell, Direction }
 import ./plan { Shift }
 import ./schedule { Schedule, Verdict }
-import ./travel { Field }
 
 // In trials, more rounds than this cost time and hardly ever found a better line.
 const max_rounds = 24

@@ -2,9 +2,10 @@
 //
 // Cells only ever become unsafe, so a walk that's safe at one time is safe at any before it. One
 // search backward from the zones thus serves for every cell and every time.
+import ./field { Field }
 import ./grid { Cell, sides }
+import ./paces
 import ./scenario { Crew, Goal, Ticks }
-import ./travel { Field }
 
 // A walk to a zone, with the last moment to set out on it. If there's no limit, its length doesn't
 // matter and is left at 0, so that each cell keeps just one walk.
@@ -30,7 +31,7 @@ pub fn search(field: Field, crew: Crew, goal: Goal) -> Table {
     if scenario.ground[cell] is :water { continue }  // Nobody walks into it.
     for side in sides {
       from = scenario.grid.neighbor(cell, side) else continue
-      ticks = field.walk_ticks(crew, from, cell)
+      ticks = paces.walk_ticks(scenario, crew, from, cell)
       if goal.limit is some(most) and onward.takes + ticks > most { continue }
       escape = Escape {
         latest: field.latest_start(from, ticks, onward.latest),

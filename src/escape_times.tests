@@ -1,6 +1,6 @@
+import ./routes { Routes }
 import ./samples
 import ./scenario { Scenario }
-import ./travel { Routes }
 
 const far_future = 1 << 50
 

@@ -1,7 +1,8 @@
+import ./diggable
 import ./escape_times
+import ./field { Field }
 import ./samples
 import ./scenario { Goal }
-import ./travel { Field }
 
 // The crew has a minute to walk to cell 1 and two to dig it, and has to be done by minute 5.
 fn confirms_when_ready_at(ready: Ticks, earliest: List<Ticks?>, is_diggable: [Bool]) -> Bool {
@@ -50,7 +51,7 @@ fn confirms_with_limit(limit: Ticks, assumed_limit: Ticks) -> Bool {
   confirms(
     scenario,
     arrivals,
-    [field.earliest_times(crew)],
+    [diggable.earliest_times(field, crew)],
     nothing + [false],
     scenario.places[0],
     [escapes],

@@ -4,10 +4,11 @@ import parallel
 import ./crew_rules
 import ./escape_bounds
 import ./escape_times
+import ./field { Field }
 import ./plan { Step }
+import ./routes { Routes }
 import ./scenario { Crew, Goal, Scenario, Ticks }
 import ./stretches { Stretch }
-import ./travel { Field, Routes }
 import ./zones { ZoneNumber, Zones }
 
 // The crew sets out as the step `from` ends. It takes no steps if it's in a zone already.

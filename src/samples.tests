@@ -1,12 +1,12 @@
 // Small scenarios for the other modules' tests.
 import random
+import ./field { Field }
 import ./fire
 import ./grid { Direction, Grid }
 import ./scenario {
   Crew, Fuel, Ground, Place, Scenario, Slope, Ticks, Wind, ticks_per_minute, ticks_per_second,
 }
 import ./spread { Spread }
-import ./travel { Field }
 
 // Builds a flat, calm scenario with 60 m cells from a picture. Fire crosses a cell of grass (.) in
 // 10 minutes, and one of timber (t) in an hour. The ignition (*), the places (P) and the crews (C)

@@ -2,11 +2,13 @@
 // gives it to the crew that can dig the longest stretch through it in time, and repeats with what's
 // left. If that leaves a cell late, sharing.stet tries every way, so long as the line is short.
 import ./chains { Chain }
+import ./field { Field }
 import ./grid { Cell }
+import ./paces
 import ./plan { Shift, Step }
+import ./routes { Routes }
 import ./scenario { Ticks, ticks_per_second }
 import ./sharing
-import ./travel { Field, Routes }
 
 // If long stretches fail, they're limited to a sixth of the line, and then to a twelfth. Shorter
 // ones can save a little more ground, but make a plan that nobody could brief.
@@ -161,20 +163,24 @@ fn Offer.beats(self, other: Offer) -> Bool {
 // What a crew can dig if it starts `lead_in` cells before the urgent one, and goes on for as long
 // as it's in time. It's none if that doesn't include the urgent cell.
 fn Scheduler.offer(edit self, number: Size, course: Course, lead_in: Int) -> Offer? {
-  crew = @field.scenario.crews[number]
+  scenario = @field.scenario
+  crew = scenario.crews[number]
   first = try course.cell(-lead_in)
   if not @is_waiting[first] { return none }
 
   // There's no use in finding a route that leaves too little time to dig as far as the urgent cell.
   var latest = try @field.finish_by(number, try course.cell(0), @policy.spare)
-  for offset in -lead_in..=0 { latest -= @field.dig_ticks(crew, try course.cell(offset)) }
+  for offset in -lead_in..=0 {
+    latest -= paces.dig_ticks(scenario, crew, try course.cell(offset))
+  }
 
   var time = try @routes[number].arrival(@field, first, latest)
   var steps = List<Step>(), previous = first, cell_count = 0
   while cell_count < min(course.chain.cells.size, @policy.stretch_limit) {
     cell = course.cell(cell_count - lead_in) else break
-    arrives = if cell == first { time } else { time + @field.walk_ticks(crew, previous, cell) }
-    finishes = arrives + @field.dig_ticks(crew, cell)
+    arrives = time
+      + if cell == first { 0 } else { paces.walk_ticks(scenario, crew, previous, cell) }
+    finishes = arrives + paces.dig_ticks(scenario, crew, cell)
     deadline = @field.finish_by(number, cell, @policy.spare) else break
     if not @is_waiting[cell] or finishes > deadline { break }
     if not @field.is_safe_walk(previous, cell, time, arrives) { break }

@@ -1,5 +1,6 @@
 import ./containment
 import ./cuts { Cutter }
+import ./diggable
 import ./samples
 import ./scenario { Scenario }
 
@@ -44,7 +45,7 @@ test "an idle crew is brought in to widen the margin" {
 test "a short line ends up within a second of the widest margin that it could have" (seed: u64) {
   scenario = samples.either_kind(seed, 7)
   field = samples.field(scenario)
-  is_diggable = field.best_spare_times().map(time => time is not none)
+  is_diggable = diggable.spare_times(field).map(time => time is not none)
   proposal = Cutter(scenario).propose(is_diggable, 9) else return
   first = sharing.find(field, proposal.line, 0) else return
   spare = least_spare(field, with_most_spare(field, first)) else return
@@ -59,7 +60,7 @@ test "every cell is dug or late, and the shifts are accepted if what they dig ho
   scenario = samples.either_kind(seed, 10)
   arrivals = samples.arrivals(scenario)
   field = Field(scenario, arrivals)
-  is_diggable = field.best_spare_times().map(time => time is not none)
+  is_diggable = diggable.spare_times(field).map(time => time is not none)
   proposal = Cutter(scenario).propose(is_diggable, 2) else return
   found = assign(field, proposal.line, Policy {
     spare: Int(spare) * ticks_per_second,
@@ -77,7 +78,7 @@ test "every cell is dug or late, and the shifts are accepted if what they dig ho
 test "a limit that every stretch is within changes nothing" (seed: u64) {
   scenario = samples.either_kind(seed, 10)
   field = samples.field(scenario)
-  is_diggable = field.best_spare_times().map(time => time is not none)
+  is_diggable = diggable.spare_times(field).map(time => time is not none)
   proposal = Cutter(scenario).propose(is_diggable, 2) else return
   free = assign(field, proposal.line, relaxed)
   limited = Policy { ..relaxed, stretch_limit: free.longest_stretch }

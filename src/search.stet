@@ -4,13 +4,14 @@ import parallel
 import ./attempt { Ban, Miss, Outcome, Tactic, Workable }
 import ./containment
 import ./cuts
+import ./diggable
 import ./escape_times
+import ./field { Field }
 import ./impossibility
 import ./plan { Plan, Step }
 import ./scenario { Scenario, Ticks, ticks_per_minute }
 import ./schedule
 import ./short_lines
-import ./travel { Field }
 
 // Distances in cells, for cuts that stay near the fire and for taking ground back.
 const short_distances: [Int; 4] = [1, 2, 4, 8]
@@ -35,11 +36,11 @@ pub fn solve(field: Field, arrivals: [Ticks?]) -> Answer {
   }
 
   scenario = field.scenario
-  spare_times = field.best_spare_times()
+  spare_times = diggable.spare_times(field)
   is_diggable = spare_times.map(spare => spare is not none)
   is_lost = cuts.lost_ground(scenario, is_diggable)
   if scenario.places.find_where(place => place.cells.any(cell => is_lost[cell])) is some(place) {
-    earliest = scenario.crews.map(crew => field.earliest_times(crew))
+    earliest = scenario.crews.map(crew => diggable.earliest_times(field, crew))
     var escapes = List<escape_times.Table>()
     if scenario.has_zones() {
       escapes = scenario.crews.map(crew => escape_times.search(field, crew, scenario.escape_goal()))

@@ -1,8 +1,8 @@
 import random
 import ./exhaustive
 import ./grid { Cell }
-import ./scenario { ticks_per_hour, ticks_per_second }
 import ./samples
+import ./scenario { ticks_per_hour, ticks_per_second }
 
 fn answer_for(scenario: Scenario) -> Answer {
   arrivals = samples.arrivals(scenario)
@@ -37,7 +37,7 @@ fn Tally.compare_with_model(edit self, scenario: Scenario) {
 fn is_taken(scenario: Scenario, line: [Cell]) -> Bool {
   arrivals = samples.arrivals(scenario)
   field = Field(scenario, arrivals)
-  spare_times = field.best_spare_times()
+  spare_times = diggable.spare_times(field)
   if line.any(cell => spare_times[cell] is none) { return false }
 
   var outcome = Outcome.no_cut
@@ -56,7 +56,7 @@ fn is_taken(scenario: Scenario, line: [Cell]) -> Bool {
 // A cut through a random two thirds of the cells that could be dug.
 fn any_line(scenario: Scenario, seed: u64) -> List<Cell>? {
   var rng = random.new(seed)
-  spare_times = samples.field(scenario).best_spare_times()
+  spare_times = diggable.spare_times(samples.field(scenario))
   is_diggable = spare_times.map(spare => spare is not none and rng.below(3) > 0)
   (try cuts.Cutter(scenario).propose(is_diggable, scenario.grid.size())).line
 }
@@ -165,7 +165,7 @@ test "tightening pulls a loose line in, over several passes" {
   scenario = samples.drawn(["*ttttttttttttttttttCP"])
   field = samples.field(scenario)
   loose = Workable { burned_count: 19, line: [19], shifts: [] }
-  expect tighten(field, field.best_spare_times(), loose).line == [1]
+  expect tighten(field, diggable.spare_times(field), loose).line == [1]
 }
 
 // ## Against the exhaustive model

@@ -1,10 +1,12 @@
 // Shares a short line out among the crews in every way, and has each dig its part in every order.
 //
 // A set of the line's cells is a bit mask, so counting up comes to each set after all its parts.
+import ./field { Field }
 import ./grid { Cell }
+import ./paces
 import ./plan { Shift, Step }
+import ./routes { Routes }
 import ./scenario { Ticks }
-import ./travel { Field, Routes }
 
 // The work triples with each cell, so longer lines are left to schedule.stet's rule of thumb.
 pub const most_cells = 6
@@ -64,7 +66,7 @@ fn Options.add_a_cell(edit self, field: Field, cells: [Cell], set: Int, spare: T
     var routes = Routes(field, crew, from, shift.last()?.ends else crew.ready)
     for bit, cell in cells {
       if (set & (1 << bit)) != 0 { continue }
-      digging = field.dig_ticks(crew, cell)
+      digging = paces.dig_ticks(field.scenario, crew, cell)
       latest = (field.finish_by(@crew, cell, spare) else continue) - digging
       ends = (routes.arrival(field, cell, latest) else continue) + digging
 

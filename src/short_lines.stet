@@ -4,10 +4,10 @@
 // This search takes a cell of the shortest cut, and goes on both with it banned and with it dug.
 import ./attempt { Outcome, Tactic }
 import ./cuts { Cutter }
+import ./field { Field }
 import ./grid { Cell }
 import ./scenario { Scenario }
 import ./sharing
-import ./travel { Field }
 
 // Long corridors side by side have billions of short lines. Other maps seldom need 500 cuts.
 const most_cuts = 10_000

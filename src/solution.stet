@@ -2,6 +2,7 @@
 // the claims here hold for every answer that's printed. They join those of the other modules.
 import ./containment
 import ./crew_rules
+import ./field { Field }
 import ./fire { Hop, Route }
 import ./grid { Cell, Path }
 import ./impossibility
@@ -11,7 +12,6 @@ import ./scenario { Goal, Scenario, Ticks }
 import ./search { Answer }
 import ./spread { Spread }
 import ./stretches { Dig, Stretch }
-import ./travel { Field }
 
 pub type Solution {
   pub readonly scenario: read Scenario,

@@ -1,5 +1,6 @@
 import graph
 import random
+import ./grid { sides }
 import ./samples
 
 // The first crew's walk to a cell, as the cells that it enters and when.
@@ -41,7 +42,7 @@ fn plain_walks(field: Field, crew: Crew) -> graph.ShortestPaths {
   while search.next() is some((cell, elapsed)) {
     for side in sides {
       to = field.scenario.grid.neighbor(cell, side) else continue
-      (time, cost) = (crew.ready + elapsed, field.walk_ticks(crew, cell, to))
+      (time, cost) = (crew.ready + elapsed, paces.walk_ticks(field.scenario, crew, cell, to))
       if field.scenario.ground[to] is not :water
           and field.is_safe_walk(cell, to, time, time + cost) {
         _ = search.relax(graph.Step { to, cost: u32(cost) })
@@ -73,18 +74,4 @@ test "routes are those of a plain search, in whatever order they're asked for" (
         == path.nodes[1..].map(node => Cell(node))
     }
   }
-}
-
-test "a cell can be part of a line only if somebody could dig it in time" {
-  scenario = samples.drawn(["*...CP=."])
-  expect samples.field(scenario).best_spare_times()
-    == [none, 0, 660_00, 1320_00, 1980_00, none, none, none]
-}
-
-// The crew has to pass cell 2 by minute 15, so it has no time to dig cell 6.
-test "with zones a cell needs a way out, but its time to spare still goes by the fire" {
-  var scenario = samples.drawn(["*.C....P", "~~+~~~~~"])
-  scenario.crews[0].ready = 330_00
-  expect samples.field(scenario).best_spare_times()[..7]
-    == [none, none, 450_00, 990_00, 1530_00, 2070_00, none]
 }
