@@ -74,5 +74,7 @@ fn cells_to_ban(field: Field, line: [Cell], tried: Schedule, ban: Ban) -> List<C
 fn reached_sooner_beside(field: Field, cell: Cell) -> List<Cell> {
   Direction.all
     .filter_map(direction => field.scenario.grid.neighbor(cell, direction))
-    .filter(next => field.scenario.can_burn(next) and field.deadline(next) <= field.deadline(cell))
+    .filter(
+      next => field.scenario.can_burn(next) and field.deadlines[next] <= field.deadlines[cell]
+    )
 }

@@ -20,11 +20,14 @@ pub fn spare_times(field: Field) -> List<Ticks?> {
   for number, crew in scenario.crews {
     var routes = Routes(field, crew, crew.start, crew.ready)
     for cell in 0..best.size {
-      if is_protected[cell] or not scenario.can_burn(cell) { continue }
-      deadline = field.last_moment(cell) else continue
+      if is_protected[cell] or not scenario.can_burn(cell) or not field.has_deadline(cell) {
+        continue
+      }
+
       digging = paces.dig_ticks(scenario, crew, cell)
-      latest = (field.finish_by(number, cell, 0) else continue) - digging
-      spare = deadline - digging - (routes.arrival(field, cell, latest) else continue)
+      latest = (field.latest_finish(number, cell, 0) else continue) - digging
+      arrives = routes.arrival(field, cell, latest) else continue
+      spare = field.deadlines[cell] - (arrives + digging)
       best[cell] = max(best[cell] else spare, spare)
     }
   }

@@ -3,8 +3,8 @@ import ./grid { Cell }
 import ./scenario { Crew, MetersPerHour, Scenario, Ticks, ticks_per_hour }
 
 // Rounding up errs toward a slow crew, which is the safe side.
-pub fn ticks_at(scenario: Scenario, rate: MetersPerHour) -> Ticks {
-  (scenario.cell_meters * ticks_per_hour).ceil_div(rate)
+pub fn ticks_at(scenario: Scenario, rate: MetersPerHour) -> u32 {
+  u32((scenario.cell_meters * ticks_per_hour).ceil_div(rate))
 }
 
 pub fn dig_ticks(scenario: Scenario, crew: Crew, cell: Cell) -> Ticks {

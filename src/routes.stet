@@ -1,4 +1,5 @@
 // Finds the crews' quickest safe walks.
+import ./best_times { BestTimes }
 import ./field { Field }
 import ./grid { Cell }
 import ./paces
@@ -9,19 +10,13 @@ import ./scenario { Crew, Goal, Ticks }
 //
 // Most of a run's time is spent here. It's Dijkstra's search, but a crew has only two paces, and
 // steps at one pace end in the order that they begin. So a queue for each does the work of a heap.
-pub type Routes {
-  from: Cell,
-  set_out: Ticks,
-  times: List<Ticks>,  // the earliest found so far for each cell, or else when it closes
-  on_road: Queue,
-  off_road: Queue,
-}
+pub type Routes { from: Cell, set_out: Ticks, times: BestTimes, on_road: Queue, off_road: Queue }
 
 // The cells that were reached by a step of so many ticks. Those from `next` on are unexplored.
-type Queue { ticks: Ticks, cells: List<u32> = [], next: Size = 0 }
+type Queue { ticks: u32, cells: List<u32> = [], next: Size = 0 }
 
-fn Queue.next_time(self, times: [Ticks]) -> Ticks {
-  if @cells.get(@next) is some(cell) { times[cell] } else { Int.max_value() }
+fn Queue.next_time(self, times: BestTimes) -> Ticks {
+  if @cells.get(@next) is some(cell) { times.of_reached(cell) } else { Int.max_value() }
 }
 
 fn Queue.pop(edit self) -> Cell {
@@ -29,12 +24,17 @@ fn Queue.pop(edit self) -> Cell {
   @cells[@next - 1]
 }
 
-// Takes a step from a cell that `closes`, if it's safe and the quickest yet. A time that beats the
-// one in `times` is before the next cell closes too.
-inline fn Queue.try_step(edit self, edit times: [Ticks], to: u32, sets_out: Ticks, closes: Ticks) {
+// Takes a step from a cell that has this deadline, if it's safe and the quickest yet.
+inline fn Queue.try_step(
+  edit self,
+  edit times: BestTimes,
+  to: u32,
+  sets_out: Ticks,
+  deadline: Ticks,
+) {
   arrives = sets_out + @ticks
-  if arrives < times[to] and sets_out + @ticks.ceil_div(2) < closes {
-    times[to] = arrives
+  if arrives <= times.latest_useful(to) and sets_out + @ticks.ceil_div(2) <= deadline {
+    times.set(to, arrives)
     @cells.push(to)
   }
 }
@@ -43,13 +43,13 @@ pub fn Routes.new(field: Field, crew: Crew, from: Cell, set_out: Ticks) -> Route
   var routes = Routes {
     from,
     set_out,
-    times: field.closing_times,
+    times: BestTimes(field),
     on_road: Queue { ticks: paces.ticks_at(field.scenario, crew.road_rate) },
     off_road: Queue { ticks: paces.ticks_at(field.scenario, crew.walk_rate) },
   }
 
   if field.is_safe(from, set_out) {
-    routes.times[from] = set_out
+    routes.times.set(from, set_out)
     routes.off_road.cells.push(u32(from))
   }
 
@@ -63,8 +63,8 @@ pub fn Routes.arrival(edit self, field: Field, goal: Cell, latest: Ticks) -> Tic
   fewest_steps = (grid.x(goal) - grid.x(@from)).abs() + (grid.y(goal) - grid.y(@from)).abs()
   if @set_out + fewest_steps * min(@on_road.ticks, @off_road.ticks) > latest { return none }
 
-  while @explore_before(field, min(@times[goal], latest)) is not none {}
-  time = try @time_at(field, goal)
+  while @explore_before(field, min(@times.latest_useful(goal), latest)) is not none {}
+  time = try @times.get(field, goal)
   if time <= latest { time } else { none }
 }
 
@@ -73,10 +73,10 @@ pub fn Routes.arrival(edit self, field: Field, goal: Cell, latest: Ticks) -> Tic
 pub fn Routes.nearest_zone_cell(edit self, field: Field, goal: Goal) -> Cell? {
   var best: (Ticks, Size, Cell)? = none
   while @explore_before(field, Int.max_value()) is some(cell) {
-    if best is some((soonest, _, _)) and @times[cell] > soonest { break }
+    if best is some((soonest, _, _)) and @times.of_reached(cell) > soonest { break }
     zone = field.scenario.zones.first_at(cell) else continue
     if not field.scenario.is_in_goal(goal, cell) { continue }
-    found = (@times[cell], zone, cell)
+    found = (@times.of_reached(cell), zone, cell)
     best = min(best else found, found)
   }
 
@@ -90,27 +90,24 @@ inline fn Routes.explore_before(edit self, field: Field, limit: Ticks) -> Cell? 
   if time >= limit { return none }
 
   cell = if by_road < on_foot { @on_road.pop() } else { @off_road.pop() }
-  closes = field.closing_times[cell]
+  deadline = field.deadlines[cell]
+  is_road = field.scenario.ground[cell] is :road  // Few cells are, so asking once saves time.
   for to in field.beside[cell] {
-    if paces.is_on_road(field.scenario, cell, to) {
-      @on_road.try_step(edit @times, to, time, closes)
+    if is_road and paces.is_on_road(field.scenario, cell, to) {
+      @on_road.try_step(edit @times, to, time, deadline)
     } else {
-      @off_road.try_step(edit @times, to, time, closes)
+      @off_road.try_step(edit @times, to, time, deadline)
     }
   }
 
   cell
 }
 
-fn Routes.time_at(self, field: Field, cell: Cell) -> Ticks? {
-  if field.is_safe(cell, @times[cell]) { @times[cell] } else { none }
-}
-
 // The walk to a cell that has been reached.
 pub fn Routes.steps_to(self, field: Field, goal: Cell) -> List<Step> {
   var steps = List<Step>(), cell = goal
   while cell != @from {
-    steps.push(Step { action: :walk, cell, ends: @times[cell] })
+    steps.push(Step { action: :walk, cell, ends: @times.of_reached(cell) })
     cell = @cell_before(field, cell)
   }
 
@@ -121,10 +118,10 @@ pub fn Routes.steps_to(self, field: Field, goal: Cell) -> List<Step> {
 fn Routes.cell_before(self, field: Field, cell: Cell) -> Cell {
   var best: (Ticks, Cell)? = none
   for from in field.beside[cell] {
-    time = @time_at(field, from) else continue
+    time = @times.get(field, from) else continue
     is_on_road = paces.is_on_road(field.scenario, from, cell)
     arrives = time + if is_on_road { @on_road.ticks } else { @off_road.ticks }
-    if arrives == @times[cell] and field.is_safe_walk(from, cell, time, arrives) {
+    if arrives == @times.of_reached(cell) and field.is_safe_walk(from, cell, time, arrives) {
       found = (time, Cell(from))
       best = min(best else found, found)
     }

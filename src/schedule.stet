@@ -45,7 +45,7 @@ pub fn late_in_short_stretches(field: Field, line: [Cell], first_try: Schedule) 
 pub fn with_most_spare(field: Field, take shifts: List<Shift>) -> List<Shift> {
   line = plan.line_of(shifts)
   var reached = least_spare(field, shifts) else return shifts
-  var too_much = line.map(cell => field.deadline(cell)).min() else panic("a cell is dug")
+  var too_much = line.map(cell => field.deadlines[cell]).min() else panic("a cell is dug")
   while too_much - reached > ticks_per_second {
     spare = (reached + too_much) / 2
     policy = Policy { spare, stretch_limit: line.size, stops_when_late: true }
@@ -62,7 +62,7 @@ pub fn with_most_spare(field: Field, take shifts: List<Shift>) -> List<Shift> {
 
 fn least_spare(field: Field, shifts: [Shift]) -> Ticks? {
   digs = shifts.flat_map(shift => shift.filter(step => step.action == :dig))
-  digs.map(step => field.deadline(step.cell) - step.ends).min()
+  digs.map(step => field.deadlines[step.cell] - step.ends).min()
 }
 
 // Tries the rule of thumb, then again with stretches of the line's length over each divisor, and
@@ -116,7 +116,7 @@ fn assign(field: Field, line: [Cell], policy: Policy) -> Schedule {
   for number, chain in all_chains {
     for position, cell in chain.cells {
       scheduler.is_waiting[cell] = true
-      by_urgency.push((field.due(cell, policy.spare), number, position))
+      by_urgency.push((field.latest_finish_of_all(cell, policy.spare), number, position))
     }
   }
 
@@ -169,20 +169,20 @@ fn Scheduler.offer(edit self, number: Size, course: Course, lead_in: Int) -> Off
   if not @is_waiting[first] { return none }
 
   // There's no use in finding a route that leaves too little time to dig as far as the urgent cell.
-  var latest = try @field.finish_by(number, try course.cell(0), @policy.spare)
+  var latest_arrival = try @field.latest_finish(number, try course.cell(0), @policy.spare)
   for offset in -lead_in..=0 {
-    latest -= paces.dig_ticks(scenario, crew, try course.cell(offset))
+    latest_arrival -= paces.dig_ticks(scenario, crew, try course.cell(offset))
   }
 
-  var time = try @routes[number].arrival(@field, first, latest)
+  var time = try @routes[number].arrival(@field, first, latest_arrival)
   var steps = List<Step>(), previous = first, cell_count = 0
   while cell_count < min(course.chain.cells.size, @policy.stretch_limit) {
     cell = course.cell(cell_count - lead_in) else break
     arrives = time
       + if cell == first { 0 } else { paces.walk_ticks(scenario, crew, previous, cell) }
     finishes = arrives + paces.dig_ticks(scenario, crew, cell)
-    deadline = @field.finish_by(number, cell, @policy.spare) else break
-    if not @is_waiting[cell] or finishes > deadline { break }
+    latest_finish = @field.latest_finish(number, cell, @policy.spare) else break
+    if not @is_waiting[cell] or finishes > latest_finish { break }
     if not @field.is_safe_walk(previous, cell, time, arrives) { break }
 
     if cell != first { steps.push(Step { action: :walk, cell, ends: arrives }) }

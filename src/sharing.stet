@@ -21,7 +21,7 @@ pub fn find(field: Field, line: [Cell], spare: Ticks) -> List<Shift>? {
   if line.size > most_cells { return none }
 
   // With the urgent cells first, a part that can't be dug turns up before much work is done.
-  cells = line.sorted_by(cell => field.due(cell, spare))
+  cells = line.sorted_by(cell => field.latest_finish_of_all(cell, spare))
   set_count = 1 << cells.size
   var crews = List.filled_by(field.scenario.crews.size, crew => Options(field, crew, set_count))
   var parts = List<Int>()
@@ -67,7 +67,7 @@ fn Options.add_a_cell(edit self, field: Field, cells: [Cell], set: Int, spare: T
     for bit, cell in cells {
       if (set & (1 << bit)) != 0 { continue }
       digging = paces.dig_ticks(field.scenario, crew, cell)
-      latest = (field.finish_by(@crew, cell, spare) else continue) - digging
+      latest = (field.latest_finish(@crew, cell, spare) else continue) - digging
       ends = (routes.arrival(field, cell, latest) else continue) + digging
 
       edit known = @by_set[set | (1 << bit)]

@@ -34,7 +34,8 @@ fn Search.complete(edit self, edit scenario: Scenario, dug: [Cell], was_diggable
     @cuts_left -= 1
     rest = cutter.propose(is_diggable, scenario.grid.size()) else break
     if dug.size + rest.line.size > sharing.most_cells { break }
-    urgent = rest.line.min_by(cell => @field.due(cell, 0)) else return @keep_if_better(dug)
+    urgent = rest.line.min_by(cell => @field.latest_finish_of_all(cell, 0))
+      else return @keep_if_better(dug)
     is_diggable[urgent] = false
     banned.push(urgent)
   }
