@@ -6,7 +6,7 @@ import ./escape_bounds
 import ./escape_times
 import ./field { Field }
 import ./plan { Step }
-import ./routes { Routes }
+import ./routes
 import ./scenario { Crew, Goal, Scenario, Ticks }
 import ./stretches { Stretch }
 import ./zones { ZoneNumber, Zones }
@@ -56,12 +56,7 @@ pub fn after(field: Field, arrivals: [Ticks?], crew: Crew, shift: [Step]) -> Ret
 }
 
 fn walk_after_dig(field: Field, crew: Crew, step: Step) -> List<Step>? {
-  if step.action == :dig { quickest_walk(field, crew, Goal {}, step) } else { none }
-}
-
-fn quickest_walk(field: Field, crew: Crew, goal: Goal, from: Step) -> List<Step>? {
-  var routes = Routes(field, crew, from.cell, from.ends)
-  routes.steps_to(field, try routes.nearest_zone_cell(field, goal))
+  if step.action == :dig { routes.walk_to_zone(field, crew, Goal {}, step) } else { none }
 }
 
 // The walk to the zone that the crew returns to, if it has such a zone and can get there safely.
@@ -80,7 +75,7 @@ fn way_from(field: Field, arrivals: [Ticks?], crew: Crew, goal: Goal, from: Step
     none => not crew_rules.has_way_out(field.scenario, arrivals, crew, goal, from)
   }
 
-  if quickest_walk(field, crew, goal, from) is some(steps) {
+  if routes.walk_to_zone(field, crew, goal, from) is some(steps) {
     way = WayOut { from, steps }
     if not is_safe(field.scenario, arrivals, crew, goal, way) { panic("a way out is safe") }
     return way

@@ -5,6 +5,7 @@ import ./grid { Cell }
 import ./paces
 import ./plan { Step }
 import ./scenario { Crew, Goal, Ticks }
+import ./zones { ZoneNumber }
 
 // The quickest safe walks from where a crew stands. It only explores as far as it's asked about.
 //
@@ -68,21 +69,6 @@ pub fn Routes.arrival(edit self, field: Field, goal: Cell, latest: Ticks) -> Tic
   if time <= latest { time } else { none }
 }
 
-// The goal's cell that the crew can be in soonest, and on a tie, that of the zone listed first.
-// It doesn't apply the goal's limit, and has to be the first thing that these routes are asked.
-pub fn Routes.nearest_zone_cell(edit self, field: Field, goal: Goal) -> Cell? {
-  var best: (Ticks, Size, Cell)? = none
-  while @explore_before(field, Int.max_value()) is some(cell) {
-    if best is some((soonest, _, _)) and @times.of_reached(cell) > soonest { break }
-    zone = field.scenario.zones.first_at(cell) else continue
-    if not field.scenario.is_in_goal(goal, cell) { continue }
-    found = (@times.of_reached(cell), zone, cell)
-    best = min(best else found, found)
-  }
-
-  (try best).2
-}
-
 // Explores from the nearest cell that's left and returns it, if the crew is there before `limit`.
 inline fn Routes.explore_before(edit self, field: Field, limit: Ticks) -> Cell? {
   (by_road, on_foot) = (@on_road.next_time(@times), @off_road.next_time(@times))
@@ -128,4 +114,24 @@ fn Routes.cell_before(self, field: Field, cell: Cell) -> Cell {
   }
 
   (best else panic("the cell was reached")).1
+}
+
+// The quickest safe walk to a goal that has no limit, setting out as the step `from` ends. A tie
+// goes to the zone that's listed first.
+pub fn walk_to_zone(field: Field, crew: Crew, goal: Goal, from: Step) -> List<Step>? {
+  require goal.limit is none
+
+  // New routes have explored nothing, so the loop sees every cell, from the nearest on.
+  var routes = Routes(field, crew, from.cell, from.ends)
+  var best: (Ticks, ZoneNumber, Cell)? = none
+  while routes.explore_before(field, Int.max_value()) is some(cell) {
+    time = routes.times.of_reached(cell)
+    if best is some((soonest, _, _)) and time > soonest { break }
+    zone = field.scenario.zones.first_at(cell) else continue
+    if not field.scenario.is_in_goal(goal, cell) { continue }
+    found = (time, zone, cell)
+    best = min(best else found, found)
+  }
+
+  routes.steps_to(field, (try best).2)
 }
