@@ -1,13 +1,14 @@
 // Puts answers into words, tables and maps.
 import unicode { Align }
-import ./crew_rules
 import ./drawing
-import ./grid { Cell, Direction, Grid, sides }
+import ./grid { Grid, sides }
 import ./plan { Plan, Step }
 import ./retreat { WayOut }
 import ./scenario { Scenario, Ticks, ticks_per_minute, ticks_per_second }
 import ./solution { Solution }
 import ./stretches { Stretch }
+import ./warnings { CrewWarning }
+import ./zones { ZoneNumber }
 
 type Hectares = Decimal(4)  // The last place is a square meter.
 
@@ -46,14 +47,13 @@ fn describe_plan(solution: Solution, plan: Plan) -> Text {
   line = solution.stretches()
   var text = summary(scenario, line)
   text.add("Area given up: {area(scenario, plan.burned_count())}.\n")
-  if not line.is_empty()
-      and scenario.places.all(place => place.cells.all(cell => solution.arrivals[cell] is none)) {
+  if not line.is_empty() and solution.are_barriers_enough() {
     text.add(
       "The barriers already keep the fire from every place, so the line only saves ground.\n"
     )
   }
 
-  if reaches_edge(scenario, plan) {
+  if warnings.fire_reaches_edge(scenario, plan) {
     text.add("Warning: the fire reaches the map's edge, and nothing beyond it is counted.\n")
   }
 
@@ -78,55 +78,24 @@ fn summary(scenario: Scenario, line: [Stretch]) -> Text {
     """
 }
 
-fn reaches_edge(scenario: Scenario, plan: Plan) -> Bool {
-  for cell, burns in plan.is_burned {
-    if burns and scenario.grid.is_on_edge(cell) { return true }
-  }
-
-  false
-}
-
 fn crew_warnings(solution: Solution) -> Text {
   var text = ""
   for number, crew in solution.scenario.crews {
-    if solution.scenario.has_zones() {
-      way = solution.retreats[number].last else {
-        text.add("Warning: {crew.name} has no way out from its start.\n")
-        continue
-      }
-
-      if solution.answer is :found(_)
-          and crew.return_to is some(zone)
-          and not way.ends_in(solution.scenario.zones, zone) {
-        instead = zone_reached(solution.scenario, way)
-        text.add(
-          "Warning: {crew.name} can't get back to {solution.scenario.zones.names[zone]} safely, and ends in {instead}.\n"
-        )
-      }
-    } else if solution.answer is :found(plan) {
-      if plan.shifts[number].is_empty() and is_threatened(solution.scenario, plan, crew.start) {
-        position = if plan.is_burned[crew.start] { "on" } else { "beside" }
-        text.add(
-          "Warning: {crew.name} has no work, and is left {position} ground that's given up.\n"
-        )
-      }
-    }
+    warning = warnings.for_crew(solution, number) else continue
+    text.add("Warning: {crew.name} {wording(solution.scenario.zones.names, warning)}.\n")
   }
 
   text
 }
 
-// Whether the fire comes to a cell in spite of the line, by the rule that working crews keep.
-fn is_threatened(scenario: Scenario, plan: Plan, cell: Cell) -> Bool {
-  require not scenario.has_zones(), cell < scenario.grid.size()
-  claim result == any burning: Cell {
-    plan.is_burned.get(burning) == true and crew_rules.threatens(scenario, burning, cell)
+fn wording(zone_names: [Text], warning: CrewWarning) -> Text {
+  match warning {
+    :no_way_out => "has no way out from its start"
+    :cannot_get_back(wanted, reached) =>
+      "can't get back to {zone_names[wanted]} safely, and ends in {zone_names[reached]}"
+    :idle_on_burned_ground => "has no work, and is left on ground that's given up"
+    :idle_beside_burned_ground => "has no work, and is left beside ground that's given up"
   }
-
-  plan.is_burned[cell]
-    or not scenario.can_burn(cell) and Direction.all.any(direction => {
-      scenario.grid.neighbor(cell, direction) is some(beside) and plan.is_burned[beside]
-    })
 }
 
 fn stretch_table(scenario: Scenario, line: [Stretch]) -> Text {
@@ -166,13 +135,14 @@ fn way_out_table(solution: Solution, line: [Stretch]) -> Text? {
   var rows = List<List<Text>>()
   for number, stretch in line {
     longest = solution.retreats[stretch.crew].longest_from(stretch)
-    title = drawing.name_of(number)
-    rows.push(way_out_row(scenario, title, stretch.crew, zone_reached(scenario, longest), longest))
+    zone = longest.zone_reached(scenario.zones)
+    rows.push(way_out_row(scenario, drawing.name_of(number), stretch.crew, zone, longest))
   }
 
   for crew, retreat in solution.retreats {
     way = retreat.last else continue
-    rows.push(way_out_row(scenario, "End", crew, final_zone(scenario, crew, way), way))
+    zone = way.final_zone(scenario.zones, scenario.crews[crew])
+    rows.push(way_out_row(scenario, "End", crew, zone, way))
   }
 
   if rows.is_empty() { return none }
@@ -180,27 +150,18 @@ fn way_out_table(solution: Solution, line: [Stretch]) -> Text? {
   unicode.format_table(rows, [:left, :left, :left, :left, :right, :right, :left])
 }
 
-fn zone_reached(scenario: Scenario, way: WayOut) -> Text {
-  scenario.zones.names[
-    scenario.zones.first_at(way.end().cell) else panic("a way out ends in a zone")
-  ]
-}
-
-// For the walk that a crew leaves by, a cell of several zones counts as the one that it returns to.
-fn final_zone(scenario: Scenario, crew: Size, way: WayOut) -> Text {
-  if scenario.crews[crew].return_to is some(zone) and way.ends_in(scenario.zones, zone) {
-    return scenario.zones.names[zone]
-  }
-
-  zone_reached(scenario, way)
-}
-
-fn way_out_row(scenario: Scenario, title: Str, crew: Size, zone: Str, way: WayOut) -> List<Text> {
+fn way_out_row(
+  scenario: Scenario,
+  title: Str,
+  crew: Size,
+  zone: ZoneNumber,
+  way: WayOut,
+) -> List<Text> {
   [
     title,
     scenario.crews[crew].name,
     scenario.grid.label(way.from.cell),
-    zone,
+    scenario.zones.names[zone],
     clock(way.from.ends),
     clock(way.takes()),
     legs(scenario.grid, way),

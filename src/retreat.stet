@@ -17,7 +17,17 @@ pub data WayOut { from: Step, steps: List<Step> }
 pub fn WayOut.end(self) -> Step { @steps.last() else @from }
 pub fn WayOut.takes(self) -> Ticks { @end().ends - @from.ends }
 
-pub fn WayOut.ends_in(self, zones: Zones, zone: ZoneNumber) -> Bool {
+// A cell of several zones counts as the first one's.
+pub fn WayOut.zone_reached(self, zones: Zones) -> ZoneNumber {
+  zones.first_at(@end().cell) else panic("a way out ends in a zone")
+}
+
+// The same for the walk that a crew leaves by, where the zone that it returns to counts first.
+pub fn WayOut.final_zone(self, zones: Zones, crew: Crew) -> ZoneNumber {
+  if crew.return_to is some(zone) and @ends_in(zones, zone) { zone } else { @zone_reached(zones) }
+}
+
+fn WayOut.ends_in(self, zones: Zones, zone: ZoneNumber) -> Bool {
   claim result == zones.covers(zone, crew_rules.end_of(@from, @steps).cell)
 
   zones.has(zone, @end().cell)

@@ -49,6 +49,11 @@ pub fn Solution.new(scenario: Scenario) -> Solution {
   Solution { scenario, spread, arrivals, answer, retreats }
 }
 
+// Whether the fire would reach no place, even if nobody dug.
+pub fn Solution.are_barriers_enough(self) -> Bool {
+  @scenario.places.all(place => place.cells.all(cell => @arrivals[cell] is none))
+}
+
 // The stretches of the line that was found, if any.
 pub fn Solution.stretches(self) -> List<Stretch> {
   claim every stretch in result {
