@@ -8,7 +8,8 @@ import random
 import sys
 
 sys.path.insert(0, str(pathlib.Path(__file__).parent.parent / "test"))
-from timing import check_in_time, hard_map
+from maps import ring_map, town_map
+from timing import check_in_time
 
 side = int(sys.argv[1]) if len(sys.argv) > 1 else 100
 rng = random.Random(0)
@@ -17,14 +18,6 @@ for crew_count in (20, 10, 6, 3):
         # The crews can only just keep up, which is when the search tries the most lines.
         spread = rng.choice([1, 2, 3])
         dig = rng.randint(350, 450) * spread // crew_count
-        scenario = hard_map(side, crew_count, dig, spread)
-        if not has_ring:
-            scenario |= {
-                "protect_edge": False,
-                "safety_zones": [],
-                "places": [{"name": "Town", "at": {"x": side - 3, "y": side // 2}}],
-                "ignition": {"x": side // 3, "y": side // 2},
-                "wind": {"km_per_hour": 5, "from_degrees": 270},
-            }
+        scenario = (ring_map if has_ring else town_map)(side, crew_count, dig, spread)
         print(f"{crew_count} crews dig {dig}, spread {spread}, ring {has_ring}: ", end="")
         check_in_time(scenario, limit=90 * (side / 100) ** 3)

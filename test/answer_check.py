@@ -318,27 +318,41 @@ def expected_summary(land, dug_at, burned):
     return lines
 
 
-def zone_warnings(land, stretches, has_plan):
-    for name, end in ends_of_work(land, stretches).items():
-        crew = land.crews[name]
-        if not land.way_out(crew, *start_of(crew)):
-            yield f"Warning: {name} has no way out from its start."
-        elif has_plan and (wanted := crew.get("return_to")):
-            _, zone = land.way_back(crew, *end)
-            if zone != wanted:
-                yield f"Warning: {name} can't get back to {wanted} safely, and ends in {zone}."
+def cut_off_warning(land, name):
+    crew = land.crews[name]
+    if land.zones and not land.way_out(crew, *start_of(crew)):
+        return f"Warning: {name} has no way out from its start."
 
 
-def crew_warnings(land, stretches=(), burned=()):
+def walk_back_warning(land, name, end):
+    crew = land.crews[name]
+    if wanted := crew.get("return_to"):
+        _, zone = land.way_back(crew, *end)
+        if zone != wanted:
+            return f"Warning: {name} can't get back to {wanted} safely, and ends in {zone}."
+
+
+def idle_warning(land, name, burned):
+    start = point(land.crews[name]["at"])
+    if any(cell in burned for cell in land.threats(start)):
+        position = "on" if start in burned else "beside"
+        return f"Warning: {name} has no work, and is left {position} ground that's given up."
+
+
+def warnings_with_line(land, stretches, burned):
     if land.zones:
-        return list(zone_warnings(land, stretches, has_plan=bool(burned)))
-    working = {name for name, _, _ in stretches}
-    return [
-        f"Warning: {name} has no work, and is left {'on' if start in burned else 'beside'} "
-        "ground that's given up."
-        for name, start in ((name, point(crew["at"])) for name, crew in land.crews.items())
-        if name not in working and any(cell in burned for cell in land.threats(start))
-    ]
+        warnings = [
+            cut_off_warning(land, name) or walk_back_warning(land, name, end)
+            for name, end in ends_of_work(land, stretches).items()
+        ]
+    else:
+        working = {name for name, _, _ in stretches}
+        warnings = [idle_warning(land, name, burned) for name in land.crews if name not in working]
+    return [warning for warning in warnings if warning]
+
+
+def warnings_without_line(land):
+    return [warning for name in land.crews if (warning := cut_off_warning(land, name))]
 
 
 NAMES = [
@@ -382,7 +396,7 @@ def check_plan(land, summary, picture, legend, *tables):
     kept = land.fuel.keys() - burned - dug_at.keys()
     assert all(kept.intersection(around(cell)) for cell in dug_at), "a cell shields no fuel"
 
-    warnings = crew_warnings(land, stretches, burned)
+    warnings = warnings_with_line(land, stretches, burned)
     assert summary.splitlines() == expected_summary(land, dug_at, burned) + warnings, summary
     assert picture.splitlines() == expected_picture(land, stretches, burned), picture
     assert legend.endswith("~ water   + safety zone" if land.zones else "~ water"), legend
@@ -396,10 +410,11 @@ def check_refusal(land, text):
     assert not land.protected.isdisjoint(land.arrivals), "the barriers are enough"
     lines = text.splitlines()
     proviso = " with a way out" if land.zones else ""
+    warnings = warnings_without_line(land)
     if text.startswith("No line qualifies among those tried"):
-        assert lines[1].endswith(f"too late to dig{proviso}.") and lines[2:] == crew_warnings(land), text
+        assert lines[1].endswith(f"too late to dig{proviso}.") and lines[2:] == warnings, text
         return "not found"
-    assert lines[1].endswith(f"dug in time{proviso}.") and lines[3:] == crew_warnings(land), text
+    assert lines[1].endswith(f"dug in time{proviso}.") and lines[3:] == warnings, text
     name = re.match(
         "No line qualifies, and none is possible.\n"
         "The fire has a path to (.+) on which every cell is either protected or can't be dug in time.",

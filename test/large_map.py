@@ -6,7 +6,7 @@ from answer_check import check, check_returns, run
 
 SIDE = 120
 METERS = 30
-MARGIN = 15 * 60
+MARGIN_MINUTES = 15
 WIND, WIND_FROM = 9, 250
 SPREAD = {"g": 0.8, "b": 0.5, "t": 0.2}
 DIG = {"g": 340, "b": 130, "t": 200}
@@ -29,7 +29,7 @@ def northward_rise(y):
 ground = {(x, y): ground_at(x, y) for x in range(SIDE) for y in range(SIDE)}
 scenario = {
     "cell_meters": METERS,
-    "safety_margin_minutes": MARGIN // 60,
+    "safety_margin_minutes": MARGIN_MINUTES,
     "wind": {"km_per_hour": WIND, "from_degrees": WIND_FROM},
     "ignition": {"x": IGNITION[0], "y": IGNITION[1]},
     "places": [],

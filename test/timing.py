@@ -1,4 +1,4 @@
-"""Maps on which the fire nearly outruns the crews, and a check on how long the program takes."""
+"""A check on how long the program takes."""
 import re
 import resource
 import time
@@ -7,26 +7,6 @@ from answer_check import check, run
 
 # The processor time that `slowness` took on the machine where README.md's times were measured.
 USUAL_SECONDS = 1.0
-
-
-def hard_map(side, crew_count, dig, spread):
-    """Open fuel with a road along the south. The crews have to ring a fire in the middle."""
-    base = {"x": 0, "y": side - 1}
-    return {
-        "cell_meters": 30,
-        "safety_margin_minutes": 10,
-        "wind": {"km_per_hour": 0, "from_degrees": 270},
-        "fuels": [{"name": "g", "symbol": "g", "meters_per_minute": spread}],
-        "map": ["g" * side] * (side - 1) + ["=" * side],
-        "ignition": {"x": side // 2, "y": side // 2},
-        "places": [],
-        "protect_edge": True,
-        "safety_zones": [{"name": "Base", "at": base}],
-        "crews": [
-            {"name": f"Crew{n}", "at": base, "ready_minutes": 20, "dig_meters_per_hour": {"g": dig}}
-            for n in range(crew_count)
-        ],
-    }
 
 
 def slowness():
